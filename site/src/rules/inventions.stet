@@ -14,7 +14,7 @@ pub table Part | title: Str        | field: Field | weeks: Int {
   propeller    | "Propeller"       | :mechanics   | 6
   dynamo       | "Storm dynamo"    | :electricity | 8
   lamp         | "Fog lamp"        | :electricity | 4
-  hull         | "Ribbed hull"     | :mechanics   | 10
+  hull         | "Ribbed hull"     | :mechanics   | 12
   tail         | "Tail drive"      | :mechanics   | 7
   fin          | "Steering fin"    | :mechanics   | 4
   gill         | "Brass gill"      | :chemistry   | 9
@@ -62,7 +62,7 @@ pub fn Part.note(self) -> Note? {
 pub table Invention | title: Str             | deadline: Int | ambition: Int {
   breakfast         | "The Breakfast Engine" | 15            | 3
   bicycle           | "The Cloud Bicycle"    | 20            | 4
-  whale             | "The Omnibus Whale"    | 22            | 4
+  whale             | "The Omnibus Whale"    | 24            | 4
 }
 
 // A part comes straight after its parent, so that the diagram can draw them side by side.

@@ -107,3 +107,25 @@ proof fn chain_stays_inside(
 fn Lineage.discovery_of(self, idea: Idea) -> Discovery? {
   @discoveries.first_where(discovery => discovery.idea() == idea)
 }
+
+pub spec fn Lineage.includes(self, earlier: Lineage) -> Bool {
+  (every link in earlier.links { @links.has(link) })
+    and (every discovery in earlier.discoveries { @discoveries.has(discovery) })
+}
+
+// Records that each idea in the chain came from the next.
+pub fn Lineage.add_chain(edit self, chain: [Idea]) {
+  claim @includes(old self) and @discoveries == old @discoveries
+
+  for i in 1..chain.size { @links.push(Link { idea: chain[i - 1], source: chain[i] }) }
+}
+
+// An idea that has an origin keeps one, whatever is added later.
+pub proof fn origins_last(earlier: Lineage, later: Lineage, idea: Idea) {
+  require later.includes(earlier)
+  claim if not earlier.is_paradoxical(idea) { not later.is_paradoxical(idea) }
+
+  if earlier.origin(idea) is some(found) {
+    prove later.is_chain(found.chain, idea, found.discovery.idea())
+  }
+}

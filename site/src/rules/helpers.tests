@@ -1,0 +1,11 @@
+import ./inventions { Invention, Part }
+import ./moves { Method, Move }
+import ./workshop { Workshop }
+
+// A workshop that has heard every hint, after these moves.
+pub fn workshop_after(invention: Invention, steps: [(Method, Part)]) -> Workshop {
+  var shop = Workshop(invention)
+  for part in invention.parts() { shop.overhear(part) }
+  for (method, part) in steps { shop.make(Move { part, method }) }
+  shop
+}

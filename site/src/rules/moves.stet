@@ -1,0 +1,41 @@
+// What the player can spend weeks on.
+import ./cast { Assistant, Rival }
+import ./inventions { Part }
+
+const weeks_to_adapt = 2
+
+// An experiment goes faster when you know what you're looking for.
+const head_start = 2
+
+pub type Method = discover | adapt | borrow | experiment | credit(Assistant) | mail(Rival)
+
+pub data Move { part: Part, method: Method }
+
+// The first three methods build a part, and the others repair one that has no origin.
+pub fn Method.builds(self) -> Bool { self is :discover | :adapt | :borrow }
+
+pub fn Move.weeks(self) -> Int {
+  claim 1 <= result <= @part.weeks
+
+  match @method {
+    :discover => @part.weeks
+    :adapt => weeks_to_adapt
+    :experiment => @part.weeks - head_start
+    :borrow | :credit(_) | :mail(_) => 1
+  }
+}
+
+// Using a hint saves weeks, even after any one repair has been paid for.
+pub proof fn hints_save_weeks(part: Part, repair: Method) {
+  require not repair.builds()
+  claim Move { part, method: :borrow }.weeks() + Move { part, method: repair }.weeks()
+    < Move { part, method: :discover }.weeks()
+}
+
+// Every move that concerns a part, whether or not it's allowed just now.
+pub fn moves_for(part: Part) -> List<Move> {
+  var methods: List<Method> = [:borrow, :adapt, :discover, :experiment]
+  for assistant in Assistant.all { methods.push(:credit(assistant)) }
+  for rival in Rival.all { methods.push(:mail(rival)) }
+  methods.map(method => Move { part, method })
+}

@@ -1,0 +1,154 @@
+// The state of the work in 1899, and what each move does to it.
+import ./cast { Assistant, Person, Rival }
+import ./inventions { Invention, Part }
+import ./lineage { Discovery, Idea, Lineage, held_by }
+import ./moves { Move }
+
+// A rival takes this much longer than you would, what with the post and their own affairs.
+const rival_delay = 4
+
+pub type Refusal =
+  | not_in_machine
+  | too_few_weeks
+  | already_built
+  | not_built
+  | no_hint
+  | nothing_to_adapt
+  | nothing_to_repair
+  | already_tried
+
+// A move that was made, after `start` weeks had been spent.
+pub data Entry { move: Move, start: Int }
+
+pub type Workshop {
+  pub readonly invention: Invention,
+  // The number of weeks spent so far.
+  pub readonly week: Int = 0,
+  pub readonly diary: List<Entry> = [],
+  pub readonly hints: List<Part> = [],
+  pub readonly lineage: Lineage = Lineage {},
+}
+  claim 0 <= @week <= @invention.deadline
+
+pub fn Workshop.new(invention: Invention) -> Workshop { Workshop { invention } }
+
+pub fn Workshop.weeks_left(self) -> Int { @invention.deadline - @week }
+
+// The move that built a part, if one has.
+pub fn Workshop.building(self, part: Part) -> Entry? {
+  @diary.first_where(entry => entry.move.part == part and entry.move.method.builds())
+}
+
+pub fn Workshop.is_built(self, part: Part) -> Bool { @building(part) is not none }
+
+pub fn Workshop.unbuilt(self) -> List<Part> {
+  @invention.parts().filter(part => not @is_built(part))
+}
+
+pub fn Workshop.overhear(edit self, part: Part) { @hints.push(part) }
+
+// Says why a move isn't allowed. A repair that's bound to fail is allowed.
+pub fn Workshop.refusal(self, move: Move) -> Refusal? {
+  if not @invention.parts().has(move.part) { return :not_in_machine }
+  reason = if move.method.builds() { @refusal_to_build(move) } else { @refusal_to_repair(move) }
+  if reason is none and move.weeks() > @weeks_left() { return :too_few_weeks }
+  reason
+}
+
+fn Workshop.refusal_to_build(self, move: Move) -> Refusal? {
+  if @is_built(move.part) { return :already_built }
+  match move.method {
+    :borrow if not @hints.has(move.part) => :no_hint
+    :adapt if not (move.part.parent() is some(parent) and @is_built(parent)) => :nothing_to_adapt
+    else => none
+  }
+}
+
+fn Workshop.refusal_to_repair(self, move: Move) -> Refusal? {
+  built = @building(move.part) else return :not_built
+  if not @lineage.is_paradoxical(held_by(:player, move.part)) { return :nothing_to_repair }
+  if move.method == :experiment { return none }
+
+  // A credit or a clue works by changing what the visitor read, so there has to have been one.
+  if built.move.method != :borrow { return :no_hint }
+  if @diary.any(entry => is_same_trick(entry.move, move)) { return :already_tried }
+  none
+}
+
+// History will believe one assistant and one rival for each part.
+fn is_same_trick(a: Move, b: Move) -> Bool {
+  a.part == b.part and (a.method, b.method) is (:credit(_), :credit(_)) | (:mail(_), :mail(_))
+}
+
+// The honest discovery that a move would make or bring to light.
+pub fn Workshop.discovery_from(self, move: Move) -> Discovery? {
+  match move.method {
+    :discover | :experiment => Discovery {
+      person: :player,
+      part: move.part,
+      week: @week + move.weeks(),
+    }
+    :credit(assistant) => @notebook_discovery(assistant, move.part)
+    :mail(rival) => @rival_discovery(rival, move.part)
+    :adapt | :borrow => none
+  }
+}
+
+// A note that's written after the part is on the machine is only a sketch of your work.
+fn Workshop.notebook_discovery(self, assistant: Assistant, part: Part) -> Discovery? {
+  note = try part.note()
+  built = try @building(part)
+  if note.assistant != assistant or note.week > built.start { return none }
+  Discovery { person: :assistant(assistant), part, week: note.week }
+}
+
+// A clue gives the question and not the answer. A rival who hasn't solved it by the Exhibition
+// copies your machine there.
+fn Workshop.rival_discovery(self, rival: Rival, part: Part) -> Discovery? {
+  week = @week_solved(rival, part)
+  if rival.field != part.field or week > @invention.deadline { return none }
+  Discovery { person: :rival(rival), part, week }
+}
+
+pub fn weeks_for_rival(part: Part) -> Int { part.weeks + rival_delay }
+
+// When a rival would solve a clue that was mailed now. They work on one at a time.
+pub fn Workshop.week_solved(self, rival: Rival, part: Part) -> Int {
+  mailed = @week + Move { part, method: :mail(rival) }.weeks()
+  theirs = @lineage.discoveries.filter(discovery => discovery.person == :rival(rival))
+  max(mailed, theirs.map(discovery => discovery.week).max() else 0) + weeks_for_rival(part)
+}
+
+pub fn Workshop.make(edit self, move: Move) {
+  claim if fails { identical(self, old self) } else { @week == old @week + move.weeks() }
+
+  // Nothing that has happened is ever erased.
+  claim @lineage.includes(old @lineage)
+
+  // Copying is never passed off as discovery.
+  claim if move.method is :borrow | :adapt { @lineage.discoveries == old @lineage.discoveries }
+
+  // Doing the work yourself always gives the idea an origin.
+  claim if succeeds and move.method is :discover | :experiment {
+    not @lineage.is_paradoxical(held_by(:player, move.part))
+  }
+
+  if @refusal(move) is some(reason) { fail reason }
+  if @discovery_from(move) is some(discovery) { @lineage.discoveries.push(discovery) }
+  @lineage.add_chain(chain_made_by(move))
+  @diary.push(Entry { move, start: @week })
+  @week += move.weeks()
+}
+
+// The sources that a move adds, as a chain in which each idea comes from the next.
+fn chain_made_by(move: Move) -> List<Idea> {
+  part = move.part
+  (mine, museums) = (held_by(:player, part), Idea { part, holder: :museum })
+  match move.method {
+    :discover | :experiment => []
+    :adapt => [mine, held_by(:player, part.parent() else panic("it would have been refused"))]
+    :borrow => [mine, Idea { part, holder: :visitor }, museums, mine]
+    :credit(assistant) => [museums, held_by(:assistant(assistant), part), mine]
+    :mail(rival) => [museums, held_by(:rival(rival), part), mine]
+  }
+}
