@@ -1,0 +1,64 @@
+// What the museum will say about the machine, if nothing else is done.
+import ./cast { Person }
+import ./inventions { Part }
+import ./lineage { Discovery, held_by }
+import ./workshop { Workshop }
+
+pub type Credit = unbuilt | paradox | origin(Discovery)
+
+pub data Line { key part: Part, credit: Credit }
+
+pub data Plaque { lines: List<Line> }
+
+spec fn is_truthful(shop: Workshop, part: Part, credit: Credit) -> Bool {
+  match credit {
+    :unbuilt => not shop.is_built(part)
+    :paradox => shop.is_built(part) and shop.lineage.has_no_origin(held_by(:player, part))
+    :origin(discovery) =>
+      shop.is_built(part) and shop.lineage.reaches(held_by(:player, part), discovery)
+  }
+}
+
+pub fn credit_for(shop: Workshop, part: Part) -> Credit {
+  claim is_truthful(shop, part, result)
+
+  if not shop.is_built(part) { return :unbuilt }
+  origin = shop.lineage.origin(held_by(:player, part)) else return :paradox
+  :origin(origin.discovery)
+}
+
+pub fn Plaque.new(shop: Workshop) -> Plaque {
+  claim result.lines.map(line => line.part) == shop.invention.parts()
+  claim every line in result.lines { is_truthful(shop, line.part, line.credit) }
+
+  Plaque {
+    lines: shop.invention.parts().map(part => Line { part, credit: credit_for(shop, part) }),
+  }
+}
+
+pub fn Credit.originator(self) -> Person? {
+  if self is :origin(discovery) { discovery.person } else { none }
+}
+
+pub fn Plaque.credited_to(self, person: Person) -> Int {
+  @lines.count(line => line.credit.originator() == person)
+}
+
+pub fn Plaque.paradoxes(self) -> Int { @lines.count(line => line.credit == :paradox) }
+
+pub fn Plaque.unbuilt(self) -> Int { @lines.count(line => line.credit == :unbuilt) }
+
+pub type Medals = Int where 0 <= it <= 3
+
+// One medal is for finishing, a second for leaving no loop, and a third for doing enough yourself.
+pub fn medals(shop: Workshop) -> Medals {
+  // A machine with a loop in it is never honored as if it had none.
+  claim if result >= 2 {
+    every part in shop.invention.parts() { not shop.lineage.has_no_origin(held_by(:player, part)) }
+  }
+
+  plaque = Plaque(shop)
+  if plaque.unbuilt() > 0 { return 0 }
+  if plaque.paradoxes() > 0 { return 1 }
+  if plaque.credited_to(:player) < shop.invention.ambition { 2 } else { 3 }
+}

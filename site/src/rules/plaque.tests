@@ -1,0 +1,55 @@
+import ./helpers { workshop_after }
+import ./inventions { Invention }
+import ./moves { Move, moves_for }
+
+test "an adapted part is credited to whoever discovered what it grew from" {
+  shop = workshop_after(:bicycle, [
+    (:borrow, :gas), (:adapt, :varnish), (:mail(:lacroix), :gas), (:borrow, :lamp),
+  ])
+  by_lacroix = Credit.origin(Discovery { person: :rival(:lacroix), part: :gas, week: 17 })
+  expect Plaque(shop).lines.map(line => line.credit)
+    == [by_lacroix, by_lacroix, :unbuilt, :unbuilt, :unbuilt, :paradox]
+}
+
+test "medals are earned in order" {
+  var shop = workshop_after(:breakfast, [
+    (:borrow, :coil), (:mail(:voss), :coil), (:borrow, :kettle), (:mail(:lacroix), :kettle),
+    (:discover, :clock), (:adapt, :crane),
+  ])
+  expect medals(shop) == 0
+  shop.make(Move { part: :pump, method: :borrow })
+  expect medals(shop) == 1
+
+  var generous = copy shop
+  generous.make(Move { part: :pump, method: :credit(:hattie) })
+  expect medals(generous) == 2
+  shop.make(Move { part: :pump, method: :experiment })
+  expect medals(shop) == 3
+}
+
+// A plain model, which follows no links: a part belongs to its own discoverer, and otherwise to
+// its parent's if it was adapted.
+fn plain_credit(shop: Workshop, part: Part) -> Credit {
+  built = shop.building(part) else return :unbuilt
+  own = shop.lineage.discoveries.filter(discovery => discovery.part == part)
+  if own.size > 1 { panic("a part was discovered twice") }
+  if own.first() is some(discovery) { return :origin(discovery) }
+  if built.move.method == :adapt and part.parent() is some(parent) {
+    return plain_credit(shop, parent)
+  }
+
+  :paradox
+}
+
+test "the plaque agrees with a plain model throughout any game" (
+  invention: Invention,
+  picks: [u8; 20],
+) {
+  var shop = workshop_after(invention, [])
+  for pick in picks {
+    allowed = invention.parts().flat_map(moves_for).filter(move => shop.refusal(move) is none)
+    if allowed.is_empty() { break }
+    shop.make(allowed[Int(pick) % allowed.size])
+    for line in Plaque(shop).lines { expect line.credit == plain_credit(shop, line.part) }
+  }
+}
