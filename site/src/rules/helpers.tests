@@ -1,3 +1,4 @@
+import ./game { replay }
 import ./inventions { Invention, Part }
 import ./moves { Method, Move }
 import ./workshop { Workshop }
@@ -7,5 +8,12 @@ pub fn workshop_after(invention: Invention, steps: [(Method, Part)]) -> Workshop
   var shop = Workshop(invention)
   for part in invention.parts() { shop.overhear(part) }
   for (method, part) in steps { shop.make(Move { part, method }) }
+  shop
+}
+
+// A real game after these moves, in which hints come only from visitors.
+pub fn game_after(invention: Invention, steps: [(Method, Part)]) -> Workshop {
+  shop = replay(invention, steps.map(((method, part)) => Move { part, method }))
+  if shop.diary.size < steps.size { panic("move {shop.diary.size} was refused") }
   shop
 }
