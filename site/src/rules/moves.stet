@@ -1,5 +1,5 @@
 // What the player can spend weeks on.
-import ./cast { Assistant, Rival }
+import ./cast { Assistant, Person, Rival }
 import ./inventions { Part }
 
 const weeks_to_adapt = 2
@@ -13,6 +13,14 @@ pub data Move { part: Part, method: Method }
 
 // The first three methods build a part, and the others repair one that has no origin.
 pub fn Method.builds(self) -> Bool { self is :discover | :adapt | :borrow }
+
+pub fn Method.helper(self) -> Person? {
+  match self {
+    :credit(assistant) => :assistant(assistant)
+    :mail(rival) => :rival(rival)
+    :discover | :adapt | :borrow | :experiment => none
+  }
+}
 
 pub fn Move.weeks(self) -> Int {
   claim 1 <= result <= @part.weeks

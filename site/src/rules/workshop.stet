@@ -45,6 +45,11 @@ pub fn Workshop.unbuilt(self) -> List<Part> {
   @invention.parts().filter(part => not @is_built(part))
 }
 
+// Everyone who has been credited with a part or sent a clue to it.
+pub fn Workshop.helpers(self, part: Part) -> List<Person> {
+  @diary.filter(entry => entry.move.part == part).filter_map(entry => entry.move.method.helper())
+}
+
 pub fn Workshop.overhear(edit self, part: Part) { @hints.push(part) }
 
 // Says why a move isn't allowed. A repair that's bound to fail is allowed.

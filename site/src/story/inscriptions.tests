@@ -1,0 +1,38 @@
+import ../rules/helpers { workshop_after }
+import ../rules/inventions { Invention }
+import ../rules/moves { moves_for }
+import ../rules/plaque { Plaque }
+
+fn engraved(shop: Workshop) -> List<Text> {
+  Plaque(shop).lines.map(line => inscription(shop, line, "Ada"))
+}
+
+test "a loop is admitted, with everyone who is caught in it" {
+  shop = workshop_after(:breakfast, [
+    (:borrow, :clock), (:credit(:wilf), :clock), (:mail(:voss), :clock), (:adapt, :crane),
+    (:borrow, :coil),
+  ])
+  expect engraved(shop)[..4] == [
+    "Invented by nobody. Ada had it from a visitor, who read it on this plaque, which had it from Wilf Pocket and Baron Voss, who had it from Ada.",
+    "Invented by nobody. Adapted from the cockerel clock, which nobody invented either.",
+    "Invented by nobody. Ada had it from a visitor, who read it on this plaque, which had it from Ada.",
+    "Not built.",
+  ]
+}
+
+test "credit passes down through two adaptations" {
+  lines = engraved(workshop_after(:whale, [(:discover, :hull), (:adapt, :tail), (:adapt, :fin)]))
+  expect lines[0] == "Discovered by Ada in week 12."
+  expect lines[2] == "Adapted from the ribbed hull, which Ada discovered in week 12."
+}
+
+test "every move changes the words on the plaque" (invention: Invention, picks: [u8; 12]) {
+  var shop = workshop_after(invention, [])
+  for pick in picks {
+    allowed = invention.parts().flat_map(moves_for).filter(move => shop.refusal(move) is none)
+    if allowed.is_empty() { break }
+    before = engraved(shop)
+    shop.make(allowed[Int(pick) % allowed.size])
+    expect engraved(shop) != before
+  }
+}
