@@ -1,0 +1,116 @@
+// The choices for a part, each with a forecast of what it would do.
+import ../rules/cast { Assistant, Rival }
+import ../rules/future { is_hopeless }
+import ../rules/inventions { Part }
+import ../rules/moves { Move, moves_for }
+import ../rules/plaque { Credit, credit_for }
+import ../rules/workshop { Refusal, Workshop, weeks_for_rival }
+
+pub type Outlook = blocked | loops | has_origin
+
+pub data Offer {
+  key label: Text,
+  move: Move,
+  outlook: Outlook,
+  forecast: Text,
+  dooms_machine: Bool = false,
+}
+
+pub fn offers_for(shop: Workshop, part: Part) -> List<Offer> {
+  moves_for(part).filter_map(move => offer_of(shop, move))
+}
+
+// The forecast comes from trying the move on a copy, so it can't disagree with the rules.
+fn offer_of(shop: Workshop, move: Move) -> Offer? {
+  var after = copy shop
+  after.make(move) catch reason {
+    return Offer {
+      label: label_of(move),
+      move,
+      outlook: :blocked,
+      forecast: try obstacle(move, reason),
+    }
+  }
+
+  credit = credit_for(after, move.part)
+  Offer {
+    label: label_of(move),
+    move,
+    outlook: if credit == :paradox { :loops } else { :has_origin },
+    forecast: forecast(shop, move, credit),
+    dooms_machine: is_hopeless(after) and not is_hopeless(shop),
+  }
+}
+
+fn label_of(move: Move) -> Text {
+  match move.method {
+    :borrow => "Use the hint"
+    :adapt => "Adapt the {move.part.parent()?.noun() else ""}"
+    :discover => "Work it out honestly"
+    :experiment => "Experiment"
+    :credit(assistant) => "Credit {assistant.short_name}"
+    :mail(rival) => "Mail {rival.short_name} a clue"
+  }
+}
+
+// Explains a refusal, or returns none if the move isn't worth listing.
+fn obstacle(move: Move, reason: Refusal) -> Text? {
+  match reason {
+    :too_few_weeks => "There aren’t enough weeks left."
+    :no_hint if move.method == :borrow => "No visitor has let this one slip yet."
+    :nothing_to_adapt => "Build the {(try move.part.parent()).noun()} first."
+    :already_tried if move.method is :credit(_) => "You’ve already credited an assistant with this."
+    :already_tried => "You’ve already mailed this clue."
+    :no_hint | :not_in_machine | :already_built | :not_built | :nothing_to_repair => none
+  }
+}
+
+fn forecast(shop: Workshop, move: Move, credit: Credit) -> Text {
+  match (move.method, credit.originator()) {
+    (_, some(:player)) => "The credit is yours."
+    (:borrow, _) =>
+      "Saves {move.part.weeks - move.weeks()} weeks, but nobody will have invented it."
+    (:credit(_), some(person)) =>
+      "It’s there in the notebook! The credit goes to {person.short_name()}."
+    (:credit(assistant), none) => "{why_credit_fails(assistant, move.part)} The loop only grows."
+    (:mail(rival), some(_)) => "{rival.short_name} solves it in week {shop.week_solved(rival, move.part)}, and takes the credit."
+    (:mail(rival), none) => "{why_clue_fails(shop, rival, move.part)} The loop only grows."
+    (_, some(person)) => "The credit follows it to {person.short_name()}."
+    (_, none) => "That has no origin, so this won’t either."
+  }
+}
+
+fn why_credit_fails(assistant: Assistant, part: Part) -> Text {
+  if part.note()?.assistant == assistant {
+    "You built it before {assistant.short_name}’s note."
+  } else {
+    "It isn’t in {assistant.short_name}’s notebook."
+  }
+}
+
+fn why_clue_fails(shop: Workshop, rival: Rival, part: Part) -> Text {
+  if rival.field == part.field {
+    "{rival.short_name} would need until week {shop.week_solved(rival, part)}."
+  } else {
+    "{rival.short_name} knows no {part.field.name}."
+  }
+}
+
+// Who else could invent a part, which is worth knowing before borrowing it.
+pub fn leads(shop: Workshop, part: Part) -> List<Text> {
+  var found = Rival.all
+    .filter(rival => rival.field == part.field)
+    .map(rival => "{rival.short_name} needs {weeks_for_rival(part)} weeks to solve a clue to this.")
+  if part.note() is some(note) {
+    name = note.assistant.short_name
+    found.push(
+      if note.week <= shop.week {
+        "{name} has scribbled something like this, and could be credited."
+      } else {
+        "{name} will scribble this down in week {note.week}, unless you start on it sooner."
+      }
+    )
+  }
+
+  if found.is_empty() { ["Nobody else will think of this one."] } else { found }
+}
