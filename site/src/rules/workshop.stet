@@ -50,6 +50,8 @@ pub fn Workshop.helpers(self, part: Part) -> List<Person> {
   @diary.filter(entry => entry.move.part == part).filter_map(entry => entry.move.method.helper())
 }
 
+pub fn Workshop.wait_for_exhibition(edit self) { @week = @invention.deadline }
+
 pub fn Workshop.overhear(edit self, part: Part) { @hints.push(part) }
 
 // Says why a move isn't allowed. A repair that's bound to fail is allowed.

@@ -1,0 +1,59 @@
+// All that is saved between visits to the page.
+import json { Json }
+import ./future { Era, implied_era }
+import ./game { replay }
+import ./inventions { Invention }
+import ./moves { Move }
+import ./plaque { Medals, medals }
+import ./workshop { Workshop }
+
+pub data Attempt { moves: List<Move> = [], is_unveiled: Bool = false, best_medals: Medals = 0 }
+
+pub data Career {
+  name: Text = "",
+  // The invention on the bench, or none on the title screen.
+  current: Invention? = none,
+  attempts: Map<Invention, Attempt> = Map(),
+  // The futures in which a game has ended.
+  endings: List<Era> = [],
+}
+
+pub Career is Json
+
+pub fn Career.attempt(self, invention: Invention) -> Attempt {
+  @attempts.get(invention) else Attempt {}
+}
+
+pub fn Attempt.workshop(self, invention: Invention) -> Workshop {
+  var shop = replay(invention, @moves)
+  if @is_unveiled { shop.wait_for_exhibition() }
+  shop
+}
+
+// A move that isn't allowed changes nothing. That happens if another tab has got there first.
+pub fn Career.play(edit self, invention: Invention, move: Move) {
+  edit attempt = @attempts.get_or_insert(invention, Attempt {})
+  shop = attempt.workshop(invention)
+  if attempt.is_unveiled or shop.refusal(move) is not none { return }
+  attempt.moves.truncate(shop.diary.size)
+  attempt.moves.push(move)
+}
+
+// Takes back the unveiling if there has been one, and otherwise the last move.
+pub fn Career.undo(edit self, invention: Invention) {
+  edit attempt = @attempts.get_or_insert(invention, Attempt {})
+  if attempt.is_unveiled { attempt.is_unveiled = false } else { _ = attempt.moves.pop() }
+}
+
+pub fn Career.unveil(edit self, invention: Invention) {
+  edit attempt = @attempts.get_or_insert(invention, Attempt {})
+  attempt.is_unveiled = true
+  shop = attempt.workshop(invention)
+  attempt.best_medals = max(attempt.best_medals, medals(shop))
+  era = implied_era(shop)
+  if not @endings.has(era) { @endings.push(era) }
+}
+
+pub fn Career.start_over(edit self, invention: Invention) {
+  @attempts[invention] = Attempt { best_medals: @attempt(invention).best_medals }
+}

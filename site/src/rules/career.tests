@@ -1,0 +1,40 @@
+import ./inventions { Part }
+
+fn borrow(part: Part) -> Move { Move { part, method: :borrow } }
+
+test "a move made twice, or after the unveiling, is ignored" {
+  var career = Career {}
+  career.play(:breakfast, borrow(:coil))
+  career.play(:breakfast, borrow(:coil))
+  career.unveil(:breakfast)
+  career.play(:breakfast, borrow(:kettle))
+  expect career.attempt(:breakfast).moves == [borrow(:coil)]
+}
+
+test "undo takes back the unveiling first, and stops at the beginning" {
+  var career = Career {}
+  career.play(:breakfast, borrow(:coil))
+  career.unveil(:breakfast)
+  career.undo(:breakfast)
+  expect career.attempt(:breakfast) == Attempt { moves: [borrow(:coil)] }
+  career.undo(:breakfast)
+  career.undo(:breakfast)
+  expect career.attempt(:breakfast) == Attempt {}
+}
+
+test "medals and endings outlast a worse attempt" {
+  var career = Career {}
+  for part in [Part.coil, :kettle, :pump, :clock, :crane] { career.play(:breakfast, borrow(part)) }
+  career.unveil(:breakfast)
+  career.unveil(:breakfast)
+  career.start_over(:breakfast)
+  career.unveil(:breakfast)
+  expect career.attempt(:breakfast).best_medals == 1 and career.endings == [:tuesday, :footnote]
+}
+
+test "play goes on from the last good move of a damaged save" {
+  var career = Career {}
+  career.attempts[:breakfast] = Attempt { moves: [borrow(:coil), borrow(:hull)] }
+  career.play(:breakfast, borrow(:kettle))
+  expect career.attempt(:breakfast).moves == [borrow(:coil), borrow(:kettle)]
+}

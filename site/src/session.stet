@@ -1,0 +1,45 @@
+// The page's state. Only the career is stored, and the rest is worked out from it.
+import storage
+import ./rules/career { Career }
+import ./rules/future { visitor_to }
+import ./rules/inventions { Invention, Part }
+import ./rules/moves { Move }
+import ./rules/plaque { Plaque }
+
+pub const default_name = "Ada Quill"
+
+live saved = storage.slot("career", Career {}, on.outside_change: forget_selection())
+var picked: Part? = none
+
+pub live career = @saved.value
+pub live inventor: Text = if @career.name.is_blank() { default_name } else { @career.name.trim() }
+pub live invention = @career.current else Invention.breakfast
+pub live attempt = @career.attempt(@invention)
+pub live shop = @attempt.workshop(@invention)
+pub live plaque = Plaque(@shop)
+pub live visitor = visitor_to(@shop)
+
+// Until the player picks a part, the bench holds whichever one most wants attention.
+pub live selected: Part = @picked else most_pressing()
+
+fn most_pressing() -> Part {
+  if @visitor.quote is some(line) and line.credit == :paradox { return line.part }
+  unsettled = @plaque.lines.first_where(line => line.credit is not :origin(_))
+  @visitor.hint else unsettled?.part else @invention.parts()[0]
+}
+
+pub fn select(part: Part) { @picked = part }
+
+fn forget_selection() { @picked = none }
+
+pub fn play(move: Move) {
+  current = @invention
+  @saved.change(it => it.play(current, move))
+  forget_selection()
+}
+
+pub fn undo() {
+  current = @invention
+  @picked = @visitor.quote?.part
+  @saved.change(it => it.undo(current))
+}

@@ -1,0 +1,41 @@
+.bench { display: flex; flex-direction: column; gap: 6px; margin: 0 }
+
+header { display: flex; align-items: baseline; justify-content: space-between }
+h2 { font-size: 1.35rem }
+.eyebrow, .situation { color: var(--faded-ink) }
+.situation { margin-bottom: 4px; font-style: italic }
+
+.offer {
+  display: grid;
+  grid-template-columns: auto 1fr auto;
+  align-items: center;
+  gap: 0 10px;
+  padding: 7px 10px;
+  border: 1px solid #cdb98f;
+  border-radius: 8px;
+  background: #fffaf0;
+  color: var(--ink);
+  line-height: 1.25;
+  text-align: start;
+  white-space: normal;
+  transition: translate 0.12s, box-shadow 0.12s;
+}
+
+.offer:enabled:hover { translate: 0 -1px; border-color: var(--ink); box-shadow: 0 3px 8px #0003 }
+.offer:disabled { border-style: dashed; background: none; color: var(--faded-ink); opacity: 0.8 }
+.offer small { grid-column: 2 / -1; color: var(--faded-ink); font-size: 0.88rem }
+.offer strong { color: var(--loop-ink) }
+.cost { font: 600 0.8rem var(--font-label) }
+
+.method {
+  display: grid;
+  grid-row: span 2;
+  place-items: center;
+  width: 32px;
+  height: 32px;
+  border-radius: 50%;
+  background: #e4d7ba;
+}
+
+.outlook-has_origin .method { background: var(--gold) }
+.outlook-loops .method { background: #ffd0dc; color: var(--loop-ink) }

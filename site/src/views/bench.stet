@@ -1,0 +1,59 @@
+// The choices for the selected part.
+import icons { Icon }
+import widgets/tabs
+import ../rules/moves { Method }
+import ../rules/plaque { Line, credit_for }
+import ../session
+import ../story/inscriptions { inscription }
+import ../story/offers { Offer, leads, offers_for }
+
+pub view Bench() {
+  live part = session.selected
+  live credit = credit_for(session.shop, @part)
+  live situation: Text = match @credit {
+    :unbuilt => leads(session.shop, @part).join(" ")
+    :paradox => "It works, but nobody invented it. Give it an origin."
+    :origin(_) => inscription(session.shop, Line { part: @part, credit: @credit }, session.inventor)
+  }
+
+  <tabs.Panel id="parts" class="bench paper">
+    <header>
+      <h2>{@part.title}</h2>
+      <span class="eyebrow">{@part.field.name}</span>
+    </header>
+    <p class="situation">{@situation}</p>
+    for offer in offers_for(session.shop, @part) { <OfferButton offer={offer}/> }
+  </tabs.Panel>
+}
+
+view OfferButton(offer: Offer) {
+  // The offers change under the pointer, so the second half of a double click mustn't count.
+  <button
+    class="offer plain outlook-{offer.outlook.name}"
+    disabled={offer.outlook == :blocked}
+    on.click={if event.click_count < 2 { session.play(offer.move) }}
+  >
+    <MethodIcon method={offer.move.method}/>
+    <b>{offer.label}</b>
+    <span class="cost">{offer.move.weeks().with_noun("week", "weeks")}</span>
+    <small>
+      {offer.forecast}
+      if offer.dooms_machine {
+        <strong>" You won’t have time to finish the machine."</strong>
+      }
+    </small>
+  </button>
+}
+
+view MethodIcon(method: Method) {
+  <span class="method">
+    match method {
+      :borrow => <Icon name={icons.ear}/>
+      :adapt => <Icon name={icons.wrench}/>
+      :discover => <Icon name={icons.lightbulb}/>
+      :experiment => <Icon name={icons.flask_conical}/>
+      :credit(_) => <Icon name={icons.notebook_pen}/>
+      :mail(_) => <Icon name={icons.mail}/>
+    }
+  </span>
+}
