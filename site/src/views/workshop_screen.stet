@@ -2,6 +2,7 @@ import icons { Icon }
 import ../session
 import ./bench { Bench }
 import ./brass_plaque { BrassPlaque }
+import ./diagram { Diagram }
 import ./part_tabs { PartTabs }
 
 pub view WorkshopScreen() {
@@ -9,6 +10,7 @@ pub view WorkshopScreen() {
   <main class="workshop">
     <section class="sources" aria-label="Where each idea comes from">
       <PartTabs/>
+      <Diagram/>
     </section>
     <Bench/>
     <BrassPlaque/>
