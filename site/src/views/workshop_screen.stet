@@ -4,10 +4,12 @@ import ./bench { Bench }
 import ./brass_plaque { BrassPlaque }
 import ./diagram { Diagram }
 import ./part_tabs { PartTabs }
+import ./scene { Scene }
 
 pub view WorkshopScreen() {
   <TopBar/>
   <main class="workshop">
+    <Scene/>
     <section class="sources" aria-label="Where each idea comes from">
       <PartTabs/>
       <Diagram/>
