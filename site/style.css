@@ -54,3 +54,12 @@ h1, h2 { letter-spacing: 0 }
 @media (prefers-reduced-motion: reduce) {
   * { animation: none !important; transition: none !important }
 }
+
+/* Each future has its own sky, buildings and clothes. */
+.era-golden { --sky: #ffe3a1; --city: #e2a94f; --coat: #1f9c96; --trim: #ff5fa2 }
+.era-tuesday { --sky: #4a1d4f; --city: #a8417c; --coat: #f0e6f5; --trim: #ff5c88 }
+.era-empire { --sky: #a9cdf7; --city: #4d76b3; --coat: #22305c; --trim: #ffd84d }
+.era-republic { --sky: #f8dcf0; --city: #c79be6; --coat: #7b3fa0; --trim: #8fe6c0 }
+.era-guild { --sky: #ffd0a3; --city: #c4693f; --coat: #33547d; --trim: #d8392c }
+.era-siesta { --sky: #e2f3cf; --city: #8cc273; --coat: #6f9fd8; --trim: #fff4dc }
+.era-footnote { --sky: #c3c8cc; --city: #8b9299; --coat: #8a8272; --trim: #565c63 }

@@ -11,3 +11,15 @@ test "each part is drawn chalked, ghostly or solid, as the plaque has it" {
   choose(tab, "Toasting coil", "Experiment")
   expect tab.count(css(".fitting.ghostly")) == 0 and tab.count(css(".fitting.chalked")) == 4
 }
+
+test "a visitor has a double for each paradox, and a rosette for each originator" {
+  tab = open_workshop()
+  choose(tab, "Toasting coil", "Use the hint")
+  choose(tab, "Fireless kettle", "Use the hint")
+  expect tab.count(css(".scene .era-tuesday .echo")) == 2 and tab.count(css(".rosette")) == 0
+  expect tab.count(css(".shelved")) == 2
+
+  choose(tab, "Toasting coil", "Mail Voss a clue")
+  choose(tab, "Fireless kettle", "Experiment")
+  expect tab.count(css(".echo")) == 0 and tab.count(css(".scene .era-empire .rosette")) == 2
+}
