@@ -97,7 +97,7 @@ fn remarks(originator: Person?, part: Str) -> List<Text> {
       "They say he thought of the {part} in his sleep.",
     ]
     some(:rival(:voss)) => [
-      "We pay him a penny whenever we say “{part}.” Blast.",
+      "We pay him a penny whenever we say ‘{part}.’ Blast.",
       "He never mentions any letter.",
     ]
     some(:rival(:lacroix)) => [
@@ -118,4 +118,15 @@ pub fn regret(visitor: Visitor) -> Text {
     "You did know that? Please say you knew.",
     "Oh no. I know that look.",
   ])
+}
+
+// What has to be true of the plaque for an era to come about.
+pub table cause(era: Era) -> Str {
+  :tuesday  => "Loops have taken over."
+  :empire   => "Voss gets the glory."
+  :republic => "Lacroix gets the glory."
+  :guild    => "Hattie gets the glory."
+  :siesta   => "Wilf gets the glory."
+  :golden   => "You get the glory."
+  :footnote => "The machine is never finished."
 }

@@ -5,12 +5,14 @@ import ./brass_plaque { BrassPlaque }
 import ./diagram { Diagram }
 import ./part_tabs { PartTabs }
 import ./scene { Scene }
+import ./speech { Speech }
 
 pub view WorkshopScreen() {
   <TopBar/>
   <main class="workshop">
     <Scene/>
-    <section class="sources" aria-label="Where each idea comes from">
+    <Speech/>
+    <section id="sources" class="sources" aria-label="Where each idea comes from">
       <PartTabs/>
       <Diagram/>
     </section>
