@@ -1,7 +1,9 @@
+import widgets/tooltips
 import ./views/workshop_screen { WorkshopScreen }
 
 view Page() {
   <div class="page light">
     <WorkshopScreen/>
+    <tooltips.Tooltips/>
   </div>
 }

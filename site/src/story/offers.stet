@@ -42,7 +42,7 @@ fn offer_of(shop: Workshop, move: Move) -> Offer? {
   }
 }
 
-fn label_of(move: Move) -> Text {
+pub fn label_of(move: Move) -> Text {
   match move.method {
     :borrow => "Use the hint"
     :adapt => "Adapt the {move.part.parent()?.noun() else ""}"

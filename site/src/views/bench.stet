@@ -1,11 +1,10 @@
 // The choices for the selected part.
-import icons { Icon }
 import widgets/tabs
-import ../rules/moves { Method }
 import ../rules/plaque { Line, credit_for }
 import ../session
 import ../story/inscriptions { inscription }
 import ../story/offers { Offer, leads, offers_for }
+import ./method_icon { MethodIcon }
 
 pub view Bench() {
   live part = session.selected
@@ -33,7 +32,7 @@ view OfferButton(offer: Offer) {
     disabled={offer.outlook == :blocked}
     on.click={if event.click_count < 2 { session.play(offer.move) }}
   >
-    <MethodIcon method={offer.move.method}/>
+    <span class="method"><MethodIcon method={offer.move.method}/></span>
     <b>{offer.label}</b>
     <span class="cost">{offer.move.weeks().with_noun("week", "weeks")}</span>
     <small>
@@ -43,17 +42,4 @@ view OfferButton(offer: Offer) {
       }
     </small>
   </button>
-}
-
-view MethodIcon(method: Method) {
-  <span class="method">
-    match method {
-      :borrow => <Icon name={icons.ear}/>
-      :adapt => <Icon name={icons.wrench}/>
-      :discover => <Icon name={icons.lightbulb}/>
-      :experiment => <Icon name={icons.flask_conical}/>
-      :credit(_) => <Icon name={icons.notebook_pen}/>
-      :mail(_) => <Icon name={icons.mail}/>
-    }
-  </span>
 }

@@ -2,6 +2,7 @@ import icons { Icon }
 import ../session
 import ./bench { Bench }
 import ./brass_plaque { BrassPlaque }
+import ./calendar { Calendar }
 import ./diagram { Diagram }
 import ./part_tabs { PartTabs }
 import ./scene { Scene }
@@ -17,6 +18,7 @@ pub view WorkshopScreen() {
       <Diagram/>
     </section>
     <Bench/>
+    <Calendar/>
     <BrassPlaque/>
   </main>
 }

@@ -1,0 +1,36 @@
+.calendar {
+  display: grid;
+  grid-template-columns: 160px minmax(620px, 1fr);
+  align-self: start;
+  overflow-x: auto;
+}
+
+h2 { grid-column: 1 / -1; margin-bottom: 6px; font-size: 1.35rem }
+
+.who { display: flex; align-items: center; gap: 8px; height: 54px }
+.who svg { flex: none; width: 40px }
+.who small { display: block; color: var(--faded-ink); line-height: 1.1 }
+.who, .lane { border-top: 1px solid #cdb98f }
+
+.track { position: relative; grid-column: 2; font: 0.78rem var(--font-label) }
+.ruler { display: flex; padding-bottom: 4px; color: var(--faded-ink); text-align: center }
+.ruler span { flex: 1 }
+.lane { background-image: linear-gradient(to left, #cdb98f88 1px, transparent 1px) }
+
+.bar, .flag { position: absolute; inset-block: 11px; display: flex; align-items: center; gap: 5px; white-space: nowrap }
+
+.bar { justify-content: center; overflow: hidden; border: 1px solid #6d4f17; border-radius: 6px; background: var(--gold) }
+.borrowed { background: #ffd0dc; color: var(--loop-ink) }
+
+.flag { padding-inline: 6px 10px; border-left: 3px solid; border-radius: 0 6px 6px 0; background: #fffaf0 }
+.stage-written { background: var(--gold) }
+.stage-spoiled { background: #e4d7ba; color: var(--faded-ink) }
+
+.advice {
+  display: flex;
+  grid-column: 1 / -1;
+  gap: 24px;
+  padding-top: 12px;
+  border-top: 1px solid #cdb98f;
+  color: var(--faded-ink);
+}

@@ -1,0 +1,74 @@
+// A line of weeks for each person, up to the Exhibition.
+import icons { Icon }
+import ../art/cameo { Cameo }
+import ../rules/cast { Assistant, Person, Rival }
+import ../session
+import ../story/schedule { Scribble, Span, scribbles, spans }
+import ./method_icon { MethodIcon }
+
+pub view Calendar() {
+  <section class="calendar paper" aria-label="The calendar">
+    <h2>"{session.invention.deadline} weeks to the Exhibition"</h2>
+    <div class="track ruler" aria-hidden="true">
+      for week in 1..=session.invention.deadline { <span>"{week}"</span> }
+    </div>
+    <Lane person={:player} role="inventor"/>
+    for assistant in Assistant.all {
+      <Lane person={:assistant(assistant)} role={assistant.job}/>
+    }
+    for rival in Rival.all {
+      <Lane person={:rival(rival)} role="rival in {rival.field.name}"/>
+    }
+    <div class="advice">
+      <p>
+        <b>"Wait for assistants."</b>
+        " Crediting one mends a loop only if their scribble was made before you used the hint."
+      </p>
+      <p>
+        <b>"Write to rivals early."</b>
+        " They solve one clue at a time, in their own field, and have to finish by the Exhibition."
+      </p>
+    </div>
+  </section>
+}
+
+fn percent(weeks: Int) -> F64 { F64(100 * weeks) / F64(session.invention.deadline) }
+
+view Lane(person: Person, role: Str) {
+  <div class="who">
+    <svg viewBox="-16 -16 32 32" aria-hidden="true"><Cameo person={person}/></svg>
+    <span><b>{person.short_name()}</b><small>{role}</small></span>
+  </div>
+  <div class="track lane" style.background-size="{percent(1)}%">
+    for span in spans(session.shop, person) { <Bar span={span}/> }
+    if person is :assistant(assistant) {
+      for scribble in scribbles(session.shop, assistant) { <Flag scribble={scribble}/> }
+    }
+  </div>
+}
+
+view Bar(span: Span) {
+  <span
+    class="bar"
+    class.borrowed={span.method == :borrow}
+    role="img"
+    aria-label={span.description()}
+    data-tip={span.description()}
+    style.left="{percent(span.start)}%"
+    style.width="{percent(span.end - span.start)}%"
+  >
+    <MethodIcon method={span.method}/>
+    if span.end - span.start >= 4 { {span.part.title} }
+  </span>
+}
+
+view Flag(scribble: Scribble) {
+  <span class="flag stage-{scribble.stage.name}" style.left="{percent(scribble.week)}%">
+    <Icon name={icons.notebook_pen}/>
+    if scribble.stage == :spoiled {
+      "{scribble.part.title}, too late"
+    } else {
+      "{scribble.part.title}, week {scribble.week}"
+    }
+  </span>
+}
