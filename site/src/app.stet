@@ -1,9 +1,13 @@
+import widgets/dialog
 import widgets/tooltips
+import ./session
+import ./views/ending_screen { EndingScreen }
 import ./views/workshop_screen { WorkshopScreen }
 
 view Page() {
   <div class="page light">
-    <WorkshopScreen/>
+    if session.attempt.is_unveiled { <EndingScreen/> } else { <WorkshopScreen/> }
     <tooltips.Tooltips/>
+    <dialog.ConfirmDialog/>
   </div>
 }

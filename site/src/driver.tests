@@ -11,3 +11,15 @@ pub fn choose(tab: BrowserTab, part: Str, offer: Str) {
 }
 
 pub fn standings(tab: BrowserTab) -> List<Text> { tab.texts(css(".standing")) }
+
+// Earns all three medals for the Breakfast Engine, and ends in the museum.
+pub fn win(tab: BrowserTab) {
+  choose(tab, "Toasting coil", "Use the hint")
+  choose(tab, "Toasting coil", "Mail Voss a clue")
+  choose(tab, "Cockerel clock", "Work it out honestly")
+  choose(tab, "Egg crane", "Adapt the cockerel clock")
+  choose(tab, "Fireless kettle", "Use the hint")
+  choose(tab, "Fireless kettle", "Credit Wilf")
+  choose(tab, "Marmalade pump", "Work it out honestly")
+  tab.click("See what history makes of it")
+}

@@ -43,3 +43,14 @@ pub fn undo() {
   @picked = @visitor.quote?.part
   @saved.change(it => it.undo(current))
 }
+
+pub fn unveil() {
+  current = @invention
+  @saved.change(it => it.unveil(current))
+}
+
+pub fn start_over() {
+  current = @invention
+  @saved.change(it => it.start_over(current))
+  forget_selection()
+}

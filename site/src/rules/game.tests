@@ -1,6 +1,5 @@
 import ./future { visitor_to }
 import ./helpers { game_after }
-import ./moves { moves_for }
 import ./plaque { credit_for, medals }
 
 test "no machine can be finished without a hint, even by adapting" (invention: Invention) {
@@ -50,7 +49,7 @@ test "in any game, there's always a hint to use, and using one leaves a loop" (
 ) {
   var shop = replay(invention, [])
   for pick in picks {
-    allowed = invention.parts().flat_map(moves_for).filter(move => shop.refusal(move) is none)
+    allowed = shop.allowed_moves()
     if allowed.is_empty() { break }
     expect shop.unbuilt().is_empty() or allowed.any(move => move.method == :borrow)
 

@@ -1,6 +1,6 @@
 import ./helpers { workshop_after }
 import ./inventions { Invention }
-import ./moves { Move, moves_for }
+import ./moves { Move }
 
 test "an adapted part is credited to whoever discovered what it grew from" {
   shop = workshop_after(:bicycle, [
@@ -47,7 +47,7 @@ test "the plaque agrees with a plain model throughout any game" (
 ) {
   var shop = workshop_after(invention, [])
   for pick in picks {
-    allowed = invention.parts().flat_map(moves_for).filter(move => shop.refusal(move) is none)
+    allowed = shop.allowed_moves()
     if allowed.is_empty() { break }
     shop.make(allowed[Int(pick) % allowed.size])
     for line in Plaque(shop).lines { expect line.credit == plain_credit(shop, line.part) }

@@ -2,7 +2,7 @@
 import ./cast { Assistant, Person, Rival }
 import ./inventions { Invention, Part }
 import ./lineage { Discovery, Idea, Lineage, held_by }
-import ./moves { Move }
+import ./moves { Move, moves_for }
 
 // A rival takes this much longer than you would, what with the post and their own affairs.
 const rival_delay = 4
@@ -53,6 +53,10 @@ pub fn Workshop.helpers(self, part: Part) -> List<Person> {
 pub fn Workshop.wait_for_exhibition(edit self) { @week = @invention.deadline }
 
 pub fn Workshop.overhear(edit self, part: Part) { @hints.push(part) }
+
+pub fn Workshop.allowed_moves(self) -> List<Move> {
+  @invention.parts().flat_map(moves_for).filter(move => @refusal(move) is none)
+}
 
 // Says why a move isn't allowed. A repair that's bound to fail is allowed.
 pub fn Workshop.refusal(self, move: Move) -> Refusal? {

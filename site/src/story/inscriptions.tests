@@ -1,6 +1,5 @@
 import ../rules/helpers { workshop_after }
 import ../rules/inventions { Invention }
-import ../rules/moves { moves_for }
 import ../rules/plaque { Plaque }
 
 fn engraved(shop: Workshop) -> List<Text> {
@@ -29,7 +28,7 @@ test "credit passes down through two adaptations" {
 test "every move changes the words on the plaque" (invention: Invention, picks: [u8; 12]) {
   var shop = workshop_after(invention, [])
   for pick in picks {
-    allowed = invention.parts().flat_map(moves_for).filter(move => shop.refusal(move) is none)
+    allowed = shop.allowed_moves()
     if allowed.is_empty() { break }
     before = engraved(shop)
     shop.make(allowed[Int(pick) % allowed.size])

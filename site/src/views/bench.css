@@ -39,3 +39,5 @@ h2 { font-size: 1.35rem }
 
 .outlook-has_origin .method { background: var(--gold) }
 .outlook-loops .method { background: #ffd0dc; color: var(--loop-ink) }
+
+.last-call { display: grid; justify-items: center; gap: 10px; margin-top: auto; padding-block: 16px }

@@ -4,6 +4,7 @@ import ../rules/plaque { Line, credit_for }
 import ../session
 import ../story/inscriptions { inscription }
 import ../story/offers { Offer, leads, offers_for }
+import ./goals { Goals }
 import ./method_icon { MethodIcon }
 
 pub view Bench() {
@@ -22,6 +23,13 @@ pub view Bench() {
     </header>
     <p class="situation">{@situation}</p>
     for offer in offers_for(session.shop, @part) { <OfferButton offer={offer}/> }
+    if session.shop.allowed_moves().is_empty() {
+      <div class="last-call">
+        <p>"There’s nothing more that you can do here."</p>
+        <button class="primary" on.click={session.unveil()}>"See what history makes of it"</button>
+      </div>
+    }
+    <Goals/>
   </tabs.Panel>
 }
 

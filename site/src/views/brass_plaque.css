@@ -14,12 +14,12 @@
   box-shadow: inset 0 0 0 5px #b58a35, inset 0 0 0 6px #6d4f17, 0 6px 20px #0008;
 }
 
-h2 { font-size: 1.5rem; font-variant: small-caps }
+h2 { font-size: 1.5em; font-variant: small-caps }
 .dedication { font-style: italic }
 
-dl { display: grid; gap: 6px; margin-top: 10px; padding-top: 10px; border-top: 3px double #6d4f17 }
-dt { color: inherit; font-size: 1rem; font-weight: 700; font-variant: small-caps }
-dd { font-size: 0.95rem }
+dl { display: grid; gap: 0.6em; margin-top: 10px; padding-top: 10px; border-top: 3px double #6d4f17 }
+dt { color: inherit; font-size: 1em; font-weight: 700; font-variant: small-caps }
+dd { font-size: 0.95em }
 
 .admitted { color: #7c0a31 }
 .blank { display: flex; justify-content: center; align-items: baseline; gap: 8px; color: #5d4718 }

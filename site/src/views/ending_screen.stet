@@ -1,0 +1,26 @@
+import ../session
+import ../story/epilogues { epilogue }
+import ./brass_plaque { BrassPlaque }
+import ./goals { Goals }
+import ./museum { Museum }
+
+pub view EndingScreen() {
+  <main class="ending">
+    <header>
+      <p class="eyebrow">"One hundred years later"</p>
+      <h1 tabindex="-1" autofocus>{session.visitor.era.title}</h1>
+    </header>
+    <div class="hall">
+      <Museum/>
+      <section class="epilogue paper" aria-label="How it turned out">
+        <p>{epilogue(session.visitor.era)}</p>
+        <Goals/>
+        <div class="row">
+          <button on.click={session.start_over()}>"Try another history"</button>
+          <button on.click={session.undo()}>"Back to 1899"</button>
+        </div>
+      </section>
+    </div>
+    <BrassPlaque/>
+  </main>
+}
