@@ -2,11 +2,18 @@ import widgets/dialog
 import widgets/tooltips
 import ./session
 import ./views/ending_screen { EndingScreen }
+import ./views/title_screen { TitleScreen }
 import ./views/workshop_screen { WorkshopScreen }
 
 view Page() {
   <div class="page light">
-    if session.attempt.is_unveiled { <EndingScreen/> } else { <WorkshopScreen/> }
+    if session.career.current is none {
+      <TitleScreen/>
+    } else if session.attempt.is_unveiled {
+      <EndingScreen/>
+    } else {
+      <WorkshopScreen/>
+    }
     <tooltips.Tooltips/>
     <dialog.ConfirmDialog/>
   </div>

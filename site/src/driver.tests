@@ -1,7 +1,13 @@
 // Steps that the page tests share.
 import test_tabs { BrowserTab, css, open_tab }
 
-pub fn open_workshop() -> BrowserTab { open_tab("/") }
+pub fn open_workshop() -> BrowserTab {
+  tab = open_tab("/")
+  begin(tab, "The Breakfast Engine")
+  tab
+}
+
+pub fn begin(tab: BrowserTab, invention: Str) { tab.click(css(".invention b", text: invention)) }
 
 pub fn pick(tab: BrowserTab, part: Str) { tab.click(css("[role=tab] b", text: part)) }
 

@@ -54,3 +54,11 @@ pub fn start_over() {
   @saved.change(it => it.start_over(current))
   forget_selection()
 }
+
+// With no invention, this goes back to the title screen.
+pub fn open(chosen: Invention?) {
+  @saved.change(it => it.current = chosen)
+  forget_selection()
+}
+
+pub fn rename(name: Str) { @saved.change(it => it.name = name) }

@@ -5,14 +5,14 @@ import ./plaque { Line, Plaque, credit_for }
 import ./workshop { Workshop }
 
 // Visitors let slip the secrets of their era's favorite field before any others.
-pub table Era | title: Str                     | favorite: Field? {
-  tuesday     | "The Perpetual Tuesday"        | none
-  empire      | "The Voss Electric Empire"     | :electricity
-  republic    | "The Perfumed Republic"        | :chemistry
-  guild       | "The Machinists’ Commonwealth" | :mechanics
-  siesta      | "The Long Tea Break"           | none
-  golden      | "The Age of Genius"            | none
-  footnote    | "The Gray Footnote"            | none
+pub table Era | title: Str                 | favorite: Field? {
+  tuesday     | "The Perpetual Tuesday"    | none
+  empire      | "The Voss Electric Empire" | :electricity
+  republic    | "The Perfumed Republic"    | :chemistry
+  guild       | "The United Workshops"     | :mechanics
+  siesta      | "The Long Tea Break"       | none
+  golden      | "The Age of Genius"        | none
+  footnote    | "The Gray Footnote"        | none
 }
 
 // The person whose fame brings an era about.

@@ -26,7 +26,15 @@ pub view WorkshopScreen() {
 
 view TopBar() {
   <header class="top-bar dark">
-    <h1>{session.invention.title}</h1>
+    <button
+      class="ghost icon"
+      aria-label="All inventions"
+      data-tip="All inventions"
+      on.click={session.open(none)}
+    >
+      <Icon name={icons.arrow_left}/>
+    </button>
+    <h1 tabindex="-1" autofocus>{session.invention.title}</h1>
     <p class="countdown">
       <strong>{session.shop.weeks_left().with_noun("week", "weeks")} " left"</strong>
       <span>"{session.shop.week} of {session.invention.deadline} spent"</span>

@@ -1,0 +1,98 @@
+import ../art/machine { Machine }
+import ../art/skyline { Skyline }
+import ../art/traveler { Traveler }
+import ../rules/future { Era, Visitor }
+import ../rules/inventions { Invention }
+import ../session
+import ../story/voices { cause }
+import ./goals { Medal }
+
+pub view TitleScreen() {
+  <main class="title">
+    <header>
+      <h1 tabindex="-1" autofocus>"Admirers From Next Century"</h1>
+      <p>
+        "It’s 1899, and fans from the future keep blurting out the secrets of a machine that you "
+        "haven’t invented yet. Borrow all you like, but "
+        <em>"somebody"</em>
+        " has to think of it first."
+      </p>
+    </header>
+    <ul class="futures" aria-label="Possible futures">
+      for era in Era.all { <Future era={era}/> }
+    </ul>
+    <label class="signature">
+      "Pick an invention. History will know you as"
+      <input
+        maxlength="24"
+        placeholder={session.default_name}
+        value={session.career.name}
+        on.input={session.rename(value)}
+      />
+    </label>
+    <div class="inventions">
+      for invention in Invention.all { <InventionCard invention={invention}/> }
+    </div>
+    <Rules/>
+  </main>
+}
+
+view Future(era: Era) {
+  live echoes = if era == :tuesday { 2 } else { 0 }
+  live visitor = Visitor {
+    number: Int(era),
+    era,
+    echoes: @echoes,
+    idols: [],
+    quote: none,
+    hint: none,
+  }
+
+  <li class="era-{era.name}" class.reached={session.career.endings.has(era)}>
+    <svg viewBox="-146 -296 292 316" aria-hidden="true">
+      <path class="sky" d="M-140 0v-150a140 140 0 0 1 280 0V0z"/>
+      <g transform="translate(-140 0)"><Skyline era={era}/></g>
+      <g transform="translate(0 16)"><Traveler visitor={@visitor}/></g>
+    </svg>
+    <b>{era.title}</b>
+    <small>
+      if session.career.endings.has(era) { "★ Ending reached" } else { "{cause(era)}" }
+    </small>
+  </li>
+}
+
+view InventionCard(invention: Invention) {
+  live attempt = session.career.attempt(invention)
+
+  <button class="invention plain" on.click={session.open(invention)}>
+    <svg viewBox="-60 -16 560 316" aria-hidden="true"><Machine invention={invention}/></svg>
+    <b>{invention.title}</b>
+    <small>
+      "{invention.parts().size} parts. {invention.honest_weeks()} weeks’ work, and {invention.deadline} to do it in."
+    </small>
+    <span class="record">
+      for medal in 1..=3 { <Medal is_earned={@attempt.best_medals >= medal}/> }
+      <span class="eyebrow">
+        if @attempt.moves.is_empty() { "Begin →" } else { "Continue →" }
+      </span>
+    </span>
+  </button>
+}
+
+view Rules() {
+  <section class="rules" aria-label="How to play">
+    <p>
+      <b>"Borrow."</b>
+      " A hint builds a part in one week. But you heard it from someone who learned "
+      "it from you, so nobody ever invented it."
+    </p>
+    <p>
+      <b>"Repair."</b>" Run the experiment yourself, credit an assistant who scribbled it down "
+      "first, or mail a clue to a rival who can solve it in time."
+    </p>
+    <p>
+      <b>"Be remembered."</b>" Each choice rewrites the museum’s plaque, and the plaque decides "
+      "which future sends your next visitor."
+    </p>
+  </section>
+}

@@ -1,0 +1,44 @@
+import test_tabs { css, open_tab }
+import ../driver { begin, choose, open_workshop, win }
+
+with test_tabs
+
+test "each invention says how tight its deadline is" {
+  expect open_tab("/").texts(css(".invention small")) == [
+    "5 parts. 26 weeks’ work, and 15 to do it in.",
+    "6 parts. 39 weeks’ work, and 20 to do it in.",
+    "7 parts. 51 weeks’ work, and 24 to do it in.",
+  ]
+}
+
+test "the plaque uses the player's name, unless it's blank" {
+  tab = open_tab("/")
+  for (typed, engraved) in [(" Zoë <b> ", "Zoë <b>"), ("  ", "Ada Quill")] {
+    tab.type(css(".signature input"), typed)
+    begin(tab, "The Cloud Bicycle")
+    expect tab.texts(css(".dedication")) == ["The masterpiece of {engraved}, 1899."]
+    tab.click("All inventions")
+  }
+}
+
+test "medals and endings are kept when a game is started again" {
+  tab = open_workshop()
+  win(tab)
+  tab.click("Try another history")
+  expect tab.is_visible("15 weeks left")
+  tab.click("All inventions")
+  tab.reload()
+  expect tab.count(css(".medal.earned")) == 3
+  expect tab.texts(css(".reached b")) == ["The Age of Genius"]
+}
+
+test "each invention keeps its own progress" {
+  tab = open_workshop()
+  choose(tab, "Toasting coil", "Work it out honestly")
+  tab.click("All inventions")
+  begin(tab, "The Omnibus Whale")
+  expect tab.is_visible("24 weeks left") and tab.texts(css(".bench h2")) == ["Ribbed hull"]
+  tab.click("All inventions")
+  begin(tab, "The Breakfast Engine")
+  expect tab.is_visible("8 weeks left")
+}
