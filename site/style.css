@@ -45,6 +45,10 @@ h1, h2 { letter-spacing: 0 }
   box-shadow: inset 0 0 40px #b98f4a2e, 0 6px 20px #0006;
 }
 
+dialog { background: var(--paper); color: var(--ink) }
+
+:is(.paper, dialog) button:not(.primary, .plain) { background: #e4d7ba }
+
 .eyebrow {
   font: 600 0.72rem/1.4 var(--font-label);
   letter-spacing: 0.12em;

@@ -5,9 +5,9 @@ import ../rules/lineage { Holder, Idea, Link, held_by }
 import ../rules/workshop { Workshop }
 
 pub const width = 980.0
-pub const height = 372.0
+pub const height = 400.0
 pub const horizon = 118.0
-pub const ground = 312.0
+pub const ground = 340.0
 
 pub data Point { x: F64, y: F64 }
 
@@ -28,11 +28,11 @@ pub fn column_center(shop: Workshop, part: Part) -> F64 {
 
 // Here x is a share of the column's width, measured from its center.
 table seat(holder: Holder) -> Point {
-  :visitor               => Point { x: -0.3, y: 82.0 }
-  :museum                => Point { x: 0.06, y: 64.0 }
-  :person(:rival(_))     => Point { x: 0.35, y: 152.0 }
-  :person(:assistant(_)) => Point { x: 0.17, y: 190.0 }
-  :person(:player)       => Point { x: -0.14, y: 254.0 }
+  :visitor               => Point { x: -0.3, y: 84.0 }
+  :museum                => Point { x: 0.12, y: 56.0 }
+  :person(:rival(_))     => Point { x: 0.31, y: 150.0 }
+  :person(:assistant(_)) => Point { x: 0.12, y: 222.0 }
+  :person(:player)       => Point { x: -0.24, y: 280.0 }
 }
 
 pub fn place(shop: Workshop, idea: Idea) -> Point {
@@ -86,9 +86,9 @@ fn links_to_origins(shop: Workshop) -> Set<Link> {
 
 // How far an arrow bows to its right, as a share of its length, to keep clear of other nodes.
 table bow(from: Holder, to: Holder) -> F64 {
-  :person(:player) | :person(:player)   => 0.26
-  :person(:player) | :person(:rival(_)) => 0.55
-  :person(_)       | :museum            => 0.12
+  :person(:player) | :person(:player)   => 0.36
+  :person(:player) | :person(:rival(_)) => 0.75
+  :person(_)       | :museum            => 0.08
   :museum          | _                  => 0.25
   _                | _                  => 0.2
 }

@@ -7,7 +7,8 @@ pub view Skyline(era: Era) {
     match era {
       :golden => {
         <path d="M14 0v-110h12v-14h8l4 -62l-10 -4l4 -14h22l12 -34l8 3l-10 42l4 69h8v14h10V0zM100 0v-80h80V0zM190 0v-130h8q2 -36 32 -40v-28h4v28q30 4 32 40h8V0z"/>
-        <circle cx="46" cy="-216" r="13"/>
+        <circle cx="44" cy="-216" r="13"/>
+        <circle cx="68" cy="-244" r="10"/>
         <path class="cut" d="M208 -118v80M224 -118v80M240 -118v80M256 -118v80M30 -92h40"/>
       }
       :tuesday => {

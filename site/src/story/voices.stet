@@ -128,5 +128,5 @@ pub table cause(era: Era) -> Str {
   :guild    => "Hattie gets the glory."
   :siesta   => "Wilf gets the glory."
   :golden   => "You get the glory."
-  :footnote => "The machine is never finished."
+  :footnote => "It’s never finished."
 }

@@ -17,9 +17,19 @@
 h2 { font-size: 1.5em; font-variant: small-caps }
 .dedication { font-style: italic }
 
-dl { display: grid; gap: 0.6em; margin-top: 10px; padding-top: 10px; border-top: 3px double #6d4f17 }
+dl {
+  display: flex;
+  flex-wrap: wrap;
+  justify-content: center;
+  gap: 0.7em 2em;
+  margin-top: 10px;
+  padding-top: 12px;
+  border-top: 3px double #6d4f17;
+}
+
+dl > div { flex: 0 1 23em }
 dt { color: inherit; font-size: 1em; font-weight: 700; font-variant: small-caps }
 dd { font-size: 0.95em }
 
 .admitted { color: #7c0a31 }
-.blank { display: flex; justify-content: center; align-items: baseline; gap: 8px; color: #5d4718 }
+.blank { color: #5d4718 }

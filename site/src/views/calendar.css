@@ -1,13 +1,13 @@
 .calendar {
   display: grid;
-  grid-template-columns: 160px minmax(620px, 1fr);
+  grid-template-columns: 170px minmax(620px, 1fr);
   align-self: start;
   overflow-x: auto;
 }
 
 h2 { grid-column: 1 / -1; margin-bottom: 6px; font-size: 1.35rem }
 
-.who { display: flex; align-items: center; gap: 8px; height: 54px }
+.who { display: flex; align-items: center; gap: 8px; height: 50px }
 .who svg { flex: none; width: 40px }
 .who small { display: block; color: var(--faded-ink); line-height: 1.1 }
 .who, .lane { border-top: 1px solid #cdb98f }

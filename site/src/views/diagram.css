@@ -3,6 +3,7 @@
 .future { fill: #2b2c52 }
 .ground { fill: #3a2f22 }
 .band { fill: var(--mist); font-size: 11px; letter-spacing: 2px; text-anchor: start }
+.caption { fill: var(--paper); font: italic 19px var(--font-sans) }
 
 .looped { color: var(--loop) }
 .rooted { color: var(--gold) }

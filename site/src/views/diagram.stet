@@ -36,6 +36,14 @@ view Bands() {
   <rect class="ground" y={chart.ground} width={chart.width} height={chart.height - chart.ground}/>
   <text class="band" x="8" y="18">"1999"</text>
   <text class="band" x="8" y={chart.ground - 8.0}>"1899"</text>
+  if session.shop.diary.is_empty() {
+    <text class="caption" x={chart.width / 2.0} y="66">
+      "As you build, each idea is traced to its source here. It has to reach the ground."
+    </text>
+    <text class="caption" x={chart.width / 2.0} y={chart.ground + 36.0}>
+      "The solid ground of honest discovery"
+    </text>
+  }
 }
 
 view Column(line: Line) {
@@ -51,7 +59,10 @@ view Column(line: Line) {
     <g class="verdict" transform="translate({@center} {chart.ground + 31.0})">
       match line.credit {
         :unbuilt => {}
-        :paradox => <text class="looped" y="6">"Invented by nobody"</text>
+        :paradox => {
+          <text class="looped">"No origin"</text>
+          <text class="how" y="17">"invented by nobody"</text>
+        }
         :origin(discovery) => {
           <text class="rooted">"{discovery.person.short_name()}, week {discovery.week}"</text>
           <text class="how" y="17">

@@ -16,8 +16,8 @@ test "a borrowed idea is drawn as a loop that touches no ground" {
   expect tab.count(css(".arrow.looped")) == 3 and tab.count(css(".root")) == 0
 
   // The third column is centered at 490, and is 196 wide.
-  expect tab.attribute(arrow("looped", "Visitor", "You"), "d") == "M431 82 Q412 174 463 254"
-  expect tab.attribute(css(".holder", text: "You"), "transform") == "translate(463 254)"
+  expect tab.attribute(arrow("looped", "Visitor", "You"), "d") == "M431 84 Q398 184 443 280"
+  expect tab.attribute(css(".holder", text: "You"), "transform") == "translate(443 280)"
 }
 
 test "a repair draws a gold chain from the discovery to the player" {
@@ -33,7 +33,7 @@ test "a repair draws a gold chain from the discovery to the player" {
   }
 
   expect tab.texts(css(".verdict text")) == ["Voss, week 14", "honest discovery"]
-  expect tab.attribute(css(".root .shaft"), "d") == "M0 0V-160"
+  expect tab.attribute(css(".root .shaft"), "d") == "M0 0V-190"
 }
 
 test "a paradox spreads to an adapted part, and one experiment clears both" {
@@ -45,13 +45,8 @@ test "a paradox spreads to an adapted part, and one experiment clears both" {
   choose(tab, "Egg crane", "Adapt the cockerel clock")
   expect tab.count(css(".verdict .looped")) == 5
   choose(tab, "Cockerel clock", "Experiment")
-  expect tab.texts(css(".verdict text"))[..5] == [
-    "You, week 8",
-    "honest discovery",
-    "You, week 8",
-    "via the cockerel clock",
-    "Invented by nobody",
-  ]
+  expect tab.texts(css(".verdict text"))[..5]
+    == ["You, week 8", "honest discovery", "You, week 8", "via the cockerel clock", "No origin"]
 }
 
 test "clicking a column puts its part on the bench" {

@@ -12,6 +12,7 @@ h1 { color: var(--gold); font-size: clamp(2rem, 5vw, 3.2rem); outline: none; scr
 
 .epilogue { --medal-size: 30px; display: grid; grid-template-columns: 3fr 2fr; gap: 16px 32px }
 .epilogue p { font-size: 1.15rem }
+.epilogue :global(.goals) { margin: 0; padding: 0; border: 0 }
 .row { grid-column: 1 / -1 }
 
 .ending :global(.plaque) { display: grid; align-content: center; font-size: 1.15rem }

@@ -1,4 +1,4 @@
-.scene { display: block; width: 100%; border-radius: var(--radius) }
+.scene { display: block; width: 100%; min-height: 100%; border-radius: var(--radius) }
 
 .shelved { cursor: pointer }
 

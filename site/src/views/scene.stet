@@ -11,6 +11,7 @@ pub view Scene() {
   <svg
     class="scene"
     viewBox="0 0 980 360"
+    preserveAspectRatio="xMidYMax meet"
     role="img"
     aria-label="Your workshop, with a visitor from {session.visitor.era.title}"
   >

@@ -20,7 +20,9 @@ h1 { font-size: 1.5rem; outline: none }
   gap: 14px;
 }
 
-.sources { overflow-x: auto; border-radius: var(--radius); background: var(--panel) }
+.workshop > :global(:is(.calendar, .plaque)) { grid-column: 1 / -1 }
+
+.sources { display: flex; flex-direction: column; overflow-x: auto; border-radius: var(--radius); background: var(--panel) }
 
 @media (max-width: 900px) {
   .workshop { grid-template-columns: minmax(0, 1fr) }
