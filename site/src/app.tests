@@ -1,5 +1,5 @@
-import test_tabs { css, open_tab }
-import ./driver { choose, open_workshop, pick, standings }
+import test_tabs { becomes_true, css, open_tab }
+import ./driver { choose, open_workshop, pick, standings, win }
 
 with test_tabs
 
@@ -50,4 +50,18 @@ test "two tabs play the same game" {
   choose(first, "Toasting coil", "Use the hint")
   choose(second, "Toasting coil", "Experiment")
   expect standings(first)[2] == "Origin: You" and first.is_visible("9 weeks left")
+}
+
+test "on a phone, nothing sticks out and each new visitor is brought into view" {
+  tab = open_workshop()
+  tab.resize(360, 740)
+  choose(tab, "Toasting coil", "Use the hint")
+  expect not tab.overflows_horizontally(css("html"))
+  expect becomes_true(2s, () => tab.bounding_box(css(".scene")).y >= 0.0)
+
+  tab.click("Undo")
+  win(tab)
+  expect not tab.overflows_horizontally(css("html"))
+  tab.click("All inventions")
+  expect not tab.overflows_horizontally(css("html"))
 }

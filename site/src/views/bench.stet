@@ -1,5 +1,6 @@
 // The choices for the selected part.
 import widgets/tabs
+import ../rules/moves { Move }
 import ../rules/plaque { Line, credit_for }
 import ../session
 import ../story/inscriptions { inscription }
@@ -38,7 +39,7 @@ view OfferButton(offer: Offer) {
   <button
     class="offer plain outlook-{offer.outlook.name}"
     disabled={offer.outlook == :blocked}
-    on.click={if event.click_count < 2 { session.play(offer.move) }}
+    on.click={if event.click_count < 2 { play(offer.move) }}
   >
     <span class="method"><MethodIcon method={offer.move.method}/></span>
     <b>{offer.label}</b>
@@ -50,4 +51,11 @@ view OfferButton(offer: Offer) {
       }
     </small>
   </button>
+}
+
+fn play(move: Move) {
+  session.play(move)
+
+  // In a single column, the next visitor would arrive out of sight.
+  if Window.matches_media("(max-width: 900px)") { Window.scroll_to("top") }
 }

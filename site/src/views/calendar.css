@@ -1,11 +1,6 @@
-.calendar {
-  display: grid;
-  grid-template-columns: 170px minmax(620px, 1fr);
-  align-self: start;
-  overflow-x: auto;
-}
+.lanes { display: grid; grid-template-columns: 170px minmax(640px, 1fr); overflow-x: auto }
 
-h2 { grid-column: 1 / -1; margin-bottom: 6px; font-size: 1.35rem }
+h2 { margin-bottom: 6px; font-size: 1.35rem }
 
 .who { display: flex; align-items: center; gap: 8px; height: 50px }
 .who svg { flex: none; width: 40px }
@@ -27,9 +22,9 @@ h2 { grid-column: 1 / -1; margin-bottom: 6px; font-size: 1.35rem }
 .stage-spoiled { background: #e4d7ba; color: var(--faded-ink) }
 
 .advice {
-  display: flex;
-  grid-column: 1 / -1;
-  gap: 24px;
+  display: grid;
+  grid-template-columns: repeat(auto-fit, minmax(240px, 1fr));
+  gap: 8px 24px;
   padding-top: 12px;
   border-top: 1px solid #cdb98f;
   color: var(--faded-ink);

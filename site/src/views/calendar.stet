@@ -9,16 +9,18 @@ import ./method_icon { MethodIcon }
 pub view Calendar() {
   <section class="calendar paper" aria-label="The calendar">
     <h2>"{session.invention.deadline} weeks to the Exhibition"</h2>
-    <div class="track ruler" aria-hidden="true">
-      for week in 1..=session.invention.deadline { <span>"{week}"</span> }
+    <div class="lanes">
+      <div class="track ruler" aria-hidden="true">
+        for week in 1..=session.invention.deadline { <span>"{week}"</span> }
+      </div>
+      <Lane person={:player} role="inventor"/>
+      for assistant in Assistant.all {
+        <Lane person={:assistant(assistant)} role={assistant.job}/>
+      }
+      for rival in Rival.all {
+        <Lane person={:rival(rival)} role="rival in {rival.field.name}"/>
+      }
     </div>
-    <Lane person={:player} role="inventor"/>
-    for assistant in Assistant.all {
-      <Lane person={:assistant(assistant)} role={assistant.job}/>
-    }
-    for rival in Rival.all {
-      <Lane person={:rival(rival)} role="rival in {rival.field.name}"/>
-    }
     <div class="advice">
       <p>
         <b>"Wait for assistants."</b>

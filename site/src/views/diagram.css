@@ -57,3 +57,19 @@
 
 @keyframes circle { to { stroke-dashoffset: -12 } }
 @keyframes appear { from { opacity: 0 } }
+
+.heading { display: none; fill: var(--paper); font-weight: 600 }
+
+/* A phone has room for a few columns, so the diagram slides to center the selected one. */
+@media (max-width: 700px) {
+  .diagram {
+    width: 230%;
+    max-width: none;
+    margin-left: clamp(-130%, 50% - 230% * var(--focus), 0%);
+    transition: margin-left 0.3s;
+  }
+
+  .heading { display: inline }
+  .band, .caption { display: none }
+  .legend { flex-wrap: wrap; gap: 2px 16px }
+}

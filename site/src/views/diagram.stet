@@ -15,7 +15,13 @@ pub view Diagram() {
     "Still lacking an origin: {@lacking.join(", ")}"
   }
 
-  <svg class="diagram" viewBox="0 0 {chart.width} {chart.height}" role="img" aria-label={@summary}>
+  <svg
+    class="diagram"
+    viewBox="0 0 {chart.width} {chart.height}"
+    style.--focus={chart.column_center(session.shop, session.selected) / chart.width}
+    role="img"
+    aria-label={@summary}
+  >
     <Bands/>
     for line in session.plaque.lines { <Column line={line}/> }
     for arrow in chart.arrows(session.shop) { <Strand arrow={arrow}/> }
@@ -56,6 +62,7 @@ view Column(line: Line) {
     on.click={session.select(line.part)}
   >
     <rect x={@center - @width / 2.0} width={@width} height={chart.height}/>
+    <text class="heading" x={@center} y="15">{line.part.title}</text>
     <g class="verdict" transform="translate({@center} {chart.ground + 31.0})">
       match line.credit {
         :unbuilt => {}

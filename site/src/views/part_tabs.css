@@ -40,3 +40,8 @@
 .hinted { color: var(--hint); box-shadow: inset 0 0 0 1px }
 .paradox { background: var(--loop); color: var(--night) }
 .settled { background: var(--gold); color: var(--night) }
+
+@media (max-width: 700px) {
+  .part-tabs { grid-auto-flow: row; grid-template-columns: repeat(3, minmax(0, 1fr)) }
+  b { font-size: 0.92rem }
+}
