@@ -4,7 +4,7 @@ import ../rules/future { is_hopeless }
 import ../rules/inventions { Part }
 import ../rules/moves { Move, moves_for }
 import ../rules/plaque { Credit, credit_for }
-import ../rules/workshop { Refusal, Workshop, weeks_for_rival }
+import ../rules/workshop { Refusal, Workshop }
 
 pub type Outlook = blocked | loops | has_origin
 
@@ -94,23 +94,4 @@ fn why_clue_fails(shop: Workshop, rival: Rival, part: Part) -> Text {
   } else {
     "{rival.short_name} knows no {part.field.name}."
   }
-}
-
-// Who else could invent a part, which is worth knowing before borrowing it.
-pub fn leads(shop: Workshop, part: Part) -> List<Text> {
-  var found = Rival.all
-    .filter(rival => rival.field == part.field)
-    .map(rival => "{rival.short_name} needs {weeks_for_rival(part)} weeks to solve a clue to this.")
-  if part.note() is some(note) {
-    name = note.assistant.short_name
-    found.push(
-      if note.week <= shop.week {
-        "{name} has scribbled something like this, and could be credited."
-      } else {
-        "{name} will scribble this down in week {note.week}, unless you start on it sooner."
-      }
-    )
-  }
-
-  if found.is_empty() { ["Nobody else will think of this one."] } else { found }
 }

@@ -31,12 +31,3 @@ test "only a move that leaves too few weeks to finish is flagged" {
   expect offers_for(shop, :kettle).map(offer => offer.dooms_machine) == [false, true]
   expect offers_for(shop, :pump).map(offer => offer.dooms_machine) == [false, false]
 }
-
-test "a note becomes a lead in the week that it's written" {
-  expect leads(game_after(:breakfast, [(:discover, :coil)]), :kettle) == [
-    "Lacroix needs 10 weeks to solve a clue to this.",
-    "Wilf will scribble this down in week 8, unless you start on it sooner.",
-  ]
-  expect leads(game_after(:breakfast, [(:discover, :clock), (:discover, :crane)]), :kettle)[1]
-    == "Wilf has scribbled something like this, and could be credited."
-}

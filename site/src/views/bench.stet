@@ -4,7 +4,8 @@ import ../rules/moves { Move }
 import ../rules/plaque { Line, credit_for }
 import ../session
 import ../story/inscriptions { inscription }
-import ../story/offers { Offer, leads, offers_for }
+import ../story/leads { leads }
+import ../story/offers { Offer, offers_for }
 import ./goals { Goals }
 import ./method_icon { MethodIcon }
 
@@ -12,7 +13,7 @@ pub view Bench() {
   live part = session.selected
   live credit = credit_for(session.shop, @part)
   live situation: Text = match @credit {
-    :unbuilt => leads(session.shop, @part).join(" ")
+    :unbuilt => leads(session.shop, @part)
     :paradox => "It works, but nobody invented it. Give it an origin."
     :origin(_) => inscription(session.shop, Line { part: @part, credit: @credit }, session.inventor)
   }
