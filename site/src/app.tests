@@ -1,5 +1,5 @@
 import test_tabs { becomes_true, css, open_tab }
-import ./driver { choose, open_workshop, pick, standings, win }
+import ./driver { begin, choose, open_workshop, pick, standings, win }
 
 with test_tabs
 
@@ -64,4 +64,36 @@ test "on a phone, nothing sticks out and each new visitor is brought into view" 
   expect not tab.overflows_horizontally(css("html"))
   tab.click("All inventions")
   expect not tab.overflows_horizontally(css("html"))
+}
+
+test "pressing Enter again doesn't spend weeks on the next part" {
+  tab = open_workshop()
+  tab.focus(css(".offer.outlook-has_origin"))
+  tab.press("enter")
+  tab.press("enter")
+  expect tab.is_visible("8 weeks left")
+}
+
+test "starting over spares an invention that another tab opened during the question" {
+  first = open_workshop()
+  choose(first, "Toasting coil", "Use the hint")
+  first.click("Start over")
+  second = open_tab("/")
+  second.click("All inventions")
+  begin(second, "The Cloud Bicycle")
+  choose(second, "Lifting gas", "Use the hint")
+  first.click("Start again")
+  expect second.is_visible("19 weeks left")
+}
+
+test "a save that can't be read gives a new game" {
+  tab = open_workshop()
+  tab.store(:local, "career", `{"current": "perpetual_motion"}`)
+  tab.reload()
+  expect tab.texts(css("h1")) == ["Admirers From Next Century"]
+}
+
+test "random play never breaks the page" {
+  set_time_limit(120s)
+  open_workshop().run_random_steps(120)
 }

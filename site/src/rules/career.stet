@@ -42,7 +42,12 @@ pub fn Career.play(edit self, invention: Invention, move: Move) {
 // Takes back the unveiling if there has been one, and otherwise the last move.
 pub fn Career.undo(edit self, invention: Invention) {
   edit attempt = @attempts.get_or_insert(invention, Attempt {})
-  if attempt.is_unveiled { attempt.is_unveiled = false } else { _ = attempt.moves.pop() }
+  if attempt.is_unveiled {
+    attempt.is_unveiled = false
+  } else {
+    attempt.moves = attempt.workshop(invention).diary.map(entry => entry.move)
+    _ = attempt.moves.pop()
+  }
 }
 
 pub fn Career.unveil(edit self, invention: Invention) {

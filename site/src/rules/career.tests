@@ -38,3 +38,10 @@ test "play goes on from the last good move of a damaged save" {
   career.play(:breakfast, borrow(:kettle))
   expect career.attempt(:breakfast).moves == [borrow(:coil), borrow(:kettle)]
 }
+
+test "undo takes back the last good move of a damaged save" {
+  var career = Career {}
+  career.attempts[:breakfast] = Attempt { moves: [borrow(:coil), borrow(:hull)] }
+  career.undo(:breakfast)
+  expect career.attempt(:breakfast).moves == []
+}

@@ -9,7 +9,7 @@ import ../rules/workshop { Refusal, Workshop }
 pub type Outlook = blocked | loops | has_origin
 
 pub data Offer {
-  key label: Text,
+  label: Text,
   move: Move,
   outlook: Outlook,
   forecast: Text,

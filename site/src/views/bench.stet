@@ -24,7 +24,10 @@ pub view Bench() {
       <span class="eyebrow">{@part.field.name}</span>
     </header>
     <p class="situation">{@situation}</p>
-    for offer in offers_for(session.shop, @part) { <OfferButton offer={offer}/> }
+    // Every move replaces the buttons, so that a repeated press can't land on a different offer.
+    for offer in offers_for(session.shop, @part) key (session.shop.week, offer.label) {
+      <OfferButton offer={offer}/>
+    }
     if session.shop.allowed_moves().is_empty() {
       <div class="last-call">
         <p>"There’s nothing more that you can do here."</p>
@@ -36,11 +39,10 @@ pub view Bench() {
 }
 
 view OfferButton(offer: Offer) {
-  // The offers change under the pointer, so the second half of a double click mustn't count.
   <button
     class="offer plain outlook-{offer.outlook.name}"
     disabled={offer.outlook == :blocked}
-    on.click={if event.click_count < 2 { play(offer.move) }}
+    on.click={play(offer.move)}
   >
     <span class="method"><MethodIcon method={offer.move.method}/></span>
     <b>{offer.label}</b>
