@@ -1,4 +1,5 @@
 import ./helpers { game_after, workshop_after }
+import ./moves { Method }
 
 test "the first visitor comes from the player's own golden age, with the hardest secret" {
   expect visitor_to(game_after(:breakfast, []))
@@ -42,4 +43,31 @@ test "the future decides which secret is spilled" {
   expect visitor_to(game_after(:bicycle, [(:borrow, :gas), (:experiment, :gas)])).hint == :gearbox
   expect visitor_to(game_after(:bicycle, [(:borrow, :gas), (:mail(:lacroix), :gas)])).hint
     == :varnish
+}
+
+fn bicycle_ending(steps: [(Method, Part)]) -> Era {
+  var shop = game_after(:bicycle, steps)
+  shop.wait_for_exhibition()
+  implied_era(shop)
+}
+
+test "each rival and assistant has an ending that can be reached" {
+  expect bicycle_ending([
+    (:borrow, :gas), (:borrow, :dynamo), (:mail(:voss), :dynamo), (:adapt, :lamp),
+    (:discover, :varnish), (:borrow, :gearbox), (:credit(:hattie), :gearbox),
+    (:discover, :propeller),
+  ]) == :empire
+  expect bicycle_ending([
+    (:borrow, :gas), (:mail(:lacroix), :gas), (:adapt, :varnish), (:discover, :dynamo),
+    (:adapt, :lamp), (:borrow, :gearbox), (:credit(:hattie), :gearbox), (:borrow, :propeller),
+  ]) == :republic
+  expect bicycle_ending([
+    (:borrow, :gas), (:mail(:lacroix), :gas), (:discover, :varnish), (:borrow, :gearbox),
+    (:credit(:hattie), :gearbox), (:adapt, :propeller), (:borrow, :dynamo), (:discover, :lamp),
+  ]) == :guild
+  expect bicycle_ending([
+    (:discover, :lamp), (:borrow, :dynamo), (:mail(:voss), :dynamo), (:discover, :propeller),
+    (:borrow, :gearbox), (:credit(:hattie), :gearbox), (:borrow, :gas), (:credit(:wilf), :gas),
+    (:adapt, :varnish),
+  ]) == :siesta
 }

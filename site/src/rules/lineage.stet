@@ -41,6 +41,10 @@ pub spec fn Lineage.has_no_origin(self, idea: Idea) -> Bool {
   every discovery in @discoveries { not @reaches(idea, discovery) }
 }
 
+spec fn Lineage.is_secondhand(self, idea: Idea) -> Bool {
+  every discovery in @discoveries { discovery.idea() != idea }
+}
+
 pub fn Lineage.is_paradoxical(self, idea: Idea) -> Bool {
   claim result == @has_no_origin(idea)
 
@@ -54,6 +58,10 @@ pub fn Lineage.origin(self, idea: Idea) -> Origin? {
     @discoveries.has(found.discovery) and @is_chain(found.chain, idea, found.discovery.idea())
   }
 
+  claim if result is some(found) {
+    every i in 0..found.chain.size - 1 { @is_secondhand(found.chain[i]) }
+  }
+
   claim if result is none { @has_no_origin(idea) }
   claim terminates
 
@@ -63,6 +71,10 @@ pub fn Lineage.origin(self, idea: Idea) -> Origin? {
   loop {
     invariant chains.has(idea)
     invariant every reached, path in chains { @is_chain(path, idea, reached) }
+    invariant every _, path in chains {
+      every step in path { @is_secondhand(step) }
+    }
+
     invariant every made in @discoveries { not chains.has(made.idea()) }
     invariant every waiting in unfollowed { @links.has(waiting) }
     invariant every known in @links { unfollowed.has(known) or chains.has(known.source) }

@@ -93,6 +93,16 @@ fn is_same_trick(a: Move, b: Move) -> Bool {
 
 // The honest discovery that a move would make or bring to light.
 pub fn Workshop.discovery_from(self, move: Move) -> Discovery? {
+  // An assistant's discovery was made before they could have seen the part on the machine.
+  claim if move.method is :credit(_) and result is some(found) {
+    @building(move.part) is some(built) and found.week <= built.start
+  }
+
+  // A rival's is made after the clue is sent, and no later than the Exhibition.
+  claim if move.method is :mail(_) and result is some(found) {
+    @week < found.week <= @invention.deadline
+  }
+
   match move.method {
     :discover | :experiment => Discovery {
       person: :player,
