@@ -120,6 +120,49 @@ pub fn regret(visitor: Visitor) -> Text {
   ])
 }
 
+// What a visitor talks about when there are no secrets left to spill.
+pub fn gossip(visitor: Visitor) -> Text { in_turn(visitor, news(visitor.era)) }
+
+fn news(era: Era) -> List<Text> {
+  match era {
+    :golden => [
+      "Your laundry list has just opened as a musical. The second act is all socks.",
+      "They’re carving you into the moon. We’ve had the nose since March.",
+      "There are four museums that own your only hat.",
+    ]
+    :tuesday => [
+      "The Patent Office has sued itself for copying, and both sides expect to win.",
+      "My train home leaves when it gets in, so I mustn’t be early.",
+      "We dug up the time capsule. It had the spade in it.",
+    ]
+    :empire => [
+      "The Baron’s mustache is now a province. It has two seats in the Senate.",
+      "Sheep have been banned, on account of the static.",
+      "A man in Leipzig was caught with a candle. We do not speak of him.",
+    ]
+    :republic => [
+      "The Channel has been carbonated. Crossings are quicker, but they tickle.",
+      "Parliament was dissolved last week. They hope to get it back by evaporation.",
+      "Nobody is wearing oxygen this season.",
+    ]
+    :guild => [
+      "We’ve fixed the tower at Pisa. It took one shim.",
+      "The last squeaky door in the world has been made a national monument.",
+      "The weekend is up to five days, and talks are going well.",
+    ]
+    :siesta => [
+      "Someone nearly went to the moon in 1969, but it looked like rain.",
+      "The 1924 marathon is coming along nicely.",
+      "There was going to be a war, but both sides overslept.",
+    ]
+    :footnote => [
+      "You came up in a pub quiz once. They had to cancel the question.",
+      "This workshop is a car park now. Level two, I think.",
+      "They say that you could have finished, if only you’d taken a few things back.",
+    ]
+  }
+}
+
 // What has to be true of the plaque for an era to come about.
 pub table cause(era: Era) -> Str {
   :tuesday  => "Loops have taken over."

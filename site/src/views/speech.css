@@ -4,7 +4,7 @@
 .speech::before {
   content: "";
   position: absolute;
-  top: 140px;
+  top: calc(100% - min(14vw, 200px));
   right: calc(100% - 1px);
   width: 44px;
   height: 34px;
@@ -27,7 +27,7 @@ blockquote {
   font-style: italic;
 }
 
-.slip {
+.slip, .gossip {
   display: grid;
   justify-content: start;
   gap: 4px;
@@ -44,6 +44,9 @@ blockquote {
 
 .slip:hover { border-color: var(--ink) }
 .eyebrow { display: flex; align-items: center; gap: 6px; color: #0b5d5c }
+
+.gossip { border-color: #cdb98f; background: #fffaf0 }
+.gossip .eyebrow { color: var(--faded-ink) }
 
 @keyframes speak { from { opacity: 0 } }
 

@@ -26,7 +26,7 @@ pub view Speech() {
       } else {
         <blockquote>{dedication(@visitor.era, session.inventor)}</blockquote>
       }
-      if @visitor.hint is some(part) { <Slip part={part}/> }
+      if @visitor.hint is some(part) { <Slip part={part}/> } else { <Gossip/> }
     </div>
   </section>
 }
@@ -46,4 +46,11 @@ view Slip(part: Part) {
     </span>
     <span class="eyebrow"><Icon name={icons.ear}/>"New hint: {part.title}"</span>
   </button>
+}
+
+view Gossip() {
+  <p class="gossip">
+    <span>"“{voices.gossip(session.visitor)}”"</span>
+    <span class="eyebrow"><Icon name={icons.newspaper}/>"News from 1999"</span>
+  </p>
 }

@@ -30,3 +30,15 @@ test "clicking a slip of the tongue puts its part on the bench" {
   tab.click(css(".slip"))
   expect tab.texts(css(".bench h2")) == ["Fireless kettle"]
 }
+
+test "once every secret is out, visitors bring news of their own future" {
+  tab = open_workshop()
+  for part in [
+    "Toasting coil", "Fireless kettle", "Marmalade pump", "Cockerel clock", "Egg crane",
+  ] {
+    expect tab.count(css(".slip")) == 1
+    choose(tab, part, "Use the hint")
+  }
+
+  expect tab.count(css(".slip")) == 0 and tab.has_text(css(".gossip"), "time capsule")
+}
