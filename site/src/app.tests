@@ -97,3 +97,14 @@ test "random play never breaks the page" {
   set_time_limit(120s)
   open_workshop().run_random_steps(120)
 }
+
+test "the bench says when a loop is past repair" {
+  tab = open_workshop()
+  choose(tab, "Toasting coil", "Use the hint")
+  choose(tab, "Fireless kettle", "Work it out honestly")
+  choose(tab, "Marmalade pump", "Work it out honestly")
+  choose(tab, "Toasting coil", "Credit Wilf")
+  expect tab.has_text(css(".situation"), "Give it an origin.")
+  choose(tab, "Toasting coil", "Mail Voss a clue")
+  expect tab.has_text(css(".situation"), "only Undo can help")
+}

@@ -12,8 +12,11 @@ import ./method_icon { MethodIcon }
 pub view Bench() {
   live part = session.selected
   live credit = credit_for(session.shop, @part)
+  live choices = offers_for(session.shop, @part)
+  live is_stuck = @choices.all(offer => offer.outlook == :blocked)
   live situation: Text = match @credit {
     :unbuilt => leads(session.shop, @part)
+    :paradox if @is_stuck => "Nobody invented it, and only Undo can help now."
     :paradox => "It works, but nobody invented it. Give it an origin."
     :origin(_) => inscription(session.shop, Line { part: @part, credit: @credit }, session.inventor)
   }
@@ -25,7 +28,7 @@ pub view Bench() {
     </header>
     <p class="situation">{@situation}</p>
     // Every move replaces the buttons, so that a repeated press can't land on a different offer.
-    for offer in offers_for(session.shop, @part) key (session.shop.week, offer.label) {
+    for offer in @choices key (session.shop.week, offer.label) {
       <OfferButton offer={offer}/>
     }
     if session.shop.allowed_moves().is_empty() {

@@ -52,12 +52,14 @@ view Bands() {
   }
 }
 
+// Clicking a column is a shortcut for its tab, which the keyboard can reach.
 view Column(line: Line) {
   live center = chart.column_center(session.shop, line.part)
   live width = chart.column_width(session.shop)
 
   <g
     class="column"
+    role="presentation"
     class.selected={line.part == session.selected}
     on.click={session.select(line.part)}
   >

@@ -32,6 +32,7 @@ view Shelves() {
     if part == session.visitor.hint { continue }
     <g
       class="shelved"
+      role="presentation"
       transform="translate({40 + i % 4 * 48} {72 + i / 4 * 64})"
       on.click={session.select(part)}
     >
