@@ -62,7 +62,7 @@ pub fn Lineage.origin(self, idea: Idea) -> Origin? {
     every i in 0..found.chain.size - 1 { @is_secondhand(found.chain[i]) }
   }
 
-  claim if result is none { @has_no_origin(idea) }
+  claim if result is none { @is_secondhand(idea) and @has_no_origin(idea) }
   claim terminates
 
   if @discovery_of(idea) is some(discovery) { return Origin { chain: [idea], discovery } }
