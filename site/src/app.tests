@@ -7,6 +7,7 @@ test "a hint costs a week and leaves a paradox, which a clue repairs" {
   tab = open_workshop()
   expect standings(tab) == ["Not built", "Not built", "Hint ready", "Not built", "Not built"]
   expect tab.texts(css(".offer .cost")) == ["1 week", "7 weeks"]
+  expect tab.is_visible("Saves 6 weeks, but nobody will have invented it.")
 
   choose(tab, "Toasting coil", "Use the hint")
   expect standings(tab) == ["Not built", "Not built", "Paradox", "Hint ready", "Not built"]
@@ -61,6 +62,7 @@ test "on a phone, nothing sticks out and each new visitor is brought into view" 
 
   tab.click("Undo")
   win(tab)
+  expect becomes_true(2s, () => tab.bounding_box(css("h1")).y >= 0.0)
   expect not tab.overflows_horizontally(css("html"))
   tab.click("All inventions")
   expect not tab.overflows_horizontally(css("html"))

@@ -17,6 +17,8 @@ test "a borrowed idea is drawn as a loop that touches no ground" {
 
   // The third column is centered at 490, and is 196 wide.
   expect tab.attribute(arrow("looped", "Visitor", "You"), "d") == "M431 84 Q398 184 443 280"
+  head = css(".arrow[data-link^='Visitor'] .head")
+  expect tab.attribute(head, "transform")?.starts_with("translate(417 183) rotate(86.") == true
   expect tab.attribute(css(".holder", text: "You"), "transform") == "translate(443 280)"
 }
 

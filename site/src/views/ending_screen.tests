@@ -56,3 +56,17 @@ test "starting over asks first" {
   tab.click("Start again")
   expect tab.is_visible("15 weeks left")
 }
+
+test "a machine made of nothing but hints earns one medal" {
+  tab = open_workshop()
+  for part in [
+    "Toasting coil", "Fireless kettle", "Marmalade pump", "Cockerel clock", "Egg crane",
+  ] {
+    choose(tab, part, "Use the hint")
+  }
+
+  tab.click("Go to the Exhibition")
+  tab.click("Unveil it")
+  expect tab.texts(css("h1")) == ["The Perpetual Tuesday"]
+  expect tab.count(css(".admitted")) == 5 and tab.count(css(".medal.earned")) == 1
+}

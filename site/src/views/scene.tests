@@ -1,5 +1,6 @@
-import test_tabs { css }
-import ../driver { choose, open_workshop }
+import test_tabs { css, open_tab }
+import ../driver { begin, choose, open_workshop }
+import ../rules/inventions { Invention }
 
 with test_tabs
 
@@ -22,4 +23,16 @@ test "a visitor has a double for each paradox, and a rosette for each originator
   choose(tab, "Toasting coil", "Mail Voss a clue")
   choose(tab, "Fireless kettle", "Experiment")
   expect tab.count(css(".echo")) == 0 and tab.count(css(".scene .era-empire .rosette")) == 2
+}
+
+test "every part of every machine has a drawing" {
+  tab = open_tab("/")
+  for invention in Invention.all {
+    begin(tab, invention.title)
+    for part in invention.parts() {
+      expect tab.count(css(".chalked[data-part={part.name}]")) == 1
+    }
+
+    tab.click("All inventions")
+  }
 }
