@@ -125,9 +125,16 @@ pub spec fn Lineage.includes(self, earlier: Lineage) -> Bool {
     and (every discovery in earlier.discoveries { @discoveries.has(discovery) })
 }
 
+pub spec fn is_step_of(chain: [Idea], link: Link) -> Bool {
+  any i in 1..chain.size { link == Link { idea: chain[i - 1], source: chain[i] } }
+}
+
 // Records that each idea in the chain came from the next.
 pub fn Lineage.add_chain(edit self, chain: [Idea]) {
   claim @includes(old self) and @discoveries == old @discoveries
+  claim every link: Link {
+    @links.has(link) == ((old @links).has(link) or is_step_of(chain, link))
+  }
 
   for i in 1..chain.size { @links.push(Link { idea: chain[i - 1], source: chain[i] }) }
 }

@@ -1,5 +1,6 @@
 // The state of the work in 1899, and what each move does to it.
 import ./cast { Assistant, Person, Rival }
+import ./history { has_true_links }
 import ./inventions { Invention, Part }
 import ./lineage { Discovery, Idea, Lineage, held_by }
 import ./moves { Move, moves_for }
@@ -29,6 +30,7 @@ pub type Workshop {
   pub readonly lineage: Lineage = Lineage {},
 }
   claim 0 <= @week <= @invention.deadline
+  claim has_true_links(@diary, @lineage)
 
 pub fn Workshop.new(invention: Invention) -> Workshop { Workshop { invention } }
 
@@ -142,6 +144,8 @@ pub fn Workshop.week_solved(self, rival: Rival, part: Part) -> Int {
 
 pub fn Workshop.make(edit self, move: Move) {
   claim if fails { identical(self, old self) } else { @week == old @week + move.weeks() }
+  claim if succeeds { @diary == old @diary + [Entry { move, start: old @week }] }
+  claim @invention == old @invention and @hints == old @hints
 
   // Nothing that has happened is ever erased.
   claim @lineage.includes(old @lineage)
