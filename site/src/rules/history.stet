@@ -1,9 +1,11 @@
 // What a diary of moves says really happened. These words are only for claims, and are written
 // apart from the code that they check.
 import ./inventions { Part }
-import ./lineage { Lineage, Link }
+import ./lineage { Discovery, Idea, Lineage, Link, held_by }
 import ./moves { Method, Move }
 import ./workshop { Entry }
+
+part proofs/history
 
 pub spec fn was_made(diary: [Entry], method: Method, part: Part) -> Bool {
   any entry in diary { entry.move == Move { part, method } }
@@ -29,4 +31,51 @@ pub spec fn is_true_link(diary: [Entry], link: Link) -> Bool {
 // No link is missing, and none is made up.
 pub spec fn has_true_links(diary: [Entry], lineage: Lineage) -> Bool {
   every link: Link { lineage.links.has(link) == is_true_link(diary, link) }
+}
+
+pub spec fn was_built(diary: [Entry], part: Part) -> Bool {
+  was_made(diary, :discover, part)
+    or was_made(diary, :adapt, part)
+    or was_made(diary, :borrow, part)
+}
+
+// No part was both borrowed and adapted, and only a borrowed one had a credit or a clue.
+pub spec fn is_orderly(diary: [Entry]) -> Bool {
+  every entry in diary {
+    match entry.move.method {
+      :adapt => not was_made(diary, :borrow, entry.move.part)
+      :credit(_) | :mail(_) => was_made(diary, :borrow, entry.move.part)
+      :discover | :borrow | :experiment => true
+    }
+  }
+}
+
+spec fn is_accounted_for(diary: [Entry], discovery: Discovery) -> Bool {
+  part = discovery.part
+  was_built(diary, part) and match discovery.person {
+    :player => was_made(diary, :discover, part) or was_made(diary, :experiment, part)
+    :assistant(who) => was_made(diary, :credit(who), part)
+    :rival(who) => was_made(diary, :mail(who), part)
+  }
+}
+
+// Each discovery came from a move that involved its discoverer, and no part has two.
+pub spec fn has_true_discoveries(diary: [Entry], lineage: Lineage) -> Bool {
+  every discovery in lineage.discoveries {
+    is_accounted_for(diary, discovery) and own_discovery(lineage, discovery.part) == discovery
+  }
+}
+
+pub spec fn own_discovery(lineage: Lineage, part: Part) -> Discovery? {
+  lineage.discoveries.first_where(discovery => discovery.part == part)
+}
+
+// A part belongs to its own discoverer. If it has none and was adapted, it belongs to whoever
+// its parent does.
+pub spec fn originator(diary: [Entry], lineage: Lineage, part: Part) -> Discovery? {
+  decreases Int(part)
+
+  if own_discovery(lineage, part) is some(discovery) { return discovery }
+  if not was_made(diary, :adapt, part) { return none }
+  originator(diary, lineage, try part.parent())
 }

@@ -41,7 +41,7 @@ pub spec fn Lineage.has_no_origin(self, idea: Idea) -> Bool {
   every discovery in @discoveries { not @reaches(idea, discovery) }
 }
 
-spec fn Lineage.is_secondhand(self, idea: Idea) -> Bool {
+pub spec fn Lineage.is_secondhand(self, idea: Idea) -> Bool {
   every discovery in @discoveries { discovery.idea() != idea }
 }
 

@@ -1,5 +1,6 @@
 // What the museum will say about the machine, if nothing else is done.
 import ./cast { Person }
+import ./history { originator, was_built }
 import ./inventions { Part }
 import ./lineage { Discovery, held_by }
 import ./workshop { Workshop }
@@ -19,9 +20,18 @@ spec fn is_truthful(shop: Workshop, part: Part, credit: Credit) -> Bool {
   }
 }
 
+// The one thing that a part's line may say. It follows no links.
+pub spec fn rightful_credit(shop: Workshop, part: Part) -> Credit {
+  if not was_built(shop.diary, part) { return :unbuilt }
+  discovery = originator(shop.diary, shop.lineage, part) else return :paradox
+  :origin(discovery)
+}
+
 pub fn credit_for(shop: Workshop, part: Part) -> Credit {
   claim is_truthful(shop, part, result)
+  claim result == rightful_credit(shop, part)
 
+  proof history.origin_is_originator(shop.diary, shop.lineage, part)
   if not shop.is_built(part) { return :unbuilt }
   origin = shop.lineage.origin(held_by(:player, part)) else return :paradox
   :origin(origin.discovery)
@@ -30,6 +40,7 @@ pub fn credit_for(shop: Workshop, part: Part) -> Credit {
 pub fn Plaque.new(shop: Workshop) -> Plaque {
   claim result.lines.map(line => line.part) == shop.invention.parts()
   claim every line in result.lines { is_truthful(shop, line.part, line.credit) }
+  claim every line in result.lines { line.credit == rightful_credit(shop, line.part) }
 
   Plaque {
     lines: shop.invention.parts().map(part => Line { part, credit: credit_for(shop, part) }),

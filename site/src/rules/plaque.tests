@@ -11,6 +11,14 @@ test "an adapted part is credited to whoever discovered what it grew from" {
     == [by_lacroix, by_lacroix, :unbuilt, :unbuilt, :unbuilt, :paradox]
 }
 
+test "an adapted part that was experimented on keeps its own discovery" {
+  shop = workshop_after(:breakfast, [
+    (:borrow, :clock), (:adapt, :crane), (:experiment, :crane), (:experiment, :clock),
+  ])
+  expect credit_for(shop, :crane) == :origin(Discovery { person: :player, part: :crane, week: 5 })
+  expect credit_for(shop, :clock) == :origin(Discovery { person: :player, part: :clock, week: 7 })
+}
+
 test "medals are earned in order" {
   var shop = workshop_after(:breakfast, [
     (:borrow, :coil), (:mail(:voss), :coil), (:borrow, :kettle), (:mail(:lacroix), :kettle),

@@ -1,6 +1,6 @@
 // The state of the work in 1899, and what each move does to it.
 import ./cast { Assistant, Person, Rival }
-import ./history { has_true_links }
+import ./history { has_true_discoveries, has_true_links, is_orderly }
 import ./inventions { Invention, Part }
 import ./lineage { Discovery, Idea, Lineage, held_by }
 import ./moves { Move, moves_for }
@@ -31,6 +31,8 @@ pub type Workshop {
 }
   claim 0 <= @week <= @invention.deadline
   claim has_true_links(@diary, @lineage)
+  claim is_orderly(@diary)
+  claim has_true_discoveries(@diary, @lineage)
 
 pub fn Workshop.new(invention: Invention) -> Workshop { Workshop { invention } }
 
@@ -159,6 +161,7 @@ pub fn Workshop.make(edit self, move: Move) {
   }
 
   if @refusal(move) is some(reason) { fail reason }
+  proof history.origin_is_originator(@diary, @lineage, move.part)
   if @discovery_from(move) is some(discovery) { @lineage.discoveries.push(discovery) }
   @lineage.add_chain(chain_made_by(move))
   @diary.push(Entry { move, start: @week })
