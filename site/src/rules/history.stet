@@ -3,7 +3,7 @@
 import ./inventions { Part }
 import ./lineage { Discovery, Idea, Lineage, Link, held_by }
 import ./moves { Method, Move }
-import ./workshop { Entry }
+import ./workshop { Entry, Workshop }
 
 part proofs/history
 
@@ -39,13 +39,13 @@ pub spec fn was_built(diary: [Entry], part: Part) -> Bool {
     or was_made(diary, :borrow, part)
 }
 
-// No part was both borrowed and adapted, and only a borrowed one had a credit or a clue.
+// A borrowed part was built in no other way, and no other part had a credit or a clue.
 pub spec fn is_orderly(diary: [Entry]) -> Bool {
   every entry in diary {
     match entry.move.method {
-      :adapt => not was_made(diary, :borrow, entry.move.part)
+      :discover | :adapt => not was_made(diary, :borrow, entry.move.part)
       :credit(_) | :mail(_) => was_made(diary, :borrow, entry.move.part)
-      :discover | :borrow | :experiment => true
+      :borrow | :experiment => true
     }
   }
 }
@@ -78,4 +78,13 @@ pub spec fn originator(diary: [Entry], lineage: Lineage, part: Part) -> Discover
   if own_discovery(lineage, part) is some(discovery) { return discovery }
   if not was_made(diary, :adapt, part) { return none }
   originator(diary, lineage, try part.parent())
+}
+
+// The part is the ancestor itself, or was adapted from it in any number of steps.
+pub spec fn grew_from(diary: [Entry], part: Part, ancestor: Part) -> Bool {
+  decreases Int(part)
+
+  if part == ancestor { return true }
+  parent = part.parent() else return false
+  was_made(diary, :adapt, part) and grew_from(diary, parent, ancestor)
 }

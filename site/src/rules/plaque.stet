@@ -1,6 +1,6 @@
 // What the museum will say about the machine, if nothing else is done.
 import ./cast { Person }
-import ./history { originator, was_built }
+import ./history { was_built }
 import ./inventions { Part }
 import ./lineage { Discovery, held_by }
 import ./workshop { Workshop }
@@ -23,7 +23,7 @@ spec fn is_truthful(shop: Workshop, part: Part, credit: Credit) -> Bool {
 // The one thing that a part's line may say. It follows no links.
 pub spec fn rightful_credit(shop: Workshop, part: Part) -> Credit {
   if not was_built(shop.diary, part) { return :unbuilt }
-  discovery = originator(shop.diary, shop.lineage, part) else return :paradox
+  discovery = shop.originator(part) else return :paradox
   :origin(discovery)
 }
 

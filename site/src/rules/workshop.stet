@@ -1,6 +1,6 @@
 // The state of the work in 1899, and what each move does to it.
 import ./cast { Assistant, Person, Rival }
-import ./history { has_true_discoveries, has_true_links, is_orderly }
+import ./history { has_true_discoveries, has_true_links, is_orderly, was_built, was_made }
 import ./inventions { Invention, Part }
 import ./lineage { Discovery, Idea, Lineage, held_by }
 import ./moves { Move, moves_for }
@@ -40,6 +40,10 @@ pub fn Workshop.weeks_left(self) -> Int { @invention.deadline - @week }
 
 // The move that built a part, if one has.
 pub fn Workshop.building(self, part: Part) -> Entry? {
+  claim (result is not none) == was_built(@diary, part)
+  claim (result?.move.method == :borrow) == was_made(@diary, :borrow, part)
+  claim if result is some(built) { @diary.has(built) and built.move.part == part }
+
   @diary.first_where(entry => entry.move.part == part and entry.move.method.builds())
 }
 
@@ -54,16 +58,51 @@ pub fn Workshop.helpers(self, part: Part) -> List<Person> {
   @diary.filter(entry => entry.move.part == part).filter_map(entry => entry.move.method.helper())
 }
 
-pub fn Workshop.wait_for_exhibition(edit self) { @week = @invention.deadline }
+pub fn Workshop.wait_for_exhibition(edit self) {
+  // The final plaque is the one that the last move left.
+  claim identical(self, Workshop { ..old self, week: @invention.deadline })
 
-pub fn Workshop.overhear(edit self, part: Part) { @hints.push(part) }
+  @week = @invention.deadline
+}
+
+pub fn Workshop.overhear(edit self, part: Part) {
+  claim @hints == old @hints + [part]
+  claim identical(self, Workshop { ..old self, hints: @hints })
+
+  @hints.push(part)
+}
 
 pub fn Workshop.allowed_moves(self) -> List<Move> {
   @invention.parts().flat_map(moves_for).filter(move => @refusal(move) is none)
 }
 
+pub spec fn Workshop.originator(self, part: Part) -> Discovery? {
+  history.originator(@diary, @lineage, part)
+}
+
+pub spec fn Workshop.allows(self, move: Move) -> Bool {
+  part = move.part
+  is_new = not was_built(@diary, part)
+  is_loop = not is_new and @originator(part) is none
+  is_borrowed_loop = is_loop and was_made(@diary, :borrow, part)
+  makes_sense = match move.method {
+    :discover => is_new
+    :borrow => is_new and @hints.has(part)
+    :adapt => is_new and part.parent() is some(parent) and was_built(@diary, parent)
+    :experiment => is_loop
+    :credit(_) =>
+      is_borrowed_loop and (every who: Assistant { not was_made(@diary, :credit(who), part) })
+    :mail(_) => is_borrowed_loop and (every who: Rival { not was_made(@diary, :mail(who), part) })
+  }
+
+  makes_sense and @invention.parts().has(part) and @week + move.weeks() <= @invention.deadline
+}
+
 // Says why a move isn't allowed. A repair that's bound to fail is allowed.
 pub fn Workshop.refusal(self, move: Move) -> Refusal? {
+  claim (result is none) == @allows(move)
+
+  proof history.loop_has_no_originator(@diary, @lineage, move.part)
   if not @invention.parts().has(move.part) { return :not_in_machine }
   reason = if move.method.builds() { @refusal_to_build(move) } else { @refusal_to_repair(move) }
   if reason is none and move.weeks() > @weeks_left() { return :too_few_weeks }
@@ -97,6 +136,28 @@ fn is_same_trick(a: Move, b: Move) -> Bool {
 
 // The honest discovery that a move would make or bring to light.
 pub fn Workshop.discovery_from(self, move: Move) -> Discovery? {
+  // A discovery is of the move's own part, and belongs to whoever did the work.
+  claim if result is some(found) {
+    found.part == move.part and match move.method {
+      :discover | :experiment => found.person == :player and found.week == @week + move.weeks()
+      :credit(who) => found.person == :assistant(who) and found.week == move.part.note()?.week
+      :mail(who) => found.person == :rival(who) and found.week == @week_solved(who, move.part)
+      :adapt | :borrow => false
+    }
+  }
+
+  // A credit works exactly when that assistant's note came before the part was started.
+  claim if move.method is :credit(who) and @building(move.part) is some(built) {
+    (result is not none)
+      == (move.part.note() is some(note) and note.assistant == who and note.week <= built.start)
+  }
+
+  // A clue works exactly when it's in the rival's field, and they can solve it in time.
+  claim if move.method is :mail(who) {
+    (result is not none)
+      == (who.field == move.part.field and @week_solved(who, move.part) <= @invention.deadline)
+  }
+
   // An assistant's discovery was made before they could have seen the part on the machine.
   claim if move.method is :credit(_) and result is some(found) {
     @building(move.part) is some(built) and found.week <= built.start
@@ -139,15 +200,29 @@ pub fn weeks_for_rival(part: Part) -> Int { part.weeks + rival_delay }
 
 // When a rival would solve a clue that was mailed now. They work on one at a time.
 pub fn Workshop.week_solved(self, rival: Rival, part: Part) -> Int {
+  // They start as soon as they have both the letter and no earlier clue to finish.
+  spec start = result - part.weeks - rival_delay
+  spec solved = @lineage.discoveries.filter(found => found.person == :rival(rival))
+  claim start > @week and (every found in solved { found.week <= start })
+  claim start == @week + 1 or (any found in solved { found.week == start })
+
   mailed = @week + Move { part, method: :mail(rival) }.weeks()
   theirs = @lineage.discoveries.filter(discovery => discovery.person == :rival(rival))
   max(mailed, theirs.map(discovery => discovery.week).max() else 0) + weeks_for_rival(part)
 }
 
 pub fn Workshop.make(edit self, move: Move) {
+  claim succeeds == old @allows(move)
   claim if fails { identical(self, old self) } else { @week == old @week + move.weeks() }
   claim if succeeds { @diary == old @diary + [Entry { move, start: old @week }] }
   claim @invention == old @invention and @hints == old @hints
+
+  // A move records its own discovery, if it has one, and no other.
+  claim if succeeds and old @discovery_from(move) is some(found) {
+    @lineage.discoveries == old @lineage.discoveries + [found]
+  } else {
+    @lineage.discoveries == old @lineage.discoveries
+  }
 
   // Nothing that has happened is ever erased.
   claim @lineage.includes(old @lineage)
@@ -160,12 +235,31 @@ pub fn Workshop.make(edit self, move: Move) {
     not @lineage.is_paradoxical(held_by(:player, move.part))
   }
 
+  // Using a hint always leaves a loop, and a repair that discovers nothing doesn't mend it.
+  claim if succeeds and move.method != :adapt {
+    @lineage.has_no_origin(held_by(:player, move.part)) == (old @discovery_from(move) is none)
+  }
+
+  // Credit that has been given is never taken away, or passed to somebody else.
+  claim every part: Part {
+    if old @originator(part) is some(discovery) { @originator(part) == discovery }
+  }
+
+  // A move only changes the credit for its own part, and for those that grew from it.
+  claim every part: Part {
+    history.grew_from(@diary, part, move.part) or @originator(part) == old @originator(part)
+  }
+
   if @refusal(move) is some(reason) { fail reason }
-  proof history.origin_is_originator(@diary, @lineage, move.part)
+  proof history.loop_has_no_originator(@diary, @lineage, move.part)
   if @discovery_from(move) is some(discovery) { @lineage.discoveries.push(discovery) }
   @lineage.add_chain(chain_made_by(move))
   @diary.push(Entry { move, start: @week })
   @week += move.weeks()
+  proof history.one_more_move(old @diary, @diary, Entry { move, start: old @week })
+  proof history.credit_stays(old self, self, move.part)
+  prove if move.method != :adapt { @originator(move.part) == old @discovery_from(move) }
+  proof history.loop_has_no_originator(@diary, @lineage, move.part)
 }
 
 // The sources that a move adds, as a chain in which each idea comes from the next.
