@@ -41,6 +41,8 @@ pub fn Plaque.new(shop: Workshop) -> Plaque {
   claim result.lines.map(line => line.part) == shop.invention.parts()
   claim every line in result.lines { is_truthful(shop, line.part, line.credit) }
   claim every line in result.lines { line.credit == rightful_credit(shop, line.part) }
+  claim result.paradoxes() == parts_in_loops(shop) and result.unbuilt() == parts_missing(shop)
+  claim every person: Person { result.credited_to(person) == parts_owed_to(shop, person) }
 
   Plaque {
     lines: shop.invention.parts().map(part => Line { part, credit: credit_for(shop, part) }),
@@ -59,10 +61,28 @@ pub fn Plaque.paradoxes(self) -> Int { @lines.count(line => line.credit == :para
 
 pub fn Plaque.unbuilt(self) -> Int { @lines.count(line => line.credit == :unbuilt) }
 
+// How many of the machine's parts a person really originated.
+pub spec fn parts_owed_to(shop: Workshop, person: Person) -> Int {
+  shop.invention.parts()
+    .count(part => rightful_credit(shop, part) is :origin(found) and found.person == person)
+}
+
+pub spec fn parts_in_loops(shop: Workshop) -> Int {
+  shop.invention.parts().count(part => rightful_credit(shop, part) == :paradox)
+}
+
+pub spec fn parts_missing(shop: Workshop) -> Int {
+  shop.invention.parts().count(part => not was_built(shop.diary, part))
+}
+
 pub type Medals = Int where 0 <= it <= 3
 
 // One medal is for finishing, a second for leaving no loop, and a third for doing enough yourself.
 pub fn medals(shop: Workshop) -> Medals {
+  claim (result >= 1) == (parts_missing(shop) == 0)
+  claim (result >= 2) == (result >= 1 and parts_in_loops(shop) == 0)
+  claim (result == 3) == (result >= 2 and parts_owed_to(shop, :player) >= shop.invention.ambition)
+
   // A machine with a loop in it is never honored as if it had none.
   claim if result >= 2 {
     every part in shop.invention.parts() { not shop.lineage.has_no_origin(held_by(:player, part)) }

@@ -50,6 +50,8 @@ pub fn Workshop.building(self, part: Part) -> Entry? {
 pub fn Workshop.is_built(self, part: Part) -> Bool { @building(part) is not none }
 
 pub fn Workshop.unbuilt(self) -> List<Part> {
+  claim result == @invention.parts().filter(part => not was_built(@diary, part))
+
   @invention.parts().filter(part => not @is_built(part))
 }
 
