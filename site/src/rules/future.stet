@@ -87,8 +87,8 @@ pub fn implied_era(shop: Workshop) -> Era {
   Era.all.min_by(era => -era.pull(plaque)) else panic("there are eras")
 }
 
-pub spec fn is_news(shop: Workshop, part: Part) -> Bool {
-  shop.invention.parts().has(part) and not was_built(shop.diary, part) and not shop.hints.has(part)
+pub spec fn is_news(shop: Workshop, heard: [Part], part: Part) -> Bool {
+  shop.invention.parts().has(part) and not was_built(shop.diary, part) and not heard.has(part)
 }
 
 // The era's favorite field comes first, then the harder part, and then the one further left.
@@ -98,13 +98,20 @@ spec fn is_spilled_before(era: Era, part: Part, other: Part) -> Bool {
   part.weeks > other.weeks or (part.weeks == other.weeks and Int(part) < Int(other))
 }
 
+// The secret is news, and comes before all other news. So it's none only if there is no news.
+pub spec fn is_next_secret(shop: Workshop, era: Era, heard: [Part], secret: Part?) -> Bool {
+  if secret is some(part) and not is_news(shop, heard, part) { return false }
+  every other: Part {
+    if is_news(shop, heard, other) {
+      secret is some(part) and (part == other or is_spilled_before(era, part, other))
+    }
+  }
+}
+
 // The next secret to be spilled is the hardest one that's still news.
 pub fn next_hint(shop: Workshop) -> Part? {
-  claim if result is some(part) { is_news(shop, part) }
-  claim every other: Part {
-    if is_news(shop, other) {
-      result is some(part) and (part == other or is_spilled_before(implied_era(shop), part, other))
-    }
+  claim any era: Era {
+    is_implied(shop, era) and is_next_secret(shop, era, shop.hints, result)
   }
 
   favorite = implied_era(shop).favorite

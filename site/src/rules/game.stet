@@ -1,14 +1,43 @@
 // A game is only a list of moves. Everything else comes from playing them in order.
-import ./future { next_hint }
-import ./inventions { Invention }
+import ./future { Era, is_implied, is_news, is_next_secret, next_hint }
+import ./history { was_built }
+import ./inventions { Invention, Part }
 import ./moves { Move }
 import ./workshop { Workshop }
 
+// The latest visitor's hint is the one that their future would spill, after all that the earlier
+// visitors said.
+spec fn has_heard_visitor(shop: Workshop) -> Bool {
+  number = shop.diary.size
+  earlier = shop.hints[..min(number, shop.hints.size)]
+  shop.hints.size <= number + 1
+    and (any era: Era {
+      is_implied(shop, era) and is_next_secret(shop, era, earlier, shop.hints.get(number))
+    })
+}
+
 // Stops at a move that isn't allowed, which only a damaged save can hold.
 pub fn replay(invention: Invention, moves: [Move]) -> Workshop {
+  claim result.invention == invention and result.diary.size <= moves.size
+  claim every i, entry in result.diary { entry.move == moves[i] }
+  claim if moves.get(result.diary.size) is some(next) { not result.allows(next) }
+  claim has_heard_visitor(result)
+
+  // While a part is missing, the player is never left without a hint to use.
+  claim every missing in invention.parts() {
+    was_built(result.diary, missing)
+      or (any part in result.hints {
+        invention.parts().has(part) and not was_built(result.diary, part)
+      })
+  }
+
   var shop = Workshop(invention)
   admit_visitor(edit shop)
-  for move in moves {
+  for at, move in moves {
+    invariant shop.invention == invention and shop.diary.size == at
+    invariant every i, entry in shop.diary { entry.move == moves[i] }
+    invariant has_heard_visitor(shop)
+
     shop.make(move) catch _ { break }
     admit_visitor(edit shop)
   }
@@ -17,5 +46,12 @@ pub fn replay(invention: Invention, moves: [Move]) -> Workshop {
 }
 
 fn admit_visitor(edit shop: Workshop) {
+  // Each earlier visitor spilled one secret, until there were none left.
+  proved require shop.hints.size == shop.diary.size
+    or (shop.hints.size < shop.diary.size
+      and (every part: Part { not is_news(shop, shop.hints, part) }))
+  claim shop.invention == old shop.invention and shop.diary == old shop.diary
+  claim has_heard_visitor(shop)
+
   if next_hint(shop) is some(part) { shop.overhear(part) }
 }
