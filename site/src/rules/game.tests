@@ -1,6 +1,8 @@
-import ./future { visitor_to }
+import ./career { Attempt }
+import ./future { Era, visitor_to }
 import ./helpers { game_after }
-import ./plaque { credit_for, medals }
+import ./model { Model, random_game }
+import ./plaque { Plaque, credit_for, medals }
 
 test "no machine can be finished without a hint, even by adapting" (invention: Invention) {
   quickest = invention.parts()
@@ -59,4 +61,63 @@ test "in any game, there's always a hint to use, and using one leaves a loop" (
     if move.method == :borrow { expect credit_for(shop, move.part) == :paradox }
     if visitor_to(shop).hint is some(part) { expect not shop.is_built(part) }
   }
+}
+
+// Compares the two at each turn of a random game, and at its Exhibition. Returns those turns.
+fn compare_with_model(invention: Invention, seed: Int) -> List<Model> {
+  moves = random_game(invention, seed)
+  var model = Model(invention), turns = List<Model>()
+  for made in 0..=moves.size {
+    shop = replay(invention, moves[..made])
+    expect shop.allowed_moves() == model.choices()
+    expect_agreement(shop, model)
+    turns.push(model)
+    if moves.get(made) is some(move) { model.play(move) }
+  }
+
+  model.week = invention.deadline
+  expect_agreement(Attempt { moves, is_unveiled: true }.workshop(invention), model)
+  turns
+}
+
+fn expect_agreement(shop: Workshop, model: Model) {
+  expect shop.week == model.week and shop.hints == model.heard
+  expect Plaque(shop).lines == model.lines()
+  expect visitor_to(shop) == model.visitor()
+  expect medals(shop) == model.medals()
+}
+
+test "the moves, the plaque and the visitors agree with a plain model" (
+  invention: Invention,
+  seed: u32,
+) {
+  _ = compare_with_model(invention, seed)
+}
+
+test "they also agree over games that are known to reach the rare cases" {
+  set_time_limit(120s)
+  var turns = List<Model>()
+  for invention in Invention.all {
+    for seed in 0..2000 { turns.append(compare_with_model(invention, seed)) }
+  }
+
+  // Each future came about, and each founder won a tie with each later one.
+  for era in Era.all {
+    expect turns.any(turn => turn.era() == era)
+    founder = era.founder() else continue
+    for other in Era.all[Int(era) + 1..].filter_map(later => later.founder()) {
+      expect turns.any(turn => turn.era() == era and turn.share(founder) == turn.share(other))
+    }
+  }
+
+  for count in 0..=3 { expect turns.any(turn => turn.medals() == count) }
+
+  // A note was written in the last week that counts, and a clue was solved in the last week.
+  expect turns.any(turn => turn.credits.any((_, credit) => {
+    credit is :origin(found)
+      and found.person is :assistant(_)
+      and found.week == turn.started[found.part]
+  }))
+
+  expect turns.any(turn => turn.busy_until.any((_, week) => week == turn.invention.deadline))
 }

@@ -1,5 +1,6 @@
 import ./helpers { workshop_after }
 import ./inventions { Invention }
+import ./model { Model }
 import ./moves { Move }
 
 test "an adapted part is credited to whoever discovered what it grew from" {
@@ -35,29 +36,18 @@ test "medals are earned in order" {
   expect medals(shop) == 3
 }
 
-// A plain model, which follows no links: a part belongs to its own discoverer, and otherwise to
-// its parent's if it was adapted.
-fn plain_credit(shop: Workshop, part: Part) -> Credit {
-  built = shop.building(part) else return :unbuilt
-  own = shop.lineage.discoveries.filter(discovery => discovery.part == part)
-  if own.size > 1 { panic("a part was discovered twice") }
-  if own.first() is some(discovery) { return :origin(discovery) }
-  if built.move.method == :adapt and part.parent() is some(parent) {
-    return plain_credit(shop, parent)
-  }
-
-  :paradox
-}
-
+// Every hint is heard at the start, which allows orders of moves that visitors wouldn't.
 test "the plaque agrees with a plain model throughout any game" (
   invention: Invention,
   picks: [u8; 20],
 ) {
-  var shop = workshop_after(invention, [])
+  var shop = workshop_after(invention, []), model = Model { invention, heard: invention.parts() }
   for pick in picks {
     allowed = shop.allowed_moves()
     if allowed.is_empty() { break }
-    shop.make(allowed[Int(pick) % allowed.size])
-    for line in Plaque(shop).lines { expect line.credit == plain_credit(shop, line.part) }
+    move = allowed[Int(pick) % allowed.size]
+    shop.make(move)
+    model.play(move)
+    expect Plaque(shop).lines == model.lines()
   }
 }

@@ -1,0 +1,203 @@
+// The game as README.md tells it, with no links and no Workshop. All that it takes from the real
+// code is the list of parts and machines in inventions.stet, and the types of its answers.
+import random
+import ./cast { Field, Person, Rival }
+import ./future { Era, Visitor }
+import ./inventions { Invention, Part }
+import ./lineage { Discovery }
+import ./moves { Method, Move }
+import ./plaque { Credit, Line }
+
+const methods: List<Method> = [
+  :borrow, :adapt, :discover, :experiment, :credit(:hattie), :credit(:wilf), :mail(:voss),
+  :mail(:lacroix),
+]
+
+// These are in the order that wins a tie.
+const founders: List<(Person, Era)> = [
+  (:rival(:voss), :empire), (:rival(:lacroix), :republic), (:assistant(:hattie), :guild),
+  (:assistant(:wilf), :siesta), (:player, :golden),
+]
+
+pub data Model {
+  invention: Invention,
+  week: Int = 0,
+  moves: List<Move> = [],
+  heard: List<Part> = [],
+  latest_hint: Part? = none,
+  started: Map<Part, Int> = Map(),
+  credits: Map<Part, Credit> = Map(),
+  busy_until: Map<Rival, Int> = Map(),
+}
+
+pub fn Model.new(invention: Invention) -> Model {
+  var model = Model { invention }
+  model.hear_visitor()
+  model
+}
+
+pub fn Model.credit(self, part: Part) -> Credit { @credits.get(part) else :unbuilt }
+
+pub fn Model.lines(self) -> List<Line> {
+  @invention.parts().map(part => Line { part, credit: @credit(part) })
+}
+
+pub fn Model.did(self, method: Method, part: Part) -> Bool { @moves.has(Move { part, method }) }
+
+fn cost(move: Move) -> Int {
+  match move.method {
+    :discover => move.part.weeks
+    :experiment => move.part.weeks - 2
+    :adapt => 2
+    else => 1
+  }
+}
+
+pub fn Model.choices(self) -> List<Move> {
+  var choices = List<Move>()
+  for part in @invention.parts() {
+    (is_new, is_loop) = (@credit(part) == :unbuilt, @credit(part) == :paradox)
+    is_hearsay = is_loop and @did(:borrow, part)
+    for method in methods {
+      makes_sense = match method {
+        :discover => is_new
+        :borrow => is_new and @heard.has(part)
+        :adapt => is_new and part.parent() is some(parent) and @credit(parent) != :unbuilt
+        :experiment => is_loop
+        :credit(_) =>
+          is_hearsay and not @did(:credit(:hattie), part) and not @did(:credit(:wilf), part)
+        :mail(_) => is_hearsay and not @did(:mail(:voss), part) and not @did(:mail(:lacroix), part)
+      }
+
+      move = Move { part, method }
+      if makes_sense and @week + cost(move) <= @invention.deadline { choices.push(move) }
+    }
+  }
+
+  choices
+}
+
+pub fn Model.play(edit self, move: Move) {
+  part = move.part
+  if not @started.has(part) { @started[part] = @week }
+  @week += cost(move)
+  @moves.push(move)
+  match move.method {
+    :borrow => @credits[part] = :paradox
+    :adapt => @credits[part] = @credit(part.parent() else panic("it has no parent"))
+    :discover | :experiment => @settle(part, Discovery { person: :player, part, week: @week })
+    :credit(who) => if part.note() is some(note)
+        and note.assistant == who
+        and note.week <= @started[part] {
+      @settle(part, Discovery { person: :assistant(who), part, week: note.week })
+    }
+    :mail(who) => {
+      week = max(@week, @busy_until.get(who) else 0) + part.weeks + 4
+      is_expert = (who, part.field) is (:voss, :electricity) | (:lacroix, :chemistry)
+      if is_expert and week <= @invention.deadline {
+        @busy_until[who] = week
+        @settle(part, Discovery { person: :rival(who), part, week })
+      }
+    }
+  }
+
+  @hear_visitor()
+}
+
+// A repair passes down to each adapted part that's still in the loop.
+fn Model.settle(edit self, part: Part, discovery: Discovery) {
+  @credits[part] = :origin(discovery)
+  for child in @invention.parts() {
+    if child.parent() == part and @did(:adapt, child) and @credit(child) == :paradox {
+      @settle(child, discovery)
+    }
+  }
+}
+
+fn Model.hear_visitor(edit self) {
+  favorite: Field? = match @era() {
+    :empire => :electricity
+    :republic => :chemistry
+    :guild => :mechanics
+    else => none
+  }
+
+  var news = @invention.parts().filter(part => @credit(part) == :unbuilt and not @heard.has(part))
+  if news.any(part => favorite == part.field) { news.retain(part => favorite == part.field) }
+  hardest = news.map(part => part.weeks).max()
+  @latest_hint = news.first_where(part => hardest == part.weeks)
+  if @latest_hint is some(part) { @heard.push(part) }
+}
+
+pub fn Model.count(self, credit: Credit) -> Int { @lines().count(line => line.credit == credit) }
+
+pub fn Model.share(self, person: Person) -> Int {
+  @lines().count(line => line.credit is :origin(found) and found.person == person)
+}
+
+pub fn Model.era(self) -> Era {
+  if @week + @count(:unbuilt) > @invention.deadline { return :footnote }
+  if @moves.is_empty() { return :golden }
+  var leader = Era.tuesday, most = @count(:paradox)
+  for (person, era) in founders {
+    if @share(person) > most {
+      leader = era
+      most = @share(person)
+    }
+  }
+
+  leader
+}
+
+pub fn Model.visitor(self) -> Visitor {
+  Visitor {
+    number: @moves.size,
+    era: @era(),
+    echoes: @count(:paradox),
+    idols: founders.map(founder => founder.0).filter(person => @share(person) > 0),
+    quote: @moves.last().map(move => Line { part: move.part, credit: @credit(move.part) }),
+    hint: @latest_hint,
+  }
+}
+
+pub fn Model.medals(self) -> Int {
+  if @count(:unbuilt) > 0 { return 0 }
+  if @count(:paradox) > 0 { return 1 }
+  if @share(:player) >= @invention.ambition { 3 } else { 2 }
+}
+
+// Whether the move is a credit or a clue that works.
+fn Model.is_generous(self, move: Move) -> Bool {
+  if move.method is not :credit(_) | :mail(_) { return false }
+  var after = copy self
+  after.play(move)
+  after.credit(move.part) != :paradox
+}
+
+// Whether the move throws away a chance to credit somebody else.
+fn Model.is_wasteful(self, move: Move) -> Bool {
+  if move.method is :credit(_) | :mail(_) { return not @is_generous(move) }
+  move.part.note() is some(note) and (@week < note.week or move.method != :borrow)
+}
+
+// A game that goes on until no move is left. Some of its moves are chosen with care, since blind
+// play seldom gets an assistant or a rival onto the plaque.
+pub fn random_game(invention: Invention, seed: Int) -> List<Move> {
+  var model = Model(invention), rng = random.new(seed)
+  care = rng.below(5)
+  loop {
+    var choices = model.choices()
+    if choices.is_empty() { return model.moves }
+    if rng.below(4) < care {
+      generous = choices.filter(move => model.is_generous(move))
+      thrifty = choices.filter(move => not model.is_wasteful(move))
+      if not generous.is_empty() {
+        choices = generous
+      } else if not thrifty.is_empty() {
+        choices = thrifty
+      }
+    }
+
+    model.play(choices[rng.below(choices.size)])
+  }
+}
