@@ -51,6 +51,8 @@ pub fn holder_name(holder: Holder) -> Text {
 fn name_of(idea: Idea) -> Text { "{holder_name(idea.holder)} ({idea.part.noun()})" }
 
 pub fn nodes(shop: Workshop) -> List<Node> {
+  claim every node in result { node.is_paradoxical == shop.lineage.has_no_origin(node.idea) }
+
   var ideas = Set.of(shop.lineage.links.flat_map(link => [link.idea, link.source]))
   for discovery in shop.lineage.discoveries { ideas.add(discovery.idea()) }
 
@@ -64,6 +66,11 @@ pub fn nodes(shop: Workshop) -> List<Node> {
 }
 
 pub fn arrows(shop: Workshop) -> List<Arrow> {
+  claim result.size == shop.lineage.links.size
+  claim every i, link in shop.lineage.links {
+    (result[i].strand == :looped) == shop.lineage.has_no_origin(link.idea)
+  }
+
   rooted = links_to_origins(shop)
   shop.lineage.links.map(link => {
     if shop.lineage.is_paradoxical(link.idea) { return arrow(shop, link, :looped) }
