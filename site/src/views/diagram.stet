@@ -116,14 +116,23 @@ view Strand(arrow: Arrow) {
 view Root(discovery: Discovery) {
   live top = chart.place(session.shop, discovery.idea())
 
-  <g class="root rooted" transform="translate({@top.x} {chart.ground})">
+  <g
+    class="root rooted"
+    data-part={discovery.part.name}
+    transform="translate({@top.x} {chart.ground})"
+  >
     <path class="shaft" d="M0 0V{@top.y - chart.ground}"/>
     <path class="head" d="M0 -13L4 -4L13 0L4 4L0 13L-4 4L-13 0L-4 -4z"/>
   </g>
 }
 
 view Holder(node: Node) {
-  <g class="holder" class.looped={node.is_paradoxical} transform="translate({node.at.pair()})">
+  <g
+    class="holder"
+    class.looped={node.is_paradoxical}
+    data-idea={node.name}
+    transform="translate({node.at.pair()})"
+  >
     <circle class="ring" r="18"/>
     match node.idea.holder {
       :person(person) => <Cameo person={person}/>

@@ -1,0 +1,248 @@
+// Plays random games on the page, and reads back every place that shows who invented what. Each is
+// compared with the plain model, so they also agree with one another.
+import test_tabs { BrowserTab, css, open_tab, wait }
+import ../driver { begin, choose, standings }
+import ../rules/cast { Person }
+import ../rules/future { Era }
+import ../rules/inventions { Invention, Part }
+import ../rules/model { Model, random_game }
+import ../rules/moves { Move }
+import ../story/inscriptions { dedication }
+import ../story/offers { label_of }
+
+with test_tabs
+
+const inventor = "Ada Quill"
+
+test "the diagram, the tabs, the visitors and the final plaque agree in any game" (
+  invention: Invention,
+  seed: u32,
+) {
+  set_time_limit(120s)
+  _ = play_and_compare(invention, random_game(invention, seed))
+}
+
+// These seeds were found by a search, which has to be repeated if random_game changes.
+const games: List<(Invention, Int, Era)> = [
+  (:whale, 1, :tuesday), (:whale, 22, :empire), (:bicycle, 60, :republic), (:bicycle, 48, :guild),
+  (:whale, 267, :siesta), (:breakfast, 1, :golden), (:breakfast, 0, :footnote),
+]
+
+test "they agree on the way to each ending" {
+  set_time_limit(120s)
+  (invention, seed, ending) = games[each(0..games.size)]
+  expect play_and_compare(invention, random_game(invention, seed)) == ending
+}
+
+test "they agree when an adapted part is repaired before its parent" {
+  _ = play_and_compare(:whale, [
+    Move { part: :hull, method: :borrow },
+    Move { part: :tail, method: :adapt },
+    Move { part: :fin, method: :adapt },
+    Move { part: :tail, method: :experiment },
+    Move { part: :hull, method: :experiment },
+  ])
+}
+
+// Returns the future in which the game ended.
+fn play_and_compare(invention: Invention, moves: [Move]) -> Era {
+  tab = open_tab("/")
+  begin(tab, invention.title)
+  var model = Model(invention)
+  expect_workshop(tab, model)
+  for move in moves {
+    wait(1s)  // A quicker press in the same place would be ignored as a double one.
+    choose(tab, move.part.title, label_of(move))
+    model.play(move)
+    expect_workshop(tab, model)
+  }
+
+  tab.click("Go to the Exhibition")
+  if not model.choices().is_empty() { tab.click("Unveil it") }
+  model.week = invention.deadline
+  expect tab.texts(css("h1")) == [model.era().title]
+  expect tab.count(css(".museum.era-{model.era().name}")) == 1
+  expect tab.count(css(".medal.earned")) == model.medals()
+  expect_plaque(tab, model)
+  model.era()
+}
+
+fn expect_workshop(tab: BrowserTab, model: Model) {
+  expect standings(tab) == model.invention.parts().map(part => standing_of(model, part))
+  expect_verdicts(tab, model)
+  expect_chains(tab, model)
+  expect_plaque(tab, model)
+  expect_visitor(tab, model)
+}
+
+fn standing_of(model: Model, part: Part) -> Text {
+  match model.credit(part) {
+    :unbuilt => if model.heard.has(part) { "Hint ready" } else { "Not built" }
+    :paradox => "Paradox"
+    :origin(found) => "Origin: {found.person.short_name()}"
+  }
+}
+
+fn parts_in_loops(model: Model) -> List<Part> {
+  model.invention.parts().filter(part => model.credit(part) == :paradox)
+}
+
+fn expect_verdicts(tab: BrowserTab, model: Model) {
+  lacking = parts_in_loops(model).map(part => part.noun()).join(", ")
+  summary: Text = if lacking.is_empty() {
+    "No idea lacks an origin"
+  } else {
+    "Still lacking an origin: {lacking}"
+  }
+
+  expect tab.attribute(css(".diagram"), "aria-label") == summary
+
+  for at, part in model.invention.parts() {
+    verdict = ".column:nth-of-type({at + 1}) .verdict"
+    match model.credit(part) {
+      :unbuilt => expect tab.count(css("{verdict} text")) == 0
+      :paradox => expect tab.texts(css("{verdict} .looped, {verdict} .how"))
+        == ["No origin", "invented by nobody"]
+      :origin(found) => {
+        how: Text = if found.part == part {
+          "honest discovery"
+        } else {
+          "via the {found.part.noun()}"
+        }
+
+        expect tab.texts(css("{verdict} .rooted, {verdict} .how"))
+          == ["{found.person.short_name()}, week {found.week}", how]
+      }
+    }
+  }
+}
+
+// An arrow into a part's column, between two ideas as the diagram names them.
+data Step { part: Part, from: Text, to: Text, is_gold: Bool }
+
+fn idea_name(holder: Str, part: Part) -> Text { "{holder} ({part.noun()})" }
+
+fn step(part: Part, from: Str, to: Str, is_gold: Bool) -> Step {
+  Step { part, from: idea_name(from, part), to: idea_name(to, part), is_gold }
+}
+
+fn steps_of(model: Model) -> List<Step> {
+  var steps = List<Step>()
+  for move in model.moves {
+    part = move.part
+    finder = finder_of(model, part)
+    if move.method == :adapt and part.parent() is some(parent) {
+      steps.push(Step {
+        ..step(part, "You", "You", finder is none),
+        from: idea_name("You", parent),
+      })
+    } else if move.method == :borrow {
+      is_hearsay = finder != :player
+      steps.push(step(part, "Visitor", "You", is_hearsay))
+      steps.push(step(part, "Plaque", "Visitor", is_hearsay))
+      steps.push(step(part, "You", "Plaque", false))
+    } else if move.method.helper() is some(helper) {
+      steps.push(step(part, helper.short_name(), "Plaque", finder == helper))
+      steps.push(step(part, "You", helper.short_name(), false))
+    }
+  }
+
+  steps
+}
+
+// Who discovered this very part, and not one that it grew from.
+fn finder_of(model: Model, part: Part) -> Person? {
+  if model.credit(part) is :origin(found) and found.part == part { found.person } else { none }
+}
+
+fn expect_chains(tab: BrowserTab, model: Model) {
+  steps = steps_of(model)
+  var ideas = Map.of(steps, arrow => (arrow.to, arrow.part)), roots = Map<Part, Text>()
+  for part in model.invention.parts() {
+    finder = finder_of(model, part) else continue
+    roots[part] = idea_name(finder.short_name(), part)
+    ideas[roots[part]] = part
+  }
+
+  var places = Map<Text, (Int, Int)>()
+  expect tab.count(css(".holder")) == ideas.size
+  for name, part in ideas {
+    mark = if model.credit(part) == :paradox { ".looped" } else { ":not(.looped)" }
+    places[name] = place_of(tab, ".holder{mark}[data-idea='{name}']")
+    columns = model.invention.parts()
+    expect columns[places[name].0 * columns.size / 980] == part
+  }
+
+  expect tab.count(css(".arrow")) == steps.size
+  for arrow in steps {
+    is_looped = model.credit(arrow.part) == :paradox
+    strand = if is_looped { "looped" } else if arrow.is_gold { "rooted" } else { "spare" }
+    shaft = css(".arrow.{strand}[data-link='{arrow.from} → {arrow.to}'] .shaft")
+    path = tab.attribute(shaft, "d") else panic("an arrow has no path")
+    (from, to) = (places[arrow.from], places[arrow.to])
+    expect path.starts_with("M{from.0} {from.1} ") and path.ends_with(" {to.0} {to.1}")
+  }
+
+  expect tab.count(css(".root")) == roots.size
+  for part, name in roots {
+    // A holder's place is rounded to a whole number, and a root's isn't.
+    expect (place_of(tab, ".root[data-part={part.name}]").0 - places[name].0).abs() <= 1
+  }
+}
+
+fn place_of(tab: BrowserTab, selector: Str) -> (Int, Int) {
+  transform = tab.attribute(css(selector), "transform") else panic("{selector} has no place")
+  parse_place(transform) else panic("can't read {transform}")
+}
+
+fn parse_place(transform: Str) -> (Int, Int)? {
+  (x, y) = (try (try transform.strip_prefix("translate(")).strip_suffix(")")).cut(' ')
+  (try (try x.to_float()).round().to_int(), try (try y).to_int())
+}
+
+fn engraving(model: Model, part: Part) -> Text {
+  match model.credit(part) {
+    :unbuilt => "Not built."
+    :origin(found) if found.part == part =>
+      "Discovered by {found.person.full_name(inventor)} in week {found.week}."
+    :origin(found) => "Adapted from the {found.part.noun()}, which {found.person.full_name(inventor)} discovered in week {found.week}."
+    :paradox if model.did(:adapt, part) and part.parent() is some(parent) =>
+      "Invented by nobody. Adapted from the {parent.noun()}, which nobody invented either."
+    :paradox => {
+      copiers =
+        model.moves.filter(move => move.part == part).filter_map(move => move.method.helper())
+      names = copiers.map(person => person.full_name(inventor)).join(" and ")
+      detour: Text = if copiers.is_empty() { "" } else { "{names}, who had it from " }
+      "Invented by nobody. {inventor} had it from a visitor, who read it on this plaque, which had it from {detour}{inventor}."
+    }
+  }
+}
+
+fn expect_plaque(tab: BrowserTab, model: Model) {
+  parts = model.invention.parts()
+  expect tab.texts(css(".dedication")) == [dedication(model.era(), inventor)]
+  expect tab.texts(css(".plaque dt")) == parts.map(part => "{part.title}")
+  expect tab.texts(css(".plaque dd")) == parts.map(part => engraving(model, part))
+  expect tab.texts(css(".admitted dt")) == parts_in_loops(model).map(part => "{part.title}")
+  for part in parts {
+    expect (tab.count(css(".ghostly[data-part={part.name}]")) > 0)
+      == (model.credit(part) == :paradox)
+  }
+}
+
+fn expect_visitor(tab: BrowserTab, model: Model) {
+  visitor = model.visitor()
+  figure = ".scene .era-{visitor.era.name} .traveler"
+  expect tab.texts(css(".from b")) == ["{visitor.era.title}, 1999."] and tab.count(css(figure)) == 1
+  expect tab.count(css("{figure} .echo")) == visitor.echoes
+  expect tab.count(css("{figure} .rosette")) == visitor.idols.size
+  for at, idol in visitor.idols {
+    rosette = css("{figure} .rosette:nth-last-child({visitor.idols.size - at})")
+    expect tab.name_of(rosette) == idol.short_name()
+  }
+
+  quoted = visitor.quote.map(line => "{line.part.title}. {engraving(model, line.part)}")
+  expect tab.texts(css("blockquote")) == [quoted else dedication(visitor.era, inventor)]
+  expect tab.texts(css(".slip .eyebrow")).first()
+    == visitor.hint.map(part => "New hint: {part.title}")
+}
