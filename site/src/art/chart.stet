@@ -53,11 +53,25 @@ fn name_of(idea: Idea) -> Text { "{holder_name(idea.holder)} ({idea.part.noun()}
 pub fn nodes(shop: Workshop) -> List<Node> {
   claim every node in result { node.is_paradoxical == shop.lineage.has_no_origin(node.idea) }
 
+  // No idea is left out, so a loop can't go unmarked by going undrawn.
+  claim every link in shop.lineage.links {
+    (any node in result { node.idea == link.idea })
+      and (any node in result { node.idea == link.source })
+  }
+
   var ideas = Set.of(shop.lineage.links.flat_map(link => [link.idea, link.source]))
-  for discovery in shop.lineage.discoveries { ideas.add(discovery.idea()) }
+  for discovery in shop.lineage.discoveries {
+    invariant every link in shop.lineage.links { ideas.has(link.idea) and ideas.has(link.source) }
+
+    ideas.add(discovery.idea())
+  }
 
   var placed = List<Node>()
   for idea in ideas {
+    invariant every known in ideas {
+      _rest.has(known) or (any node in placed { node.idea == known })
+    }
+
     is_paradoxical = shop.lineage.is_paradoxical(idea)
     placed.push(Node { name: name_of(idea), idea, at: place(shop, idea), is_paradoxical })
   }

@@ -25,6 +25,13 @@ pub fn Career.attempt(self, invention: Invention) -> Attempt {
 }
 
 pub fn Attempt.workshop(self, invention: Invention) -> Workshop {
+  // The unveiling only uses up the weeks, so the final plaque is the one that the moves earned.
+  spec played = replay(invention, @moves)
+  claim result.invention == invention
+    and result.diary == played.diary
+    and result.lineage == played.lineage
+  claim result.week == if @is_unveiled { invention.deadline } else { played.week }
+
   var shop = replay(invention, @moves)
   if @is_unveiled { shop.wait_for_exhibition() }
   shop
