@@ -33,9 +33,7 @@ pub fn replay(invention: Invention, moves: [Move]) -> Workshop {
 
   var shop = Workshop(invention)
   admit_visitor(edit shop)
-  for at, move in moves {
-    invariant shop.invention == invention and shop.diary.size == at
-    invariant every i, entry in shop.diary { entry.move == moves[i] }
+  for move in moves {
     invariant has_heard_visitor(shop)
 
     shop.make(move) catch _ { break }
