@@ -1,4 +1,5 @@
 import ./inventions { Part }
+import ./model { random_game }
 
 fn borrow(part: Part) -> Move { Move { part, method: :borrow } }
 
@@ -44,4 +45,16 @@ test "undo takes back the last good move of a damaged save" {
   career.attempts[:breakfast] = Attempt { moves: [borrow(:coil), borrow(:hull)] }
   career.undo(:breakfast)
   expect career.attempt(:breakfast).moves == []
+}
+
+test "any game can be undone, a move at a time" (invention: Invention, seed: u32) {
+  moves = random_game(invention, seed)
+  var career = Career {}
+  for move in moves { career.play(invention, move) }
+  career.unveil(invention)
+  for left in reverse 0..=moves.size {
+    career.undo(invention)
+    expect career.attempt(invention).moves == moves[..left]
+    expect not career.attempt(invention).is_unveiled
+  }
 }
