@@ -43,8 +43,8 @@ pub fn is_hopeless(shop: Workshop) -> Bool {
   shop.unbuilt().size > shop.weeks_left()
 }
 
-// An era's share of the machine, and its place in the line for a tie. This repeats neither the
-// order of Era nor its founders, so that a slip in either is caught.
+// An era's share of the machine, and its place in the line for a tie. This uses neither the
+// order of Era nor Era.founder, so that a slip in either is caught.
 spec fn standing(shop: Workshop, era: Era) -> (Int, Int) {
   match era {
     :tuesday => (parts_in_loops(shop), 1)
@@ -91,10 +91,13 @@ pub spec fn is_news(shop: Workshop, heard: [Part], part: Part) -> Bool {
   shop.invention.parts().has(part) and not was_built(shop.diary, part) and not heard.has(part)
 }
 
+spec fn is_favored(era: Era, part: Part) -> Bool {
+  (era, part.field) is (:empire, :electricity) | (:republic, :chemistry) | (:guild, :mechanics)
+}
+
 // The era's favorite field comes first, then the harder part, and then the one further left.
 spec fn is_spilled_before(era: Era, part: Part, other: Part) -> Bool {
-  is_favorite = era.favorite == part.field
-  if is_favorite != (era.favorite == other.field) { return is_favorite }
+  if is_favored(era, part) != is_favored(era, other) { return is_favored(era, part) }
   part.weeks > other.weeks or (part.weeks == other.weeks and Int(part) < Int(other))
 }
 
