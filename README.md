@@ -26,28 +26,54 @@ It's written in Stet, whose pages are experimental. It has only been tried in Ch
 Where the brief is silent, these were decided.
 
 - An adapted part's originator is whoever discovered the part that it grew from. It shares that part's loop and its repair, unless you experiment on it first.
-- A clue gives a rival the question and not the answer, so solving one is an honest discovery. It counts as soon as it's mailed, since the future already knows how it turned out.
-- The future belongs to whoever has the most lines on the plaque. Ties go to loops, and then to Voss, Lacroix, Hattie, Wilf and you. A machine that can't be finished has a future of its own, and its missing parts read "Not built."
+- A clue gives a rival the question and not the answer, so solving one is an honest discovery. It counts as soon as it's mailed, since the future already knows how it turned out. A rival takes four weeks longer than you would, and solves one clue at a time. A clue that fails takes none of their time.
+- The future belongs to whoever has the most lines on the plaque. Ties go to loops, and then to Voss, Lacroix, Hattie, Wilf and you. Before the first move, it's yours. A machine that can't be finished has a future of its own, and its missing parts read "Not built."
 - The future sets a visitor's clothes, skyline and talk, and which secret they spill. They have a ghostly double for each paradox, and a rosette for each person credited. Nothing is random.
+- A visitor spills the hardest secret that's neither built nor already told, and the leftmost if two are as hard. Voss's future tells electricity first, Lacroix's chemistry and Hattie's mechanics.
+- A hint, a credit or a clue costs a week, and adapting costs two. An experiment takes two weeks less than working the part out.
 
 ## What's proved
 
-- Rule 1, for any links and discoveries at all, and chains of any length. The search always ends. When it finds a discovery, it has a real chain to it, with no earlier discovery on the way.
-- The plaque has one line for each part. A built part's line names a recorded discovery that your idea really leads back to, and admits a loop exactly when there's none. A machine with a loop never gets the second medal.
-- Using a hint or adapting a part never records a discovery. Working a part out or experimenting on it always gives it an origin, and no move leaves an idea without one that had one before.
-- A discovery that a credit brings to light is dated no later than your start on that part. A rival's is dated between the letter and the Exhibition.
-- A move costs exactly its weeks, a refused move changes nothing, and the deadline is never passed. A hint and one repair take fewer weeks than working the part out.
+These hold for every call that returns. Only the search for an origin is also proved to end.
+
+**Loops**
+
+- Rule 1, for any links and discoveries at all, and chains of any length. When the search finds a discovery, it has a real chain to it, with no earlier discovery on the way.
+- The links are exactly those that the moves made. A hint links you, the visitor and the plaque in a ring, an adaptation links a part to its parent, and a credit or a clue puts that helper between you and the plaque.
+- Using a hint always leaves a loop, and a credit or a clue mends it exactly when it brings a discovery. Working a part out or experimenting on it always gives it an origin. No move leaves an idea without one that had one before.
+- The diagram is given an arrow for each link and a node for each linked idea, and each is flagged as a loop exactly when its idea has no origin.
+
+**The plaque**
+
+- It has one line for each part, and there's just one thing that the line can say. A built part's line names its own discovery, or else, if it was adapted, the one that its parent's line names. Otherwise it admits the loop.
+- No part is discovered twice. A move records at most one discovery, of its own part and in the name of whoever did the work. Using a hint or adapting a part records none.
+- Credit that has been given never changes. A move leaves the credit for other parts alone, unless they grew from its own. The unveiling changes none.
+- A credit works exactly when that assistant's note is dated no later than your start on the part. A clue works exactly when it's in the rival's field, and they can solve it by the Exhibition after finishing their earlier ones.
+- Each medal is given exactly when it's earned.
+
+**Visitors**
+
+- The future is the one that the decisions above describe, ties included. No rival or assistant founds one without a part to their name, and a finished machine is never a footnote.
+- The visitor comes from that future, has a double for each paradoxical part and one rosette for each person credited, and quotes the line of the part last worked on.
+- After each move, the visitor spills the secret that their future would, or none if there's no news. While a part is missing, there's a hint for some missing part.
+
+**Moves**
+
+- A move is allowed exactly when it makes sense and there are weeks enough, as `Workshop.allows` spells out. It costs exactly its weeks, a refused move changes nothing, and the deadline is never passed.
+- A hint and one repair take fewer weeks than working the part out.
+- A saved game's moves are made in order, stopping only at one that isn't allowed.
 
 ## What's only tested
 
-- That each move records the right links, so that a hint does leave a loop, and which moves are allowed and which credits and clues succeed. The plaque is compared with a plain model over generated games.
-- Rule 3: the choice of future, the visitors and their hints.
-- That no machine can be finished without a hint, that each can earn all three medals, and that every ending can be reached.
-- All that's shown, including the plaque's wording, the diagram, the calendar and the forecasts. So are saving, Undo, two tabs at once, repeated presses and the fit on a phone.
+- How many weeks each kind of move costs, and how much longer a rival takes. Thousands of random games are compared, turn by turn, with a plain model (rules/model.tests) that works out its own allowed moves, discoveries, plaque, visitors and medals. They include every future, and a tie between each two people.
+- That each move changes the plaque's words, and that two visitors in a row differ.
+- That no machine can be finished without a hint, that each can earn all three medals, and that every ending can be reached. The proofs and the model both take the tables in inventions.stet as given: each part's weeks, field, parent and note, and each machine's parts, deadline and ambition. Only fixed examples check those.
+- All that's shown, since the proofs stop at the values that the views are given. Random games on all three machines are played on the page. After each move the tabs, the diagram's marks, arrows and roots, the plaque's words and the visitor are compared with the model, and at the end so are the ending and the final plaque. The calendar, the forecasts and the visitors' talk have fixed examples. No test looks at the colors.
+- Saving, Undo, two tabs at once, repeated presses and the fit on a phone.
 
 ## The code
 
-In site/src, rules/ has the game, with no vars or views. Start with lineage.stet and workshop.stet. story/ turns the game into words, art/ has the drawings, views/ has the screens, and session.stet has the state.
+In site/src, rules/ has the game, with no vars or views. Start with lineage.stet and workshop.stet. history.stet says what a list of moves means, for the claims to use, and rules/proofs/ has its lemmas. story/ turns the game into words, art/ has the drawings, views/ has the screens, and session.stet has the state.
 
 The page uses Stet's look, icons, tabs, dialog and tooltips. It leaves these parts out.
 
