@@ -16,25 +16,25 @@ spec fn has_heard_visitor(shop: Workshop) -> Bool {
     })
 }
 
+// While a part is missing, the player is never left without a hint to use.
+spec fn has_hint_to_use(shop: Workshop) -> Bool {
+  parts = shop.invention.parts()
+  (every part in parts { was_built(shop.diary, part) })
+    or (any part in parts { shop.hints.has(part) and not was_built(shop.diary, part) })
+}
+
 // Stops at a move that isn't allowed, which only a damaged save can hold.
 pub fn replay(invention: Invention, moves: [Move]) -> Workshop {
   claim result.invention == invention and result.diary.size <= moves.size
   claim every i, entry in result.diary { entry.move == moves[i] }
   claim if moves.get(result.diary.size) is some(next) { not result.allows(next) }
   claim has_heard_visitor(result)
-
-  // While a part is missing, the player is never left without a hint to use.
-  claim every missing in invention.parts() {
-    was_built(result.diary, missing)
-      or (any part in result.hints {
-        invention.parts().has(part) and not was_built(result.diary, part)
-      })
-  }
+  claim has_hint_to_use(result)
 
   var shop = Workshop(invention)
   admit_visitor(edit shop)
   for move in moves {
-    invariant has_heard_visitor(shop)
+    invariant has_heard_visitor(shop) and has_hint_to_use(shop)
 
     shop.make(move) catch _ { break }
     admit_visitor(edit shop)
@@ -50,6 +50,7 @@ fn admit_visitor(edit shop: Workshop) {
       and (every part: Part { not is_news(shop, shop.hints, part) }))
   claim shop.invention == old shop.invention and shop.diary == old shop.diary
   claim has_heard_visitor(shop)
+  claim has_hint_to_use(shop)
 
   if next_hint(shop) is some(part) { shop.overhear(part) }
 }
