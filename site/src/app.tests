@@ -88,6 +88,16 @@ test "starting over spares an invention that another tab opened during the quest
   expect second.is_visible("19 weeks left")
 }
 
+test "starting over spares the moves that another tab made during the question" {
+  first = open_workshop()
+  choose(first, "Toasting coil", "Use the hint")
+  first.click("Start over")
+  second = open_tab("/")
+  choose(second, "Toasting coil", "Experiment")
+  first.click("Start again")
+  expect second.texts(css(".countdown strong")) == ["9 weeks left"]
+}
+
 test "a save that can't be read gives a new game" {
   tab = open_workshop()
   tab.store(:local, "career", `{"current": "perpetual_motion"}`)
