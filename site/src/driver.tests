@@ -1,10 +1,23 @@
 // Steps that the page tests share.
-import test_tabs { BrowserTab, css, open_tab }
+import json
+import test_tabs { BrowserTab, css, open_blank_tab, open_tab }
+import ./rules/career { Career }
 
 pub fn open_workshop() -> BrowserTab {
   tab = open_tab("/")
   begin(tab, "The Breakfast Engine")
   tab
+}
+
+pub fn open_career(saved: Career, browser: Str = "tab") -> BrowserTab {
+  tab = open_blank_tab(browser: browser)
+  tab.store(:local, "career", json.encode(saved))
+  tab.visit("/")
+  tab
+}
+
+pub fn saved_career(tab: BrowserTab) -> Career {
+  json.decode<Career>(tab.stored(:local, "career") else panic("nothing is saved"))
 }
 
 pub fn begin(tab: BrowserTab, invention: Str) { tab.click(css(".invention b", text: invention)) }

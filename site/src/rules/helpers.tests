@@ -1,3 +1,4 @@
+import ./career { Attempt, Career }
 import ./game { replay }
 import ./inventions { Invention, Part }
 import ./moves { Method, Move }
@@ -16,4 +17,11 @@ pub fn game_after(invention: Invention, steps: [(Method, Part)]) -> Workshop {
   shop = replay(invention, steps.map(((method, part)) => Move { part, method }))
   if shop.diary.size < steps.size { panic("move {shop.diary.size} was refused") }
   shop
+}
+
+// A career with just this game, which is on the bench.
+pub fn career_after(invention: Invention, made: [Move], is_unveiled: Bool = false) -> Career {
+  var saved = Career { current: invention }
+  saved.attempts[invention] = Attempt { moves: made, is_unveiled }
+  saved
 }

@@ -1,0 +1,45 @@
+import json
+import test_tabs { BrowserTab, css }
+import ./driver { open_career, saved_career }
+import ./rules/helpers { career_after }
+import ./rules/model { random_game }
+
+with test_tabs
+
+// Gets as far as the last press of each thing that changes a game, and returns its target.
+fn each_last_press(tab: BrowserTab) -> Text {
+  presses: List<Text> = each(
+    [css(".offer b", text: tab.texts(css(".offer:enabled b"))[0])],
+    ["Undo"],
+    ["Start over", "Start again"],
+    ["Go to the Exhibition", "Unveil it"],
+    ["Go to the Exhibition", "Unveil it", "Back to 1899"],
+    ["Go to the Exhibition", "Unveil it", "Try another history"],
+  )
+  for target in presses[..presses.size - 1] { tab.click(target) }
+  presses[presses.size - 1]
+}
+
+// A tab is behind while it waits for an answer, or if it was frozen and missed the other's save.
+test "a press changes the saved game exactly when that's the game that the player saw" (
+  invention: Invention,
+  seed: u32,
+  is_unveiled: Bool,
+) {
+  set_time_limit(120s)
+  moves = random_game(invention, seed)
+  tab = open_career(career_after(invention, moves[..1]))
+  target = each_last_press(tab)
+  if each(true, false) {
+    newer = career_after(invention, moves, is_unveiled: is_unveiled)
+    tab.store(:local, "career", json.encode(newer), is_heard: tab.count(css("dialog")) > 0)
+    tab.click(target)
+    expect saved_career(tab) == newer
+    expect tab.texts(css("h1, .plaque dd"))
+      == open_career(newer, browser: "fresh").texts(css("h1, .plaque dd"))
+  } else {
+    seen = saved_career(tab)
+    tab.click(target)
+    expect saved_career(tab) != seen
+  }
+}
