@@ -1,6 +1,6 @@
 // The page's state. Only the career is stored, and the rest is worked out from it.
 import storage
-import ./rules/career { Career }
+import ./rules/career { Career, Command }
 import ./rules/future { visitor_to }
 import ./rules/inventions { Invention, Part }
 import ./rules/moves { Move }
@@ -32,26 +32,23 @@ pub fn select(part: Part) { @picked = part }
 
 fn forget_selection() { @picked = none }
 
+fn give(command: Command, seen: Career) { @saved.change(it => it.obey(command, seen)) }
+
 pub fn play(move: Move) {
-  current = @invention
-  @saved.change(it => it.play(current, move))
+  give(:play(move), @career)
   forget_selection()
 }
 
 pub fn undo() {
-  current = @invention
   @picked = @visitor.quote?.part
-  @saved.change(it => it.undo(current))
+  give(:undo, @career)
 }
 
-pub fn unveil() {
-  current = @invention
-  @saved.change(it => it.unveil(current))
-}
+// These two may follow a question, so they're given the career that it was about.
+pub fn unveil(seen: Career) { give(:unveil, seen) }
 
-pub fn start_over() {
-  current = @invention
-  @saved.change(it => it.start_over(current))
+pub fn start_over(seen: Career) {
+  give(:start_over, seen)
   forget_selection()
 }
 

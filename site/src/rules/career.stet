@@ -37,8 +37,26 @@ pub fn Attempt.workshop(self, invention: Invention) -> Workshop {
   shop
 }
 
-// A move that isn't allowed changes nothing. That happens if another tab has got there first.
-pub fn Career.play(edit self, invention: Invention, move: Move) {
+// What the player can do to the game on the bench.
+pub type Command = play(Move) | undo | unveil | start_over
+
+// `seen` is the career that was on the screen when the player decided.
+pub fn Career.obey(edit self, command: Command, seen: Career) {
+  // A tab that's behind never touches what another has done since.
+  claim if old self != seen { identical(self, old self) }
+
+  if self != seen { return }
+  invention = @current else return
+  match command {
+    :play(move) => @play(invention, move)
+    :undo => @undo(invention)
+    :unveil => @unveil(invention)
+    :start_over => @start_over(invention)
+  }
+}
+
+// A move that isn't allowed changes nothing.
+fn Career.play(edit self, invention: Invention, move: Move) {
   edit attempt = @attempts.get_or_insert(invention, Attempt {})
   shop = attempt.workshop(invention)
   if attempt.is_unveiled or shop.refusal(move) is not none { return }
@@ -47,7 +65,7 @@ pub fn Career.play(edit self, invention: Invention, move: Move) {
 }
 
 // Takes back the unveiling if there has been one, and otherwise the last move.
-pub fn Career.undo(edit self, invention: Invention) {
+fn Career.undo(edit self, invention: Invention) {
   edit attempt = @attempts.get_or_insert(invention, Attempt {})
   if attempt.is_unveiled {
     attempt.is_unveiled = false
@@ -57,7 +75,7 @@ pub fn Career.undo(edit self, invention: Invention) {
   }
 }
 
-pub fn Career.unveil(edit self, invention: Invention) {
+fn Career.unveil(edit self, invention: Invention) {
   edit attempt = @attempts.get_or_insert(invention, Attempt {})
   attempt.is_unveiled = true
   shop = attempt.workshop(invention)
@@ -66,6 +84,6 @@ pub fn Career.unveil(edit self, invention: Invention) {
   if not @endings.has(era) { @endings.push(era) }
 }
 
-pub fn Career.start_over(edit self, invention: Invention) {
+fn Career.start_over(edit self, invention: Invention) {
   @attempts[invention] = Attempt { best_medals: @attempt(invention).best_medals }
 }

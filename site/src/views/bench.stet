@@ -34,7 +34,9 @@ pub view Bench() {
     if session.shop.allowed_moves().is_empty() {
       <div class="last-call">
         <p>"There’s nothing more that you can do here."</p>
-        <button class="primary" on.click={session.unveil()}>"See what history makes of it"</button>
+        <button class="primary" on.click={session.unveil(session.career)}>
+          "See what history makes of it"
+        </button>
       </div>
     }
     <Goals/>

@@ -17,7 +17,7 @@ pub view EndingScreen() {
         <Goals/>
         <div class="row">
           <button class="primary" on.click={session.open(none)}>"All inventions"</button>
-          <button on.click={session.start_over()}>"Try another history"</button>
+          <button on.click={session.start_over(session.career)}>"Try another history"</button>
           <button on.click={session.undo()}>"Back to 1899"</button>
         </div>
       </section>

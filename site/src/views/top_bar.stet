@@ -32,23 +32,22 @@ pub view TopBar() {
 action ask_to_start_over() {
   skip if running
 
+  seen = session.career
   detail = "The machine goes back to chalk. You keep any medals that it has won."
-  if await confirm("Start this invention again?", detail, "Start again") { session.start_over() }
+  if await dialog.confirm("Start this invention again?", detail: detail, accept: "Start again") {
+    session.start_over(seen)
+  }
 }
 
 action ask_to_unveil() {
   skip if running
 
+  seen = session.career
   missing = session.plaque.unbuilt().with_noun("missing part", "missing parts")
   loops = session.plaque.paradoxes().with_noun("paradox", "paradoxes")
   detail = "The plaque will admit to {missing} and {loops}, and you still have time to work."
   is_done = session.shop.allowed_moves().is_empty()
-  if is_done or await confirm("Unveil it as it is?", detail, "Unveil it") { session.unveil() }
-}
-
-// A yes doesn't count if another tab has meanwhile put a different invention on the bench.
-fn confirm(question: Str, detail: Str, accept: Str) -> Bool {
-  asked_about = session.invention
-  is_accepted = await dialog.confirm(question, detail: detail, accept: accept)
-  is_accepted and session.invention == asked_about
+  if is_done or await dialog.confirm("Unveil it as it is?", detail: detail, accept: "Unveil it") {
+    session.unveil(seen)
+  }
 }
