@@ -57,6 +57,14 @@ test "starting over asks first" {
   expect tab.is_visible("15 weeks left")
 }
 
+test "trying another history asks before it erases this one" {
+  tab = open_workshop()
+  win(tab)
+  tab.click("Try another history")
+  tab.press("escape")
+  expect tab.texts(css("h1")) == ["The Age of Genius"]
+}
+
 test "a machine made of nothing but hints earns one medal" {
   tab = open_workshop()
   for part in [
