@@ -5,6 +5,9 @@ import ./views/ending_screen { EndingScreen }
 import ./views/title_screen { TitleScreen }
 import ./views/workshop_screen { WorkshopScreen }
 
+// Starting over is the one thing that Undo can't take back.
+claim before session.start_over(_) { dialog.confirm returned true }
+
 view Page() {
   <div class="page light">
     if session.career.current is none {
