@@ -14,7 +14,7 @@ fn each_last_press(tab: BrowserTab) -> Text {
     ["Start over", "Start again"],
     ["Go to the Exhibition", "Unveil it"],
     ["Go to the Exhibition", "Unveil it", "Back to 1899"],
-    ["Go to the Exhibition", "Unveil it", "Try another history"],
+    ["Go to the Exhibition", "Unveil it", "Try another history", "Start again"],
   )
   for target in presses[..presses.size - 1] { tab.click(target) }
   presses[presses.size - 1]

@@ -3,6 +3,7 @@ import ../story/epilogues { epilogue }
 import ./brass_plaque { BrassPlaque }
 import ./goals { Goals }
 import ./museum { Museum }
+import ./questions
 
 pub view EndingScreen() {
   <main class="ending">
@@ -17,7 +18,7 @@ pub view EndingScreen() {
         <Goals/>
         <div class="row">
           <button class="primary" on.click={session.open(none)}>"All inventions"</button>
-          <button on.click={session.start_over(session.career)}>"Try another history"</button>
+          <button on.click={questions.ask_to_start_over()}>"Try another history"</button>
           <button on.click={session.undo()}>"Back to 1899"</button>
         </div>
       </section>

@@ -25,6 +25,7 @@ test "medals and endings are kept when a game is started again" {
   tab = open_workshop()
   win(tab)
   tab.click("Try another history")
+  tab.click("Start again")
   expect tab.is_visible("15 weeks left")
   tab.click("All inventions")
   tab.reload()
