@@ -33,6 +33,22 @@ test "medals and endings are kept when a game is started again" {
   expect tab.texts(css(".reached b")) == ["The Age of Genius"]
 }
 
+test "a medal that was earned on the bench is kept when the game is started again" {
+  tab = open_workshop()
+  for part in [
+    "Toasting coil", "Fireless kettle", "Marmalade pump", "Cockerel clock", "Egg crane",
+  ] {
+    choose(tab, part, "Use the hint")
+  }
+
+  expect tab.count(css(".medal.earned")) == 1
+  tab.click("Start over")
+  expect tab.has_text(css("dialog"), "You keep any medals")
+  tab.click("Start again")
+  tab.click("All inventions")
+  expect tab.count(css(".medal.earned")) == 1
+}
+
 test "each invention keeps its own progress" {
   tab = open_workshop()
   choose(tab, "Toasting coil", "Work it out honestly")
