@@ -37,6 +37,12 @@ pub fn Attempt.workshop(self, invention: Invention) -> Workshop {
   shop
 }
 
+// The most medals that the invention has earned, in this game or an earlier one.
+spec fn Career.medals_won(self, invention: Invention) -> Medals {
+  attempt = @attempt(invention)
+  max(attempt.best_medals, medals(replay(invention, attempt.moves)))
+}
+
 // What the player can do to the game on the bench.
 pub type Command = play(Move) | undo | unveil | start_over
 
@@ -44,6 +50,12 @@ pub type Command = play(Move) | undo | unveil | start_over
 pub fn Career.obey(edit self, command: Command, seen: Career) {
   // A tab that's behind never touches what another has done since.
   claim if old self != seen { identical(self, old self) }
+
+  // No medal is ever lost, and a new one only comes from moves that earn it.
+  claim every machine: Invention {
+    @medals_won(machine)
+      == max(old @medals_won(machine), medals(replay(machine, @attempt(machine).moves)))
+  }
 
   if self != seen { return }
   invention = @current else return
