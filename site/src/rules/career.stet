@@ -7,6 +7,7 @@ import ./moves { Move }
 import ./plaque { Medals, medals }
 import ./workshop { Workshop }
 
+// `best_medals` may leave out what the moves now earn, so ask Career.medals_won.
 pub data Attempt { moves: List<Move> = [], is_unveiled: Bool = false, best_medals: Medals = 0 }
 
 pub data Career {
@@ -38,7 +39,7 @@ pub fn Attempt.workshop(self, invention: Invention) -> Workshop {
 }
 
 // The most medals that the invention has earned, in this game or an earlier one.
-spec fn Career.medals_won(self, invention: Invention) -> Medals {
+pub fn Career.medals_won(self, invention: Invention) -> Medals {
   attempt = @attempt(invention)
   max(attempt.best_medals, medals(replay(invention, attempt.moves)))
 }
@@ -59,43 +60,35 @@ pub fn Career.obey(edit self, command: Command, seen: Career) {
 
   if self != seen { return }
   invention = @current else return
+  var attempt = Attempt { ..@attempt(invention), best_medals: @medals_won(invention) }
   match command {
-    :play(move) => @play(invention, move)
-    :undo => @undo(invention)
-    :unveil => @unveil(invention)
-    :start_over => @start_over(invention)
+    :play(move) => attempt.play(invention, move)
+    :undo => attempt.undo(invention)
+    :unveil => {
+      attempt.is_unveiled = true
+      era = implied_era(attempt.workshop(invention))
+      if not @endings.has(era) { @endings.push(era) }
+    }
+    :start_over => attempt = Attempt { best_medals: attempt.best_medals }
   }
+
+  @attempts[invention] = attempt
 }
 
 // A move that isn't allowed changes nothing.
-fn Career.play(edit self, invention: Invention, move: Move) {
-  edit attempt = @attempts.get_or_insert(invention, Attempt {})
-  shop = attempt.workshop(invention)
-  if attempt.is_unveiled or shop.refusal(move) is not none { return }
-  attempt.moves.truncate(shop.diary.size)
-  attempt.moves.push(move)
+fn Attempt.play(edit self, invention: Invention, move: Move) {
+  shop = @workshop(invention)
+  if @is_unveiled or shop.refusal(move) is not none { return }
+  @moves.truncate(shop.diary.size)
+  @moves.push(move)
 }
 
 // Takes back the unveiling if there has been one, and otherwise the last move.
-fn Career.undo(edit self, invention: Invention) {
-  edit attempt = @attempts.get_or_insert(invention, Attempt {})
-  if attempt.is_unveiled {
-    attempt.is_unveiled = false
+fn Attempt.undo(edit self, invention: Invention) {
+  if @is_unveiled {
+    @is_unveiled = false
   } else {
-    attempt.moves = attempt.workshop(invention).diary.map(entry => entry.move)
-    _ = attempt.moves.pop()
+    @moves = @workshop(invention).diary.map(entry => entry.move)
+    _ = @moves.pop()
   }
-}
-
-fn Career.unveil(edit self, invention: Invention) {
-  edit attempt = @attempts.get_or_insert(invention, Attempt {})
-  attempt.is_unveiled = true
-  shop = attempt.workshop(invention)
-  attempt.best_medals = max(attempt.best_medals, medals(shop))
-  era = implied_era(shop)
-  if not @endings.has(era) { @endings.push(era) }
-}
-
-fn Career.start_over(edit self, invention: Invention) {
-  @attempts[invention] = Attempt { best_medals: @attempt(invention).best_medals }
 }

@@ -63,6 +63,7 @@ view Future(era: Era) {
 
 view InventionCard(invention: Invention) {
   live attempt = session.career.attempt(invention)
+  live won = session.career.medals_won(invention)
 
   <button class="invention plain" on.click={session.open(invention)}>
     <svg viewBox="-60 -16 560 316" aria-hidden="true"><Machine invention={invention}/></svg>
@@ -71,7 +72,7 @@ view InventionCard(invention: Invention) {
       "{invention.parts().size} parts. {invention.honest_weeks()} weeks’ work, and {invention.deadline} to do it in."
     </small>
     <span class="record">
-      for medal in 1..=3 { <Medal is_earned={@attempt.best_medals >= medal}/> }
+      for medal in 1..=3 { <Medal is_earned={@won >= medal}/> }
       <span class="eyebrow">
         if @attempt.moves.is_empty() { "Begin →" } else { "Continue →" }
       </span>

@@ -42,6 +42,10 @@ test "a medal that was earned on the bench is kept when the game is started agai
   }
 
   expect tab.count(css(".medal.earned")) == 1
+  tab.click("All inventions")
+  expect tab.count(css(".medal.earned")) == 1
+
+  begin(tab, "The Breakfast Engine")
   tab.click("Start over")
   expect tab.has_text(css("dialog"), "You keep any medals")
   tab.click("Start again")
