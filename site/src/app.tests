@@ -114,9 +114,26 @@ test "the bench says when a loop is past repair" {
   tab = open_workshop()
   choose(tab, "Toasting coil", "Use the hint")
   choose(tab, "Fireless kettle", "Work it out honestly")
+  pick(tab, "Toasting coil")
+  expect tab.has_text(css(".situation"), "Give it an origin.")
+
+  // Now there's no time to experiment, and a clue can be mailed but can't be solved.
   choose(tab, "Marmalade pump", "Work it out honestly")
   choose(tab, "Toasting coil", "Credit Wilf")
-  expect tab.has_text(css(".situation"), "Give it an origin.")
+  expect tab.has_text(css(".situation"), "only Undo can help")
   choose(tab, "Toasting coil", "Mail Voss a clue")
   expect tab.has_text(css(".situation"), "only Undo can help")
+}
+
+test "the bench doesn't give up on a part that its parent's repair would mend" {
+  tab = open_tab("/")
+  begin(tab, "The Cloud Bicycle")
+  choose(tab, "Lifting gas", "Work it out honestly")
+  choose(tab, "Wing varnish", "Work it out honestly")
+  choose(tab, "Sky gearbox", "Use the hint")
+  choose(tab, "Propeller", "Adapt the sky gearbox")
+  expect tab.texts(css(".situation"))
+    == ["It works, but nobody invented it. Give the sky gearbox an origin."]
+  choose(tab, "Sky gearbox", "Credit Hattie")
+  expect standings(tab)[3] == "Origin: Hattie"
 }
