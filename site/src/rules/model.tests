@@ -104,6 +104,12 @@ pub fn Model.play(edit self, move: Move) {
   @hear_visitor()
 }
 
+pub fn Model.after(self, move: Move) -> Model {
+  var later = copy self
+  later.play(move)
+  later
+}
+
 // A repair passes down to each adapted part that's still in the loop.
 fn Model.settle(edit self, part: Part, discovery: Discovery) {
   @credits[part] = :origin(discovery)
@@ -168,10 +174,7 @@ pub fn Model.medals(self) -> Int {
 
 // Whether the move is a credit or a clue that works.
 fn Model.is_generous(self, move: Move) -> Bool {
-  if move.method is not :credit(_) | :mail(_) { return false }
-  var after = copy self
-  after.play(move)
-  after.credit(move.part) != :paradox
+  move.method is :credit(_) | :mail(_) and @after(move).credit(move.part) != :paradox
 }
 
 // Whether the move throws away a chance to credit somebody else.
@@ -200,4 +203,11 @@ pub fn random_game(invention: Invention, seed: Int) -> List<Move> {
 
     model.play(choices[rng.below(choices.size)])
   }
+}
+
+// How that game stood at its start, and after each move.
+pub fn random_turns(invention: Invention, seed: Int) -> List<Model> {
+  var turns: List<Model> = [Model(invention)]
+  for made, move in random_game(invention, seed) { turns.push(turns[made].after(move)) }
+  turns
 }

@@ -1,32 +1,22 @@
 // The choices for the selected part.
 import widgets/tabs
 import ../rules/moves { Move }
-import ../rules/plaque { Line, credit_for }
 import ../session
-import ../story/inscriptions { inscription }
-import ../story/leads { leads }
 import ../story/offers { Offer, offers_for }
+import ../story/situation { situation }
 import ./goals { Goals }
 import ./method_icon { MethodIcon }
 
 pub view Bench() {
   live part = session.selected
-  live credit = credit_for(session.shop, @part)
   live choices = offers_for(session.shop, @part)
-  live is_stuck = @choices.all(offer => offer.outlook == :blocked)
-  live situation: Text = match @credit {
-    :unbuilt => leads(session.shop, @part)
-    :paradox if @is_stuck => "Nobody invented it, and only Undo can help now."
-    :paradox => "It works, but nobody invented it. Give it an origin."
-    :origin(_) => inscription(session.shop, Line { part: @part, credit: @credit }, session.inventor)
-  }
 
   <tabs.Panel id="parts" class="bench paper">
     <header>
       <h2>{@part.title}</h2>
       <span class="eyebrow">{@part.field.name}</span>
     </header>
-    <p class="situation">{@situation}</p>
+    <p class="situation">{situation(session.shop, @part, session.inventor)}</p>
     // Every move replaces the buttons, so that a repeated press can't land on a different offer.
     for offer in @choices key (session.shop.week, offer.label) {
       <OfferButton offer={offer}/>
