@@ -17,6 +17,20 @@ test "a note becomes a lead in the week that it's written" {
     == "Wilf has scribbled something like this, and could be credited."
 }
 
+test "a lead promises nothing that there's no hint or no time for" {
+  // Waiting even a week for the hint would take Voss past the Exhibition.
+  expect leads(game_after(:whale, [(:discover, :hull)]), :lure)
+    == "Voss couldn’t solve a clue to this in time."
+  expect rival_lead(game_after(:breakfast, []), :kettle)
+    == "It’s in Lacroix’s field, but a clue has to wait for a hint."
+
+  last_week = game_after(:breakfast, [
+    (:discover, :coil), (:borrow, :kettle), (:discover, :clock), (:adapt, :crane),
+  ])
+  expect leads(last_week, :pump)
+    == "Hattie has scribbled something like this, but there’s no time left to give the credit."
+}
+
 test "an offshoot is mentioned until it's built" {
   expect leads(game_after(:breakfast, []), :clock) == "The egg crane can be adapted from it."
   expect leads(game_after(:breakfast, [(:discover, :crane)]), :clock)
