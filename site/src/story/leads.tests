@@ -1,4 +1,7 @@
+import ../rules/game { replay }
 import ../rules/helpers { game_after }
+import ../rules/inventions { Invention }
+import ../rules/model { Model, random_turns }
 
 test "a rival's lead allows a week to borrow and a week to write" {
   expect leads(game_after(:breakfast, []), :coil)
@@ -35,4 +38,49 @@ test "an offshoot is mentioned until it's built" {
   expect leads(game_after(:breakfast, []), :clock) == "The egg crane can be adapted from it."
   expect leads(game_after(:breakfast, [(:discover, :crane)]), :clock)
     == "Nobody else will think of this one."
+}
+
+test "a lead makes a promise exactly when the next two moves can keep it" {
+  set_time_limit(120s)
+  invention = Invention.all[each(0..Invention.all.size)]
+  for seed in 0..200 {
+    turns = random_turns(invention, seed)
+    for turn in turns {
+      shop = replay(invention, turn.moves)
+      for part in shop.unbuilt() {
+        said = leads(shop, part)
+        promises = promises_kept(turn, part)
+        expect promises.all(promise => said.contains(promise))
+        expect said.words().list().count(word => word is "could" | "can") == promises.size
+
+        // Nor is a rival written off who goes on to solve it.
+        if turns[turns.size - 1].credit(part) is :origin(found) and found.person is :rival(_) {
+          expect found.part != part or not said.contains("couldn’t")
+        }
+      }
+    }
+  }
+}
+
+// What can truly be promised, going by each way to build the part and each move after that.
+fn promises_kept(turn: Model, part: Part) -> Set<Text> {
+  var promises = Set<Text>()
+  for building in turn.choices().filter(move => move.part == part) {
+    built = turn.after(building)
+    for next in built.choices() {
+      if next.method == :adapt and next.part.parent() == part {
+        promises.add("The {next.part.noun()} can be adapted from it.")
+      } else if next.part == part and built.after(next).credit(part) is :origin(found) {
+        match found.person {
+          :rival(who) => promises.add("{who.short_name} could solve this by week {found.week}.")
+          :assistant(who) => promises.add(
+            "{who.short_name} has scribbled something like this, and could be credited."
+          )
+          :player => continue
+        }
+      }
+    }
+  }
+
+  promises
 }
