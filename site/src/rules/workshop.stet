@@ -200,15 +200,15 @@ fn Workshop.rival_discovery(self, rival: Rival, part: Part) -> Discovery? {
 
 pub fn weeks_for_rival(part: Part) -> Int { part.weeks + rival_delay }
 
-// When a rival would solve a clue that was mailed now. They work on one at a time.
-pub fn Workshop.week_solved(self, rival: Rival, part: Part) -> Int {
+// When a rival would solve a clue if you wrote it after `wait` weeks. They work on one at a time.
+pub fn Workshop.week_solved(self, rival: Rival, part: Part, wait: u8 = 0) -> Int {
   // They start as soon as they have both the letter and no earlier clue to finish.
   spec start = result - part.weeks - rival_delay
   spec solved = @lineage.discoveries.filter(found => found.person == :rival(rival))
-  claim start > @week and (every found in solved { found.week <= start })
-  claim start == @week + 1 or (any found in solved { found.week == start })
+  claim start > @week + wait and (every found in solved { found.week <= start })
+  claim start == @week + wait + 1 or (any found in solved { found.week == start })
 
-  mailed = @week + Move { part, method: :mail(rival) }.weeks()
+  mailed = @week + wait + Move { part, method: :mail(rival) }.weeks()
   theirs = @lineage.discoveries.filter(discovery => discovery.person == :rival(rival))
   max(mailed, theirs.map(discovery => discovery.week).max() else 0) + weeks_for_rival(part)
 }

@@ -1,7 +1,7 @@
 // What's worth knowing about a part before choosing how to build it.
 import ../rules/cast { Rival }
 import ../rules/inventions { Part }
-import ../rules/moves { Move }
+import ../rules/moves { Move, moves_for }
 import ../rules/workshop { Workshop }
 
 pub fn leads(shop: Workshop, part: Part) -> Text {
@@ -11,28 +11,46 @@ pub fn leads(shop: Workshop, part: Part) -> Text {
   if found.is_empty() { "Nobody else will think of this one." } else { found.join(" ") }
 }
 
-// Supposes that the part is borrowed now, and its clue mailed straight afterward.
+// The fewest weeks before the part could be a loop to repair. A hint that hasn't been heard is at
+// least one visitor away.
+fn weeks_until_borrowed(shop: Workshop, part: Part) -> u8 {
+  if shop.hints.has(part) { 1 } else { 2 }
+}
+
 fn rival_lead(shop: Workshop, part: Part) -> Text? {
   rival = try Rival.all.first_where(expert => expert.field == part.field)
-  too_late = "{rival.short_name} couldn’t solve a clue to this in time."
-  var borrowed = copy shop
-  borrowed.overhear(part)
-  borrowed.make(Move { part, method: :borrow }) catch _ { return too_late }
-  solved = borrowed.discovery_from(Move { part, method: :mail(rival) }) else return too_late
-  "Given a clue, {rival.short_name} could solve this by week {solved.week}."
+  name = rival.short_name
+  week = shop.week_solved(rival, part, wait: weeks_until_borrowed(shop, part))
+  if week > shop.invention.deadline { return "{name} couldn’t solve a clue to this in time." }
+  if not shop.hints.has(part) {
+    return "It’s in {name}’s field, but a clue has to wait for a hint."
+  }
+
+  "Given a clue, {name} could solve this by week {week}."
 }
 
 fn assistant_lead(shop: Workshop, part: Part) -> Text? {
   note = try part.note()
   name = note.assistant.short_name
-  if note.week <= shop.week {
-    return "{name} has scribbled something like this, and could be credited."
+  if note.week > shop.week {
+    return "{name} will scribble this down in week {note.week}, unless you start on it sooner."
   }
 
-  "{name} will scribble this down in week {note.week}, unless you start on it sooner."
+  prospect = if weeks_until_borrowed(shop, part) >= shop.weeks_left() {
+    "but there’s no time left to give the credit"
+  } else if shop.hints.has(part) {
+    "and could be credited"
+  } else {
+    "but a credit has to wait for a hint"
+  }
+
+  "{name} has scribbled something like this, {prospect}."
 }
 
 fn offshoot(shop: Workshop, part: Part) -> Text? {
   child = try shop.unbuilt().first_where(other => other.parent() == part)
+  ways_to_build = moves_for(part).filter(move => shop.refusal(move) is none)
+  quickest = try ways_to_build.map(move => move.weeks()).min()
+  if quickest + Move { part: child, method: :adapt }.weeks() > shop.weeks_left() { return none }
   "The {child.noun()} can be adapted from it."
 }
