@@ -1,6 +1,6 @@
 // Steps that the page tests share.
 import json
-import test_tabs { BrowserTab, css, open_blank_tab, open_tab }
+import test_tabs { BrowserTab, css, open_blank_tab, open_tab, role, wait }
 import ./rules/career { Career }
 
 pub fn open_workshop() -> BrowserTab {
@@ -30,6 +30,19 @@ pub fn choose(tab: BrowserTab, part: Str, offer: Str) {
 }
 
 pub fn standings(tab: BrowserTab) -> List<Text> { tab.texts(css(".standing")) }
+
+// The tooltips that appear as Tab goes from the top of the workshop to its end.
+pub fn tips_by_keyboard(tab: BrowserTab) -> Set<Text> {
+  var tips = Set<Text>()
+  tab.press_in(css("h1"), "shift+tab")
+  for _ in 0..tab.count(css("button:enabled:not([tabindex='-1']), [tabindex='0']")) {
+    wait(400ms)
+    for tip in tab.texts(role(:tooltip)) { tips.add(tip) }
+    tab.press("tab")
+  }
+
+  tips
+}
 
 // Earns all three medals for the Breakfast Engine, and ends in the museum.
 pub fn win(tab: BrowserTab) {

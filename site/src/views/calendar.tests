@@ -1,5 +1,5 @@
 import test_tabs { css }
-import ../driver { choose, open_workshop }
+import ../driver { choose, open_workshop, tips_by_keyboard }
 
 with test_tabs
 
@@ -29,4 +29,10 @@ test "a scribble is written in its week, unless the player gets there first" {
   expect tab.texts(css(".stage-written")) == ["Marmalade pump, week 3"]
   choose(tab, "Marmalade pump", "Use the hint")
   expect tab.texts(css(".stage-written")) == ["Marmalade pump, week 3"]
+}
+
+test "the keyboard can find out what a bar stands for" {
+  tab = open_workshop()
+  choose(tab, "Toasting coil", "Use the hint")
+  expect tips_by_keyboard(tab).has("Toasting coil: Use the hint, week 1")
 }

@@ -36,3 +36,12 @@ test "every part of every machine has a drawing" {
     tab.click("All inventions")
   }
 }
+
+test "the keyboard can reread the hint that a shelved souvenir came with" {
+  tab = open_workshop()
+  choose(tab, "Cockerel clock", "Work it out honestly")
+  expect tab.count(css(".shelved")) == 1
+  tab.press_in(css("[role=tab][aria-selected=true]"), "left")
+  expect tab.texts(css(".bench h2")) == ["Toasting coil"]
+  expect tab.has_text(css(".bench"), "nickel wire")
+}
