@@ -1,5 +1,11 @@
 import test_tabs { becomes_true, css, open_tab }
-import ./driver { begin, choose, open_workshop, pick, standings, win }
+import ./driver {
+  begin, choose, open_career, open_workshop, pick, standings, tips_by_keyboard, win,
+}
+import ./rules/helpers { career_after }
+import ./rules/inventions { Invention }
+import ./rules/model { random_turns }
+import ./story/secrets { slip }
 
 with test_tabs
 
@@ -74,6 +80,25 @@ test "pressing Enter again doesn't spend weeks on the next part" {
   tab.press("enter")
   tab.press("enter")
   expect tab.is_visible("8 weeks left")
+}
+
+test "whatever hovering reveals, the keyboard can find out too" {
+  set_time_limit(120s)
+  invention = Invention.all[each(0..Invention.all.size)]
+  turns = random_turns(invention, 22)
+  turn = turns[each(1, turns.size - 1)]
+  tab = open_career(career_after(invention, turn.moves))
+  expect tips_by_keyboard(tab).size == tab.count(css("[data-tip]"))
+
+  // A title only shows to a mouse, so each kind needs another way. A fitting is painted when its
+  // part is built, the calendar names each rosette's face, and the bench has each souvenir's hint.
+  expect tab.count(css(".page [title], .page title"))
+    == tab.count(css(".fitting > title, .rosette > title, .shelved > title"))
+  tab.press_in(css("[role=tab][aria-selected=true]"), "home")
+  for part in invention.parts() {
+    expect tab.has_text(css(".bench"), slip(part)) == turn.heard.has(part)
+    tab.press("right")
+  }
 }
 
 test "starting over spares an invention that another tab opened during the question" {
