@@ -4,6 +4,7 @@ header { display: flex; align-items: baseline; justify-content: space-between }
 h2 { font-size: 1.35rem }
 .eyebrow, .situation { color: var(--faded-ink) }
 .situation { margin-bottom: 4px; font-style: italic }
+.overheard { color: #0b5d5c; font-size: 0.88rem }
 
 .offer {
   display: grid;

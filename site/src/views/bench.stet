@@ -3,6 +3,7 @@ import widgets/tabs
 import ../rules/moves { Move }
 import ../session
 import ../story/offers { Offer, offers_for }
+import ../story/secrets { slip }
 import ../story/situation { situation }
 import ./goals { Goals }
 import ./method_icon { MethodIcon }
@@ -16,6 +17,7 @@ pub view Bench() {
       <h2>{@part.title}</h2>
       <span class="eyebrow">{@part.field.name}</span>
     </header>
+    if session.shop.hints.has(@part) { <p class="overheard">"Overheard: “{slip(@part)}”"</p> }
     <p class="situation">{situation(session.shop, @part, session.inventor)}</p>
     // Every move replaces the buttons, so that a repeated press can't land on a different offer.
     for offer in @choices key (session.shop.week, offer.label) {

@@ -54,6 +54,7 @@ view Bar(span: Span) {
     class="bar"
     class.borrowed={span.method == :borrow}
     role="img"
+    tabindex="0"
     aria-label={span.description()}
     data-tip={span.description()}
     style.left="{percent(span.start)}%"
