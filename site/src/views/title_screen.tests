@@ -63,3 +63,11 @@ test "each invention keeps its own progress" {
   begin(tab, "The Breakfast Engine")
   expect tab.is_visible("8 weeks left")
 }
+
+test "a machine that was unveiled with nothing built isn't offered as a new game" {
+  tab = open_workshop()
+  tab.click("Go to the Exhibition")
+  tab.click("Unveil it")
+  tab.click("All inventions")
+  expect tab.texts(css(".record")) == ["Continue →", "Begin →", "Begin →"]
+}
