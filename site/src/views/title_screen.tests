@@ -1,5 +1,8 @@
 import test_tabs { css, open_tab }
-import ../driver { begin, choose, open_workshop, win }
+import ../driver { begin, choose, open_career, open_workshop, win }
+import ../rules/career { Career }
+import ../rules/helpers { career_after }
+import ../rules/model { random_game }
 
 with test_tabs
 
@@ -70,4 +73,16 @@ test "a machine that was unveiled with nothing built isn't offered as a new game
   tab.click("Unveil it")
   tab.click("All inventions")
   expect tab.texts(css(".record")) == ["Continue →", "Begin →", "Begin →"]
+}
+
+test "a card says Begin exactly when it opens an untouched workshop" {
+  invention = Invention.all[each(0..Invention.all.size)]
+
+  // Two of these are another machine's moves, as a damaged save might hold.
+  moves = random_game(Invention.all[each(0..Invention.all.size)], 0)
+  saved = career_after(invention, moves[..each(0, 1)], is_unveiled: each(false, true))
+  tab = open_career(Career { ..saved, current: none })
+  says_begin = tab.texts(css(".record"))[Int(invention)] == "Begin →"
+  begin(tab, invention.title)
+  expect says_begin == tab.is_visible("0 of {invention.deadline} spent")
 }
