@@ -62,7 +62,7 @@ view Future(era: Era) {
 }
 
 view InventionCard(invention: Invention) {
-  live attempt = session.career.attempt(invention)
+  live shop = session.career.attempt(invention).workshop(invention)
   live won = session.career.medals_won(invention)
 
   <button class="invention plain" on.click={session.open(invention)}>
@@ -74,7 +74,7 @@ view InventionCard(invention: Invention) {
     <span class="record">
       for medal in 1..=3 { <Medal is_earned={@won >= medal}/> }
       <span class="eyebrow">
-        if @attempt.moves.is_empty() { "Begin →" } else { "Continue →" }
+        if @shop.week == 0 { "Begin →" } else { "Continue →" }
       </span>
     </span>
   </button>
