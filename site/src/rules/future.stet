@@ -159,6 +159,8 @@ pub fn visitor_to(shop: Workshop) -> Visitor {
   }
 
   claim result.hint == shop.hints.get(result.number)
+  claim terminates
+  claim never panics
 
   plaque = Plaque(shop)
   last_part = shop.diary.last().map(entry => entry.move.part)

@@ -31,6 +31,10 @@ pub fn replay(invention: Invention, moves: [Move]) -> Workshop {
   claim has_heard_visitor(result)
   claim has_hint_to_use(result)
 
+  // No list of moves, however damaged, can crash or hang the game that loads it.
+  claim terminates
+  claim never panics
+
   var shop = Workshop(invention)
   admit_visitor(edit shop)
   for move in moves {

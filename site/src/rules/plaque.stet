@@ -82,6 +82,8 @@ pub fn medals(shop: Workshop) -> Medals {
   claim (result >= 1) == (parts_missing(shop) == 0)
   claim (result >= 2) == (result >= 1 and parts_in_loops(shop) == 0)
   claim (result == 3) == (result >= 2 and parts_owed_to(shop, :player) >= shop.invention.ambition)
+  claim terminates
+  claim never panics
 
   // A machine with a loop in it is never honored as if it had none.
   claim if result >= 2 {

@@ -33,6 +33,8 @@ pub type Workshop {
   claim has_true_links(@diary, @lineage)
   claim is_orderly(@diary)
   claim has_true_discoveries(@diary, @lineage)
+  // The plaque never gives a week before the work began, or after the Exhibition.
+  claim every found in @lineage.discoveries { 1 <= found.week <= @invention.deadline }
 
 pub fn Workshop.new(invention: Invention) -> Workshop { Workshop { invention } }
 
