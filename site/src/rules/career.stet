@@ -30,6 +30,7 @@ pub fn Attempt.workshop(self, invention: Invention) -> Workshop {
   spec played = replay(invention, @moves)
   claim result.invention == invention
     and result.diary == played.diary
+    and result.hints == played.hints
     and result.lineage == played.lineage
   claim result.week == if @is_unveiled { invention.deadline } else { played.week }
 
@@ -47,16 +48,47 @@ pub fn Career.medals_won(self, invention: Invention) -> Medals {
 // What the player can do to the game on the bench.
 pub type Command = play(Move) | undo | unveil | start_over
 
+spec fn is_carried_out(
+  command: Command,
+  invention: Invention,
+  earlier: Attempt,
+  later: Attempt,
+) -> Bool {
+  shop = replay(invention, earlier.moves)
+  made = earlier.moves[..shop.diary.size]
+  match command {
+    :play(move) if shop.allows(move) and not earlier.is_unveiled =>
+      later.moves == made + [move] and not later.is_unveiled
+    :play(_) => later.moves == earlier.moves and later.is_unveiled == earlier.is_unveiled
+    :undo if earlier.is_unveiled => later.moves == earlier.moves and not later.is_unveiled
+    :undo => later.moves == made[..max(made.size - 1, 0)] and not later.is_unveiled
+    :unveil => later.moves == earlier.moves and later.is_unveiled
+    :start_over => later.moves.is_empty() and not later.is_unveiled
+  }
+}
+
 // `seen` is the career that was on the screen when the player decided.
 pub fn Career.obey(edit self, command: Command, seen: Career) {
   // A tab that's behind never touches what another has done since.
   claim if old self != seen { identical(self, old self) }
+
+  // Otherwise it's carried out on the game on the bench, and on no other.
+  claim every machine: Invention {
+    if old self == seen and seen.current == machine {
+      is_carried_out(command, machine, seen.attempt(machine), @attempt(machine))
+    } else {
+      @attempt(machine) == old @attempt(machine)
+    }
+  }
 
   // No medal is ever lost, and a new one only comes from moves that earn it.
   claim every machine: Invention {
     @medals_won(machine)
       == max(old @medals_won(machine), medals(replay(machine, @attempt(machine).moves)))
   }
+
+  claim @name == old @name and @current == old @current
+  claim every ending in old @endings { @endings.has(ending) }
 
   if self != seen { return }
   invention = @current else return
