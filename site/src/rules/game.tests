@@ -112,6 +112,17 @@ test "they also agree over games that are known to reach the rare cases" {
 
   for count in 0..=3 { expect turns.any(turn => turn.medals() == count) }
 
+  // The tables offer no false hope: every note was credited, and every clue in a rival's field was
+  // solved.
+  for part in Part.all {
+    finders = turns.filter_map(turn => {
+      if turn.credit(part) is :origin(found) and found.part == part { found.person } else { none }
+    })
+
+    expect finders.any(person => person is :assistant(_)) == (part.note() is not none)
+    expect finders.any(person => person is :rival(_)) == (part.field != :mechanics)
+  }
+
   // A note was written in the last week that counts, and a clue was solved in the last week.
   expect turns.any(turn => turn.credits.any((_, credit) => {
     credit is :origin(found)
