@@ -17,6 +17,15 @@ Any other credit or clue only makes the loop longer, and each part gets one of e
 
 It's written in Stet, whose pages are experimental. It has only been tried in Chromium.
 
+## Questions for the owner
+
+The brief doesn't settle these, and the claims permit each of them.
+
+1. Should a visitor know the secret of a part that's never built? One from The Gray Footnote spills it even with no weeks left, while their plaque reads "Not built." They could bring news instead.
+2. Is an assistant who scribbled an idea first its "actual originator"? A note counts only once it's credited, so you get the pump for week 15 though Hattie's note is from week 3. Crediting the earliest would mean rebalancing the third medal.
+3. Should the plaque name each step of an adaptation? A fin adapted from a tail that was adapted from the hull reads "Adapted from the ribbed hull". It could add "by way of the tail drive".
+4. Do saves need more care? One that can't be read gives a new career without a word, though its text is kept under "career.unread", and a browser that's killed can lose its last minute. The page could say so, and use Stet's crash-proof storage area.
+
 ## The rules that it keeps
 
 1. An idea is marked paradoxical exactly when none of its chains of sources reaches an honest discovery.
@@ -31,10 +40,13 @@ Where the brief is silent, these were decided.
 - The future sets a visitor's clothes, skyline and talk, and which secret they spill. They have a ghostly double for each paradox, and a rosette for each person credited. Nothing is random.
 - A visitor spills the hardest secret that's neither built nor already told, and the leftmost if two are as hard. Voss's future tells electricity first, Lacroix's chemistry and Hattie's mechanics.
 - A hint, a credit or a clue costs a week, and adapting costs two. An experiment takes two weeks less than working the part out.
+- A medal is kept from the moment that it's earned, through Undo and starting over. An ending counts only at the Exhibition.
+- Starting over can't be undone, so it always asks first.
+- Tabs share one career. If another tab has changed it since you saw it, or while a question was open, your press does nothing, and you're shown the newer game.
 
 ## What's proved
 
-These hold for every call that returns. Only the search for an origin is also proved to end.
+These hold for every call that returns. Replaying any list of moves, and working out its visitor and medals, is also proved to end without a crash.
 
 **Loops**
 
@@ -63,13 +75,20 @@ These hold for every call that returns. Only the search for an origin is also pr
 - A hint and one repair take fewer weeks than working the part out.
 - A saved game's moves are made in order, stopping only at one that isn't allowed.
 
+**Saved games**
+
+- A move, Undo, the unveiling and starting over each change the moves of the game on the bench as they should. None touches another game, or loses a medal or an ending, and no medal is given unearned.
+- They change nothing if the career differs from the one that they're told the player saw. That the screens tell them the right one is only tested.
+- No screen starts a game over without a yes to a question.
+
 ## What's only tested
 
 - How many weeks each kind of move costs, and how much longer a rival takes. Thousands of random games are compared, turn by turn, with a plain model (rules/model.tests) that works out its own allowed moves, discoveries, plaque, visitors and medals. They include every future, and a tie between each two people.
 - That each move changes the plaque's words, and that two visitors in a row differ.
-- That no machine can be finished without a hint, that each can earn all three medals, and that every ending can be reached. The proofs and the model both take the tables in inventions.stet as given: each part's weeks, field, parent and note, and each machine's parts, deadline and ambition. Only fixed examples check those.
+- That no machine can be finished without a hint, that each can earn all three medals, and that every ending can be reached. The proofs and the model both take the tables in inventions.stet as given: each part's weeks, field, parent and note, and each machine's parts, deadline and ambition. Fixed games check those, and show that every note, and every clue in a rival's field, can work.
 - All that's shown, since the proofs stop at the values that the views are given. Random games on all three machines are played on the page. After each move the tabs, the diagram's marks, arrows and roots, the plaque's words and the visitor are compared with the model, and at the end so are the ending and the final plaque. The calendar, the forecasts and the visitors' talk have fixed examples. No test looks at the colors.
-- Saving, Undo, two tabs at once, repeated presses and the fit on a phone.
+- The bench's advice on a loop, and its leads on a missing part. Both are followed in the model, at each turn of hundreds of games.
+- Writing to the browser's storage, recording a new ending, two tabs at once, repeated presses, reaching hover texts by keyboard, and the fit on a phone.
 
 ## The code
 
