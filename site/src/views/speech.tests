@@ -1,5 +1,5 @@
-import test_tabs { css }
-import ../driver { choose, open_workshop }
+import test_tabs { css, open_tab }
+import ../driver { begin, choose, open_workshop, pick, standings }
 
 with test_tabs
 
@@ -41,4 +41,36 @@ test "once every secret is out, visitors bring news of their own future" {
   }
 
   expect tab.count(css(".slip")) == 0 and tab.has_text(css(".gossip"), "time capsule")
+}
+
+test "a visitor who arrives with no weeks left brings news, and earlier hints stay" {
+  tab = open_workshop()
+  for part in ["Cockerel clock", "Fireless kettle", "Marmalade pump"] {
+    choose(tab, part, "Work it out honestly")
+  }
+
+  expect tab.texts(css(".countdown strong, .from b, .speech .eyebrow"))
+    == ["0 weeks left", "The Gray Footnote, 1999.", "News from 1999"]
+  expect standings(tab)[1..3] == ["Not built", "Hint ready"]
+  pick(tab, "Egg crane")
+  expect tab.count(css(".overheard")) == 0
+  pick(tab, "Toasting coil")
+  expect tab.count(css(".overheard")) == 1
+}
+
+test "with one week left, even The Gray Footnote spills a secret" {
+  tab = open_tab("/")
+  begin(tab, "The Omnibus Whale")
+  for part in ["Ribbed hull", "Tail drive", "Steering fin"] {
+    choose(tab, part, "Work it out honestly")
+  }
+
+  visit = css(".countdown strong, .from b, .speech .eyebrow")
+  with_hint: List<Text> = ["1 week left", "The Gray Footnote, 1999.", "New hint: Angler light"]
+  expect tab.texts(visit) == with_hint
+  choose(tab, "Angler light", "Use the hint")
+  expect tab.texts(visit) == ["0 weeks left", "The Gray Footnote, 1999.", "News from 1999"]
+  expect standings(tab)[4] == "Not built"
+  tab.click("Undo")
+  expect tab.texts(visit) == with_hint
 }
