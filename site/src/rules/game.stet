@@ -31,6 +31,11 @@ pub fn replay(invention: Invention, moves: [Move]) -> Workshop {
   claim has_heard_visitor(result)
   claim has_hint_to_use(result)
 
+  // The latest visitor never spills a secret that the player can't use.
+  claim if result.hints.get(result.diary.size) is some(part) {
+    result.allows(Move { part, method: :borrow })
+  }
+
   // No list of moves, however damaged, can crash or hang the game that loads it.
   claim terminates
   claim never panics

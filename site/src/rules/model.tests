@@ -129,6 +129,7 @@ fn Model.hear_visitor(edit self) {
   }
 
   var news = @invention.parts().filter(part => @credit(part) == :unbuilt and not @heard.has(part))
+  if @week == @invention.deadline { news.clear() }
   if news.any(part => favorite == part.field) { news.retain(part => favorite == part.field) }
   hardest = news.map(part => part.weeks).max()
   @latest_hint = news.first_where(part => hardest == part.weeks)
