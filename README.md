@@ -21,7 +21,6 @@ It's written in Stet, whose pages are experimental. It has only been tried in Ch
 
 The brief doesn't settle these, and the claims permit each of them.
 
-1. Should a visitor know the secret of a part that's never built? One from The Gray Footnote spills it even with no weeks left, while their plaque reads "Not built." They could bring news instead.
 2. Is an assistant who scribbled an idea first its "actual originator"? A note counts only once it's credited, so you get the pump for week 15 though Hattie's note is from week 3. Crediting the earliest would mean rebalancing the third medal.
 3. Should the plaque name each step of an adaptation? A fin adapted from a tail that was adapted from the hull reads "Adapted from the ribbed hull". It could add "by way of the tail drive".
 4. Do saves need more care? One that can't be read gives a new career without a word, though its text is kept under "career.unread", and a browser that's killed can lose its last minute. The page could say so, and use Stet's crash-proof storage area.
@@ -39,6 +38,7 @@ Where the brief is silent, these were decided.
 - The future belongs to whoever has the most lines on the plaque. Ties go to loops, and then to Voss, Lacroix, Hattie, Wilf and you. Before the first move, it's yours. A machine that can't be finished has a future of its own, and its missing parts read "Not built."
 - The future sets a visitor's clothes, skyline and talk, and which secret they spill. They have a ghostly double for each paradox, and a rosette for each person credited. Nothing is random.
 - A visitor spills the hardest secret that's neither built nor already told, and the leftmost if two are as hard. Voss's future tells electricity first, Lacroix's chemistry and Hattie's mechanics.
+- A visitor spills a secret only if there's still a week in which to use it. With no weeks left they bring news from 1999, and hints heard earlier stay. While even one is left, The Gray Footnote spills secrets too.
 - A hint, a credit or a clue costs a week, and adapting costs two. An experiment takes two weeks less than working the part out.
 - A medal is kept from the moment that it's earned, through Undo and starting over. An ending counts only at the Exhibition.
 - Starting over can't be undone, so it always asks first.
@@ -67,7 +67,7 @@ These hold for every call that returns. Replaying any list of moves, and working
 
 - The future is the one that the decisions above describe, ties included. No rival or assistant founds one without a part to their name, and a finished machine is never a footnote.
 - The visitor comes from that future, has a double for each paradoxical part and one rosette for each person credited, and quotes the line of the part last worked on.
-- After each move, the visitor spills the secret that their future would, or none if there's no news. While a part is missing, there's a hint for some missing part.
+- After each move, the visitor spills the secret that their future would, or none if there's no secret or no week left. The player can always use that hint at once. While a part is missing and a week is left, there's a hint for some missing part.
 
 **Moves**
 

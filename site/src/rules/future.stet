@@ -87,8 +87,9 @@ pub fn implied_era(shop: Workshop) -> Era {
   Era.all.min_by(era => -era.pull(plaque)) else panic("there are eras")
 }
 
+// A secret is only news while there's a week in which to use it.
 pub spec fn is_news(shop: Workshop, heard: [Part], part: Part) -> Bool {
-  shop.invention.parts().has(part) and not was_built(shop.diary, part) and not heard.has(part)
+  shop.week < shop.invention.deadline and shop.invention.parts().has(part) and not was_built(shop.diary, part) and not heard.has(part)
 }
 
 spec fn is_favored(era: Era, part: Part) -> Bool {
@@ -117,6 +118,7 @@ pub fn next_hint(shop: Workshop) -> Part? {
     is_implied(shop, era) and is_next_secret(shop, era, shop.hints, result)
   }
 
+  if shop.weeks_left() == 0 { return none }
   favorite = implied_era(shop).favorite
   news = shop.unbuilt().filter(part => not shop.hints.has(part))
   news.min_by(part => (favorite != part.field, -part.weeks))

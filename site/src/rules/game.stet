@@ -16,10 +16,11 @@ spec fn has_heard_visitor(shop: Workshop) -> Bool {
     })
 }
 
-// While a part is missing, the player is never left without a hint to use.
+// While a part is missing and a week is left, the player is never without a hint to use.
 spec fn has_hint_to_use(shop: Workshop) -> Bool {
   parts = shop.invention.parts()
-  (every part in parts { was_built(shop.diary, part) })
+  shop.week == shop.invention.deadline
+    or (every part in parts { was_built(shop.diary, part) })
     or (any part in parts { shop.hints.has(part) and not was_built(shop.diary, part) })
 }
 
