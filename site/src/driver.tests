@@ -10,8 +10,12 @@ pub fn open_workshop() -> BrowserTab {
 }
 
 pub fn open_career(saved: Career, browser: Str = "tab") -> BrowserTab {
+  open_with_save(json.encode(saved), browser: browser)
+}
+
+pub fn open_with_save(text: Str, browser: Str = "tab") -> BrowserTab {
   tab = open_blank_tab(browser: browser)
-  tab.store(:local, "career", json.encode(saved))
+  tab.store(:local, "career", text)
   tab.visit("/")
   tab
 }

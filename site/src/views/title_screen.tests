@@ -1,10 +1,12 @@
-import test_tabs { css, open_tab }
-import ../driver { begin, choose, open_career, open_workshop, win }
+import test_tabs { css, open_tab, role }
+import ../driver { begin, choose, open_career, open_with_save, open_workshop, win }
 import ../rules/career { Career }
 import ../rules/helpers { career_after }
 import ../rules/model { random_game }
 
 with test_tabs
+
+const lost_save = "Your saved games couldn't be read, so this is a fresh start."
 
 test "each invention says how tight its deadline is" {
   expect open_tab("/").texts(css(".invention small")) == [
@@ -86,3 +88,17 @@ test "a card says Begin exactly when it opens an untouched workshop" {
   begin(tab, invention.title)
   expect says_begin == tab.is_visible("0 of {invention.deadline} spent")
 }
+
+test "a save that can't be read is announced until a new one is made, and its text is kept" {
+  tab = open_with_save("not a save")
+  expect tab.texts(role(:alert)) == [lost_save]
+  begin(tab, "The Breakfast Engine")
+  choose(tab, "Toasting coil", "Use the hint")
+  tab.reload()
+  expect tab.is_visible("14 weeks left")
+  tab.click("All inventions")
+  expect not tab.is_visible(lost_save)
+  expect tab.stored(:local, "career.unread") == "not a save"
+}
+
+test "a first visit says nothing of a lost save" { expect not open_tab("/").is_visible(lost_save) }
