@@ -1,3 +1,4 @@
+import json
 import test_tabs { css, open_tab, role }
 import ../driver { begin, choose, open_career, open_with_save, open_workshop, win }
 import ../rules/career { Career }
@@ -102,3 +103,43 @@ test "a save that can't be read is announced until a new one is made, and its te
 }
 
 test "a first visit says nothing of a lost save" { expect not open_tab("/").is_visible(lost_save) }
+
+// Ways in which a save could be cut short, overwritten, or written by another version of the page.
+fn each_damaged(save: Str) -> Text {
+  each(
+    "",
+    "null",
+    "{save.first_bytes(save.size / 2)}",
+    "{save.first_bytes(save.size - 1)}",
+    "{save}{save}",
+    save.replace("breakfast", "perpetual_motion"),
+    save.replace("borrow", "steal"),
+    save.replace(`"best_medals":0`, `"best_medals":4`),
+  )
+}
+
+test "the title screen speaks of a fresh start exactly when the player's games have gone" {
+  save =
+    json.encode(Career { ..career_after(:breakfast, random_game(:breakfast, 1)), current: none })
+  tab = open_with_save(save)
+  damaged = each_damaged(save)
+
+  // A tab that was open already still has the games.
+  tab.store(:local, "career", damaged)
+  expect tab.is_visible("Continue →") and not tab.is_visible(lost_save)
+
+  for _ in 0..2 {
+    tab.reload()
+    expect not tab.is_visible("Continue →")
+    expect tab.texts(role(:alert)) == [lost_save]
+  }
+
+  // Only a new career that's really saved takes the message away.
+  for is_full in [true, false] {
+    tab.set_storage_full(is_full)
+    begin(tab, "The Cloud Bicycle")
+    tab.click("All inventions")
+    expect tab.is_visible(lost_save) == is_full
+    expect tab.stored(:local, if is_full { "career" } else { "career.unread" }) == damaged
+  }
+}
