@@ -23,7 +23,6 @@ The brief doesn't settle these, and the claims permit each of them.
 
 2. Is an assistant who scribbled an idea first its "actual originator"? A note counts only once it's credited, so you get the pump for week 15 though Hattie's note is from week 3. Crediting the earliest would mean rebalancing the third medal.
 3. Should the plaque name each step of an adaptation? A fin adapted from a tail that was adapted from the hull reads "Adapted from the ribbed hull". It could add "by way of the tail drive".
-4. Do saves need more care? One that can't be read gives a new career without a word, though its text is kept under "career.unread", and a browser that's killed can lose its last minute. The page could say so, and use Stet's crash-proof storage area.
 
 ## The rules that it keeps
 
@@ -42,6 +41,8 @@ Where the brief is silent, these were decided.
 - A hint, a credit or a clue costs a week, and adapting costs two. An experiment takes two weeks less than working the part out.
 - A medal is kept from the moment that it's earned, through Undo and starting over. An ending counts only at the Exhibition.
 - Starting over can't be undone, so it always asks first.
+- If the save can't be read, the title screen says so until a new career has been saved, and the player can play at once. The old text is then kept under "career.unread". A tab that was already open still has the career, so it says nothing and saves that again at its next change.
+- A browser that's killed may lose its last minute of play.
 - Tabs share one career. If another tab has changed it since you saw it, or while a question was open, your press does nothing, and you're shown the newer game.
 
 ## What's proved
@@ -88,7 +89,7 @@ These hold for every call that returns. Replaying any list of moves, and working
 - That no machine can be finished without a hint, that each can earn all three medals, and that every ending can be reached. The proofs and the model both take the tables in inventions.stet as given: each part's weeks, field, parent and note, and each machine's parts, deadline and ambition. Fixed games check those, and show that every note, and every clue in a rival's field, can work.
 - All that's shown, since the proofs stop at the values that the views are given. Random games on all three machines are played on the page. After each move the tabs, the diagram's marks, arrows and roots, the plaque's words and the visitor are compared with the model, and at the end so are the ending and the final plaque. The calendar, the forecasts and the visitors' talk have fixed examples. No test looks at the colors.
 - The bench's advice on a loop, and its leads on a missing part. Both are followed in the model, at each turn of hundreds of games.
-- Writing to the browser's storage, recording a new ending, two tabs at once, repeated presses, reaching hover texts by keyboard, and the fit on a phone.
+- Writing to the browser's storage, announcing a save that can't be read, recording a new ending, two tabs at once, repeated presses, reaching hover texts by keyboard, and the fit on a phone.
 
 ## The code
 

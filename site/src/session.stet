@@ -11,6 +11,15 @@ pub const default_name = "Ada Quill"
 live saved = storage.slot("career", Career {}, on.outside_change: forget_selection())
 var picked: Part? = none
 
+// This is decided as the page opens, since a tab that read the career before it was damaged still
+// has it.
+pub var is_save_lost = @saved.is_unreadable
+
+task notice_new_save {
+  await until not @saved.is_unreadable
+  @is_save_lost = false
+}
+
 pub live career = @saved.value
 pub live inventor: Text = if @career.name.is_blank() { default_name } else { @career.name.trim() }
 pub live invention = @career.current else Invention.breakfast

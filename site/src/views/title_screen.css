@@ -4,6 +4,8 @@ header { text-align: center }
 h1 { color: var(--gold); font-size: clamp(2.2rem, 6vw, 3.8rem); font-style: italic; line-height: 1.1; outline: none; scroll-margin-top: 100px }
 header p { max-width: 46rem; margin: 8px auto 0; font-size: 1.2rem }
 
+.lost-save { justify-self: center; font-weight: 600; text-align: center }
+
 .futures { display: grid; grid-template-columns: repeat(7, minmax(124px, 1fr)); gap: 6px; margin: 0; padding: 0; overflow-x: auto }
 .futures li { display: grid; align-content: start; justify-items: center; margin: 0; line-height: 1.25; text-align: center }
 .futures svg { width: 86% }

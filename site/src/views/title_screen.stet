@@ -10,7 +10,14 @@ import ./goals { Medal }
 pub view TitleScreen() {
   <main class="title">
     <header>
-      <h1 tabindex="-1" autofocus>"Admirers From Next Century"</h1>
+      // A screen reader may skip an alert that came with the page, but it reads what has the focus.
+      <h1
+        tabindex="-1"
+        autofocus
+        aria-describedby={if session.is_save_lost { "lost-save" } else { none }}
+      >
+        "Admirers From Next Century"
+      </h1>
       <p>
         "It’s 1899, and fans from the future keep blurting out the secrets of a machine that you "
         "haven’t invented yet. Borrow all you like, but "
@@ -18,6 +25,11 @@ pub view TitleScreen() {
         " has to think of it first."
       </p>
     </header>
+    if session.is_save_lost {
+      <p id="lost-save" class="lost-save paper" role="alert">
+        "Your saved games couldn't be read, so this is a fresh start."
+      </p>
+    }
     <ul class="futures" aria-label="Possible futures">
       for era in Era.all { <Future era={era}/> }
     </ul>

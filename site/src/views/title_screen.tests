@@ -93,6 +93,9 @@ test "a card says Begin exactly when it opens an untouched workshop" {
 test "a save that can't be read is announced until a new one is made, and its text is kept" {
   tab = open_with_save("not a save")
   expect tab.texts(role(:alert)) == [lost_save]
+  expect tab.is_focused(css("h1"))
+  expect tab.texts(css("#{tab.attribute(css("h1"), "aria-describedby") else "none"}"))
+    == [lost_save]
   begin(tab, "The Breakfast Engine")
   choose(tab, "Toasting coil", "Use the hint")
   tab.reload()
