@@ -1,5 +1,7 @@
+import ../rules/game { replay }
 import ../rules/helpers { workshop_after }
 import ../rules/inventions { Invention }
+import ../rules/model { random_turns }
 import ../rules/plaque { Plaque }
 
 fn engraved(shop: Workshop) -> List<Text> {
@@ -34,4 +36,34 @@ test "every move changes the words on the plaque" (invention: Invention, picks: 
     shop.make(allowed[Int(pick) % allowed.size])
     expect engraved(shop) != before
   }
+}
+
+fn parts_named_in(words: Str) -> List<Part> {
+  Part.all
+    .filter(part => words.contains(part.noun()))
+    .sorted_by(part => words.cut_text(part.noun()).0.size)
+}
+
+test "a line leads back to its discovery through adaptations that the player really made" {
+  set_time_limit(120s)
+  var longest = 0
+  for invention in Invention.all {
+    for seed in 0..200 {
+      for turn in random_turns(invention, seed) {
+        for at, words in engraved(replay(invention, turn.moves)) {
+          var part = invention.parts()[at]
+          sources = parts_named_in(words)
+          for source in sources {
+            expect turn.did(:adapt, part) and part.parent() == source
+            part = source
+          }
+
+          if turn.lines()[at].credit is :origin(found) { expect found.part == part }
+          longest = max(longest, sources.size)
+        }
+      }
+    }
+  }
+
+  expect longest == 2
 }
