@@ -22,7 +22,6 @@ It's written in Stet, whose pages are experimental. It has only been tried in Ch
 The brief doesn't settle these, and the claims permit each of them.
 
 2. Is an assistant who scribbled an idea first its "actual originator"? A note counts only once it's credited, so you get the pump for week 15 though Hattie's note is from week 3. Crediting the earliest would mean rebalancing the third medal.
-3. Should the plaque name each step of an adaptation? A fin adapted from a tail that was adapted from the hull reads "Adapted from the ribbed hull". It could add "by way of the tail drive".
 
 ## The rules that it keeps
 
@@ -32,7 +31,7 @@ The brief doesn't settle these, and the claims permit each of them.
 
 Where the brief is silent, these were decided.
 
-- An adapted part's originator is whoever discovered the part that it grew from. It shares that part's loop and its repair, unless you experiment on it first.
+- An adapted part's originator is whoever discovered the part that it grew from. It shares that part's loop and its repair, unless you experiment on it first. Its line names any part between it and that discovery, as in "Adapted, by way of the tail drive, from the ribbed hull". A line that admits a loop names only the parent.
 - A clue gives a rival the question and not the answer, so solving one is an honest discovery. It counts as soon as it's mailed, since the future already knows how it turned out. A rival takes four weeks longer than you would, and solves one clue at a time. A clue that fails takes none of their time.
 - The future belongs to whoever has the most lines on the plaque. Ties go to loops, and then to Voss, Lacroix, Hattie, Wilf and you. Before the first move, it's yours. A machine that can't be finished has a future of its own, and its missing parts read "Not built."
 - The future sets a visitor's clothes, skyline and talk, and which secret they spill. They have a ghostly double for each paradox, and a rosette for each person credited. Nothing is random.
@@ -85,7 +84,7 @@ These hold for every call that returns. Replaying any list of moves, and working
 ## What's only tested
 
 - How many weeks each kind of move costs, and how much longer a rival takes. Thousands of random games are compared, turn by turn, with a plain model (rules/model.tests) that works out its own allowed moves, discoveries, plaque, visitors and medals. They include every future, and a tie between each two people.
-- That each move changes the plaque's words, and that two visitors in a row differ.
+- That each move changes the plaque's words, that they name each step of an adaptation, and that two visitors in a row differ.
 - That no machine can be finished without a hint, that each can earn all three medals, and that every ending can be reached. The proofs and the model both take the tables in inventions.stet as given: each part's weeks, field, parent and note, and each machine's parts, deadline and ambition. Fixed games check those, and show that every note, and every clue in a rival's field, can work.
 - All that's shown, since the proofs stop at the values that the views are given. Random games on all three machines are played on the page. After each move the tabs, the diagram's marks, arrows and roots, the plaque's words and the visitor are compared with the model, and at the end so are the ending and the final plaque. The calendar, the forecasts and the visitors' talk have fixed examples. No test looks at the colors.
 - The bench's advice on a loop, and its leads on a missing part. Both are followed in the model, at each turn of hundreds of games.

@@ -28,7 +28,14 @@ pub fn inscription(shop: Workshop, line: Line, inventor: Str) -> Text {
 fn attribution(part: Part, discovery: Discovery, inventor: Str) -> Text {
   (name, week) = (discovery.person.full_name(inventor), discovery.week)
   if discovery.part == part { return "Discovered by {name} in week {week}." }
-  "Adapted from the {discovery.part.noun()}, which {name} discovered in week {week}."
+  between = parts_between(part, discovery.part).map(step => "the {step.noun()}").join(" and ")
+  route = if between.is_empty() { "" } else { ", by way of {between}," }
+  "Adapted{route} from the {discovery.part.noun()}, which {name} discovered in week {week}."
+}
+
+fn parts_between(part: Part, ancestor: Part) -> List<Part> {
+  parent = part.parent() else panic("credit only comes from a part that this one grew from")
+  if parent == ancestor { [] } else { [parent] + parts_between(parent, ancestor) }
 }
 
 // Retells a loop, with everyone who was drawn into it by a repair that failed.

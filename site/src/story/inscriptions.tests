@@ -24,7 +24,8 @@ test "a loop is admitted, with everyone who is caught in it" {
 test "credit passes down through two adaptations" {
   lines = engraved(workshop_after(:whale, [(:discover, :hull), (:adapt, :tail), (:adapt, :fin)]))
   expect lines[0] == "Discovered by Ada in week 12."
-  expect lines[2] == "Adapted from the ribbed hull, which Ada discovered in week 12."
+  expect lines[2]
+    == "Adapted, by way of the tail drive, from the ribbed hull, which Ada discovered in week 12."
 }
 
 test "every move changes the words on the plaque" (invention: Invention, picks: [u8; 12]) {

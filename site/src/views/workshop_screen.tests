@@ -205,6 +205,8 @@ fn engraving(model: Model, part: Part) -> Text {
     :unbuilt => "Not built."
     :origin(found) if found.part == part =>
       "Discovered by {found.person.full_name(inventor)} in week {found.week}."
+    :origin(found) if part.parent() is some(parent) and parent != found.part =>
+      "Adapted, by way of the {parent.noun()}, from the {found.part.noun()}, which {found.person.full_name(inventor)} discovered in week {found.week}."
     :origin(found) => "Adapted from the {found.part.noun()}, which {found.person.full_name(inventor)} discovered in week {found.week}."
     :paradox if model.did(:adapt, part) and part.parent() is some(parent) =>
       "Invented by nobody. Adapted from the {parent.noun()}, which nobody invented either."
