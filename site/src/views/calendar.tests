@@ -1,5 +1,5 @@
-import test_tabs { css }
-import ../driver { choose, open_workshop, tips_by_keyboard }
+import test_tabs { BrowserTab, css, open_tab, wait }
+import ../driver { begin, choose, open_workshop, tips_by_keyboard }
 
 with test_tabs
 
@@ -35,4 +35,36 @@ test "the keyboard can find out what a bar stands for" {
   tab = open_workshop()
   choose(tab, "Toasting coil", "Use the hint")
   expect tips_by_keyboard(tab).has("Toasting coil: Use the hint, week 1")
+}
+
+// These take eleven weeks of the Omnibus Whale, and only the clue to Lacroix mends anything.
+const nine_moves: List<(Text, Text)> = [
+  ("Ribbed hull", "Use the hint"), ("Tail drive", "Adapt the ribbed hull"),
+  ("Steering fin", "Adapt the tail drive"), ("Ribbed hull", "Credit Wilf"),
+  ("Ribbed hull", "Mail Voss a clue"), ("Brass gill", "Use the hint"),
+  ("Brass gill", "Credit Hattie"), ("Brass gill", "Mail Lacroix a clue"),
+  ("Eel battery", "Use the hint"),
+]
+
+fn expect_bar(tab: BrowserTab, selector: Str, label: Str) {
+  expect tab.attribute(css("{selector}[aria-label='{label}']"), "data-tip") == label
+}
+
+test "a bar is pink if its move left a loop, even after a later repair" {
+  (pink, gold) = (".bar.borrowed", ".bar:not(.borrowed)")
+  tab = open_tab("/")
+  begin(tab, "The Omnibus Whale")
+  for (part, offer) in nine_moves {
+    choose(tab, part, offer)
+    wait(1s)
+  }
+
+  expect tab.count(css(pink)) == 8 and tab.count(css(gold)) == 2
+  expect_bar(tab, pink, "Ribbed hull: Credit Wilf, week 6, left a loop")
+  expect_bar(tab, gold, "Brass gill: Mail Lacroix a clue, week 10")
+  expect_bar(tab, gold, "Brass gill: Solve your clue, weeks 11 to 23")
+
+  choose(tab, "Ribbed hull", "Experiment")
+  expect tab.count(css(pink)) == 8 and tab.count(css(gold)) == 3
+  expect_bar(tab, gold, "Ribbed hull: Experiment, weeks 12 to 21")
 }
