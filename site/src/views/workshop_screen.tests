@@ -73,6 +73,7 @@ fn expect_workshop(tab: BrowserTab, model: Model) {
   expect_chains(tab, model)
   expect_plaque(tab, model)
   expect_visitor(tab, model)
+  expect_bars(tab, model)
 }
 
 fn standing_of(model: Model, part: Part) -> Text {
@@ -205,8 +206,7 @@ fn engraving(model: Model, part: Part) -> Text {
     :unbuilt => "Not built."
     :origin(found) if found.part == part =>
       "Discovered by {found.person.full_name(inventor)} in week {found.week}."
-    :origin(found) if part.parent() is some(parent) and parent != found.part =>
-      "Adapted, by way of the {parent.noun()}, from the {found.part.noun()}, which {found.person.full_name(inventor)} discovered in week {found.week}."
+    :origin(found) if part.parent() is some(parent) and parent != found.part => "Adapted, by way of the {parent.noun()}, from the {found.part.noun()}, which {found.person.full_name(inventor)} discovered in week {found.week}."
     :origin(found) => "Adapted from the {found.part.noun()}, which {found.person.full_name(inventor)} discovered in week {found.week}."
     :paradox if model.did(:adapt, part) and part.parent() is some(parent) =>
       "Invented by nobody. Adapted from the {parent.noun()}, which nobody invented either."
@@ -247,4 +247,26 @@ fn expect_visitor(tab: BrowserTab, model: Model) {
   expect tab.texts(css("blockquote")) == [quoted else dedication(visitor.era, inventor)]
   expect tab.texts(css(".slip .eyebrow")).first()
     == visitor.hint.map(part => "New hint: {part.title}")
+}
+
+fn expect_bars(tab: BrowserTab, model: Model) {
+  var turn = Model(model.invention), bars = List<Text>(), loops = 0
+  for move in model.moves {
+    first = turn.week + 1
+    turn.play(move)
+    weeks = if first == turn.week { "week {first}" } else { "weeks {first} to {turn.week}" }
+    var label = "{move.part.title}: {label_of(move)}, {weeks}", color = ":not(.borrowed)"
+    if turn.credit(move.part) == :paradox {
+      label.add(", left a loop")
+      color = ".borrowed"
+      loops += 1
+    }
+
+    bars.push(".bar{color}[aria-label='{label}'][data-tip='{label}']")
+  }
+
+  expect bars.is_empty() or tab.count(css(bars.join(", "))) == bars.size
+
+  // So no rival's bar is marked.
+  expect tab.count(css(".bar.borrowed, .bar[aria-label$='loop']")) == loops
 }
