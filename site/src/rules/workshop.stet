@@ -18,8 +18,9 @@ pub type Refusal =
   | nothing_to_repair
   | already_tried
 
-// A move that was made, after `start` weeks had been spent.
-pub data Entry { move: Move, start: Int }
+// A move that was made, after `start` weeks had been spent, and whether its part was a paradox just
+// afterward.
+pub data Entry { move: Move, start: Int, left_loop: Bool }
 
 pub type Workshop {
   pub readonly invention: Invention,
@@ -218,7 +219,11 @@ pub fn Workshop.week_solved(self, rival: Rival, part: Part, wait: u8 = 0) -> Int
 pub fn Workshop.make(edit self, move: Move) {
   claim succeeds == old @allows(move)
   claim if fails { identical(self, old self) } else { @week == old @week + move.weeks() }
-  claim if succeeds { @diary == old @diary + [Entry { move, start: old @week }] }
+  claim if succeeds {
+    left_loop = @lineage.has_no_origin(held_by(:player, move.part))
+    @diary == old @diary + [Entry { move, start: old @week, left_loop }]
+  }
+
   claim @invention == old @invention and @hints == old @hints
 
   // A move records its own discovery, if it has one, and no other.
@@ -258,9 +263,10 @@ pub fn Workshop.make(edit self, move: Move) {
   proof history.loop_has_no_originator(@diary, @lineage, move.part)
   if @discovery_from(move) is some(discovery) { @lineage.discoveries.push(discovery) }
   @lineage.add_chain(chain_made_by(move))
-  @diary.push(Entry { move, start: @week })
+  left_loop = @lineage.is_paradoxical(held_by(:player, move.part))
+  @diary.push(Entry { move, start: @week, left_loop })
   @week += move.weeks()
-  proof history.one_more_move(old @diary, @diary, Entry { move, start: old @week })
+  proof history.one_more_move(old @diary, @diary, Entry { move, start: old @week, left_loop })
   proof history.credit_stays(old self, self, move.part)
   prove if move.method != :adapt { @originator(move.part) == old @discovery_from(move) }
   proof history.loop_has_no_originator(@diary, @lineage, move.part)

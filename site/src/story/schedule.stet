@@ -5,7 +5,7 @@ import ../rules/moves { Method }
 import ../rules/workshop { Workshop, weeks_for_rival }
 import ./offers { label_of }
 
-pub data Span { part: Part, method: Method, label: Text, key start: Int, end: Int }
+pub data Span { part: Part, method: Method, label: Text, key start: Int, end: Int, left_loop: Bool }
 
 pub fn spans(shop: Workshop, person: Person) -> List<Span> {
   match person {
@@ -17,6 +17,7 @@ pub fn spans(shop: Workshop, person: Person) -> List<Span> {
         label: label_of(move),
         start,
         end: start + move.weeks(),
+        left_loop: entry.left_loop,
       }
     })
     :rival(_) => shop.lineage.discoveries.filter(found => found.person == person).map(found => {
@@ -27,6 +28,7 @@ pub fn spans(shop: Workshop, person: Person) -> List<Span> {
         label: "Solve your clue",
         start: end - weeks_for_rival(part),
         end,
+        left_loop: false,
       }
     })
     :assistant(_) => []
@@ -35,7 +37,8 @@ pub fn spans(shop: Workshop, person: Person) -> List<Span> {
 
 pub fn Span.description(self) -> Text {
   weeks = if @end == @start + 1 { "week {@end}" } else { "weeks {@start + 1} to {@end}" }
-  "{@part.title}: {@label}, {weeks}"
+  outcome = if @left_loop { ", left a loop" } else { "" }
+  "{@part.title}: {@label}, {weeks}{outcome}"
 }
 
 // A scribble is spoiled if the player starts on its part before it's written.

@@ -15,7 +15,7 @@ h2 { margin-bottom: 6px; font-size: 1.35rem }
 .bar, .flag { position: absolute; inset-block: 11px; display: flex; align-items: center; gap: 5px; white-space: nowrap }
 
 .bar { justify-content: center; overflow: hidden; border: 1px solid #6d4f17; border-radius: 6px; background: var(--gold) }
-.borrowed { background: #ffd0dc; color: var(--loop-ink) }
+.looped { background: #ffd0dc; color: var(--loop-ink) }
 
 .flag { padding-inline: 6px 10px; border-left: 3px solid; border-radius: 0 6px 6px 0; background: #fffaf0 }
 .stage-written { background: var(--gold) }

@@ -52,7 +52,7 @@ view Lane(person: Person, role: Str) {
 view Bar(span: Span) {
   <span
     class="bar"
-    class.borrowed={span.method == :borrow}
+    class.looped={span.left_loop}
     role="img"
     tabindex="0"
     aria-label={span.description()}

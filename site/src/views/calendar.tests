@@ -10,7 +10,7 @@ test "each bar covers the weeks that its work takes" {
   choose(tab, "Toasting coil", "Mail Voss a clue")
   choose(tab, "Marmalade pump", "Use the hint")
   choose(tab, "Marmalade pump", "Experiment")
-  expect tab.count(css(".bar")) == 6 and tab.count(css(".bar.borrowed")) == 3
+  expect tab.count(css(".bar")) == 6 and tab.count(css(".bar.looped")) == 3
 
   rivals = css(".bar[aria-label='Toasting coil: Solve your clue, weeks 4 to 14']")
   mine = css(".bar[aria-label='Marmalade pump: Experiment, weeks 5 to 7']")
@@ -34,7 +34,7 @@ test "a scribble is written in its week, unless the player gets there first" {
 test "the keyboard can find out what a bar stands for" {
   tab = open_workshop()
   choose(tab, "Toasting coil", "Use the hint")
-  expect tips_by_keyboard(tab).has("Toasting coil: Use the hint, week 1")
+  expect tips_by_keyboard(tab).has("Toasting coil: Use the hint, week 1, left a loop")
 }
 
 // These take eleven weeks of the Omnibus Whale, and only the clue to Lacroix mends anything.
@@ -51,7 +51,7 @@ fn expect_bar(tab: BrowserTab, selector: Str, label: Str) {
 }
 
 test "a bar is pink if its move left a loop, even after a later repair" {
-  (pink, gold) = (".bar.borrowed", ".bar:not(.borrowed)")
+  (pink, gold) = (".bar.looped", ".bar:not(.looped)")
   tab = open_tab("/")
   begin(tab, "The Omnibus Whale")
   for (part, offer) in nine_moves {

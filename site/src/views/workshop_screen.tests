@@ -255,10 +255,10 @@ fn expect_bars(tab: BrowserTab, model: Model) {
     first = turn.week + 1
     turn.play(move)
     weeks = if first == turn.week { "week {first}" } else { "weeks {first} to {turn.week}" }
-    var label = "{move.part.title}: {label_of(move)}, {weeks}", color = ":not(.borrowed)"
+    var label = "{move.part.title}: {label_of(move)}, {weeks}", color = ":not(.looped)"
     if turn.credit(move.part) == :paradox {
       label.add(", left a loop")
-      color = ".borrowed"
+      color = ".looped"
       loops += 1
     }
 
@@ -268,5 +268,5 @@ fn expect_bars(tab: BrowserTab, model: Model) {
   expect bars.is_empty() or tab.count(css(bars.join(", "))) == bars.size
 
   // So no rival's bar is marked.
-  expect tab.count(css(".bar.borrowed, .bar[aria-label$='loop']")) == loops
+  expect tab.count(css(".bar.looped, .bar[aria-label$='loop']")) == loops
 }
