@@ -68,3 +68,36 @@ test "a bar is pink if its move left a loop, even after a later repair" {
   expect tab.count(css(pink)) == 8 and tab.count(css(gold)) == 3
   expect_bar(tab, gold, "Ribbed hull: Experiment, weeks 12 to 21")
 }
+
+// Whether all five names are in sight, and the whole of the week is beside them.
+fn shows_week(tab: BrowserTab, week: Int) -> Bool {
+  frame = tab.bounding_box(css(".lanes"))
+  column = tab.bounding_box(css(".ruler span", text: "{week}"))
+  names = tab.bounding_boxes(css(".who"))
+
+  // A browser scrolls by whole pixels.
+  column.x + column.width < frame.x + frame.width + 1.0
+    and names.count(name => name.x > frame.x - 1.0 and name.x + name.width < column.x + 1.0) == 5
+}
+
+test "on a phone, the calendar follows the last week spent" {
+  set_time_limit(120s)
+  tab = open_tab("/")
+  tab.resize(390, 800)
+  begin(tab, "The Omnibus Whale")
+  for (part, offer) in nine_moves {
+    choose(tab, part, offer)
+    wait(1s)
+  }
+
+  expect shows_week(tab, 11)
+  tab.reload()
+  expect shows_week(tab, 11)
+  choose(tab, "Ribbed hull", "Experiment")
+  expect shows_week(tab, 21)
+  tab.click("Undo")
+  expect shows_week(tab, 11)
+  tab.click("Start over")
+  tab.click("Start again")
+  expect shows_week(tab, 1)
+}
