@@ -1,5 +1,8 @@
-import test_tabs { BrowserTab, css, open_tab, wait }
-import ../driver { begin, choose, open_workshop, tips_by_keyboard }
+import test_tabs { BrowserTab, becomes_true, css, open_tab, wait }
+import ../driver { begin, choose, open_career, open_workshop, tips_by_keyboard }
+import ../rules/helpers { career_after }
+import ../rules/inventions { Invention }
+import ../rules/model { random_turns }
 
 with test_tabs
 
@@ -100,4 +103,26 @@ test "on a phone, the calendar follows the last week spent" {
   tab.click("Start over")
   tab.click("Start again")
   expect shows_week(tab, 1)
+}
+
+test "at any width, each turn brings its week into sight, and leaves the page where it was" {
+  set_time_limit(120s)
+  invention = Invention.all[each(0..Invention.all.size)]
+  turns = random_turns(invention, 22)
+  tab = open_career(career_after(invention, turns[turns.size - 1].moves))
+  tab.resize(each(300, 390, 820), 700)
+  for turn in reverse turns {
+    wait(1s)
+    expect shows_week(tab, max(turn.week, 1))
+    page = tab.bounding_box(css(".page"))
+    expect page.x == 0.0 and page.y == 0.0 and not tab.overflows_horizontally(css("html"))
+
+    // The player can still go to either end, and the next turn has to come back from there.
+    for (distance, week) in [(-1000.0, 1), (1000.0, invention.deadline)] {
+      tab.scroll_by(css(".lanes"), distance, 0.0)
+      expect becomes_true(2s, () => shows_week(tab, week))
+    }
+
+    if not turn.moves.is_empty() { tab.click("Undo") }
+  }
 }
