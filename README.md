@@ -39,6 +39,7 @@ Where the brief is silent, these were decided.
 - A visitor spills a secret only if there's still a week in which to use it. With no weeks left they bring news from 1999, and hints heard earlier stay. While even one is left, The Gray Footnote spills secrets too.
 - A hint, a credit or a clue costs a week, and adapting costs two. An experiment takes two weeks less than working the part out.
 - Each of your bars on the calendar is pink if its part was a paradox just after that move, and gold otherwise. Later repairs don't repaint it. A pink bar's hover text and spoken label end with ", left a loop". Rivals' bars are gold.
+- Where the calendar doesn't fit, its weeks slide under the names. It brings the last week spent into sight (week 1 if none is) on opening a game, after each move, Undo or start over, and when the window's width changes. That never moves the page, though in a single column a move still goes up to the new visitor.
 - A medal is kept from the moment that it's earned, through Undo and starting over. An ending counts only at the Exhibition.
 - Starting over can't be undone, so it always asks first.
 - If the save can't be read, the title screen says so until a new career has been saved, and the player can play at once. The old text is then kept under "career.unread". A tab that was already open still has the career, so it says nothing and saves that again at its next change.
@@ -90,7 +91,7 @@ These hold for every call that returns. Replaying any list of moves, and working
 - That no machine can be finished without a hint, that each can earn all three medals, and that every ending can be reached. The proofs and the model both take the tables in inventions.stet as given: each part's weeks, field, parent and note, and each machine's parts, deadline and ambition. Fixed games check those, and show that every note, and every clue in a rival's field, can work.
 - All that's shown, since the proofs stop at the values that the views are given. Random games on all three machines are played on the page. After each move the tabs, the diagram's marks, arrows and roots, the plaque's words, the visitor and your bars on the calendar are compared with the model, and at the end so are the ending and the final plaque. The rest of the calendar, the forecasts and the visitors' talk have fixed examples. No test looks at the colors.
 - The bench's advice on a loop, and its leads on a missing part. Both are followed in the model, at each turn of hundreds of games.
-- Writing to the browser's storage, announcing a save that can't be read, recording a new ending, two tabs at once, repeated presses, reaching hover texts by keyboard, and the fit on a phone.
+- Writing to the browser's storage, announcing a save that can't be read, recording a new ending, two tabs at once, repeated presses, reaching hover texts by keyboard, the fit on a phone, and which weeks the calendar shows there.
 
 ## The code
 

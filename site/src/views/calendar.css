@@ -1,4 +1,8 @@
-.lanes { display: grid; grid-template-columns: 170px minmax(640px, 1fr); overflow-x: auto }
+.lanes { --names: 170px; overflow-x: auto; scroll-padding-left: var(--names) }
+.line { display: flex; min-width: calc(var(--names) + 640px) }
+
+/* The names stay put, and the weeks slide under them. */
+.who, .corner { position: sticky; left: 0; z-index: 1; width: var(--names); background: var(--paper) }
 
 h2 { margin-bottom: 6px; font-size: 1.35rem }
 
@@ -7,7 +11,7 @@ h2 { margin-bottom: 6px; font-size: 1.35rem }
 .who small { display: block; color: var(--faded-ink); line-height: 1.1 }
 .who, .lane { border-top: 1px solid #cdb98f }
 
-.track { position: relative; grid-column: 2; font: 0.78rem var(--font-label) }
+.track { position: relative; flex: 1; font: 0.78rem var(--font-label) }
 .ruler { display: flex; padding-bottom: 4px; color: var(--faded-ink); text-align: center }
 .ruler span { flex: 1 }
 .lane { background-image: linear-gradient(to left, #cdb98f88 1px, transparent 1px) }

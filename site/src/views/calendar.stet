@@ -1,5 +1,7 @@
 // A line of weeks for each person, up to the Exhibition.
 import icons { Icon }
+import page
+import viewport
 import ../art/cameo { Cameo }
 import ../rules/cast { Assistant, Person, Rival }
 import ../session
@@ -7,11 +9,23 @@ import ../story/schedule { Scribble, Span, scribbles, spans }
 import ./method_icon { MethodIcon }
 
 pub view Calendar() {
+  task follow_present {
+    // In a wider window every week is in sight, so there's nothing to measure.
+    run while viewport.width <= 900
+    restart on session.invention, session.shop.week, viewport.width
+
+    await next_draw()
+    center_week(max(session.shop.week, 1))
+  }
+
   <section class="calendar paper" aria-label="The calendar">
     <h2>"{session.invention.deadline} weeks to the Exhibition"</h2>
-    <div class="lanes">
-      <div class="track ruler" aria-hidden="true">
-        for week in 1..=session.invention.deadline { <span>"{week}"</span> }
+    <div id="lanes" class="lanes">
+      <div class="line" aria-hidden="true">
+        <div class="corner"></div>
+        <div class="track ruler">
+          for week in 1..=session.invention.deadline { <span>"{week}"</span> }
+        </div>
       </div>
       <Lane person={:player} role="inventor"/>
       for assistant in Assistant.all {
@@ -34,18 +48,31 @@ pub view Calendar() {
   </section>
 }
 
+// Scrolls the week to the middle of the space beside the names. Window.scroll_into_view would move
+// the page as well.
+fn center_week(week: Int) {
+  lanes = page.rect("#lanes") else return
+  names = page.rect("#lanes .corner") else return
+  ruler = page.rect("#lanes .ruler") else return
+  middle = ruler.width * (F64(week) - 0.5) / F64(session.invention.deadline)
+  left = middle - (lanes.width - names.width) / 2.0
+  Window.scroll("lanes", left.round().to_int() else panic("a width is finite"), 0)
+}
+
 fn percent(weeks: Int) -> F64 { F64(100 * weeks) / F64(session.invention.deadline) }
 
 view Lane(person: Person, role: Str) {
-  <div class="who">
-    <svg viewBox="-16 -16 32 32" aria-hidden="true"><Cameo person={person}/></svg>
-    <span><b>{person.short_name()}</b><small>{role}</small></span>
-  </div>
-  <div class="track lane" style.background-size="{percent(1)}%">
-    for span in spans(session.shop, person) { <Bar span={span}/> }
-    if person is :assistant(assistant) {
-      for scribble in scribbles(session.shop, assistant) { <Flag scribble={scribble}/> }
-    }
+  <div class="line">
+    <div class="who">
+      <svg viewBox="-16 -16 32 32" aria-hidden="true"><Cameo person={person}/></svg>
+      <span><b>{person.short_name()}</b><small>{role}</small></span>
+    </div>
+    <div class="track lane" style.background-size="{percent(1)}%">
+      for span in spans(session.shop, person) { <Bar span={span}/> }
+      if person is :assistant(assistant) {
+        for scribble in scribbles(session.shop, assistant) { <Flag scribble={scribble}/> }
+      }
+    </div>
   </div>
 }
 

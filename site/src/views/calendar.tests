@@ -126,3 +126,13 @@ test "at any width, each turn brings its week into sight, and leaves the page wh
     if not turn.moves.is_empty() { tab.click("Undo") }
   }
 }
+
+test "a bar that has slid under the names comes out when the keyboard reaches it" {
+  tab = open_workshop()
+  tab.resize(390, 800)
+  choose(tab, "Toasting coil", "Use the hint")
+  choose(tab, "Cockerel clock", "Work it out honestly")
+  expect not shows_week(tab, 1)
+  tab.press_in(css(".bar:not(.looped)"), "shift+tab")
+  expect shows_week(tab, 1)
+}
