@@ -13,6 +13,7 @@ Any other credit or clue only makes the loop longer, and each part gets one of e
     stet run --watch    # serves the page, and needs Node 22.15 or later
     stet prove          # proves the claims
     stet test           # runs the tests, a few of them in Chromium
+    stet test --scripts # also checks the colors, and needs Python 3.10 or later
     stet release        # writes the site to site/dist
 
 It's written in Stet, whose pages are experimental. It has only been tried in Chromium.
@@ -89,7 +90,8 @@ These hold for every call that returns. Replaying any list of moves, and working
 - How many weeks each kind of move costs, and how much longer a rival takes. Thousands of random games are compared, turn by turn, with a plain model (rules/model.tests) that works out its own allowed moves, discoveries, plaque, visitors and medals. They include every future, and a tie between each two people.
 - That each move changes the plaque's words, that they name each step of an adaptation, and that two visitors in a row differ.
 - That no machine can be finished without a hint, that each can earn all three medals, and that every ending can be reached. The proofs and the model both take the tables in inventions.stet as given: each part's weeks, field, parent and note, and each machine's parts, deadline and ambition. Fixed games check those, and show that every note, and every clue in a rival's field, can work.
-- All that's shown, since the proofs stop at the values that the views are given. Random games on all three machines are played on the page. After each move the tabs, the diagram's marks, arrows and roots, the plaque's words, the visitor and your bars on the calendar are compared with the model, and at the end so are the ending and the final plaque. The rest of the calendar, the forecasts and the visitors' talk have fixed examples. No test looks at the colors.
+- All that's shown, since the proofs stop at the values that the views are given. Random games on all three machines are played on the page. After each move the tabs, the diagram's marks, arrows and roots, the plaque's words, the visitor and your bars on the calendar are compared with the model, and at the end so are the ending and the final plaque. The rest of the calendar, the forecasts and the visitors' talk have fixed examples.
+- That a loop, its Paradox badge and its bar are pink, and that an honest chain, badge and bar are gold. test/colors.py reads them from Chromium's pixels, in one game. No test looks at any other color.
 - The bench's advice on a loop, and its leads on a missing part. Both are followed in the model, at each turn of hundreds of games.
 - Writing to the browser's storage, announcing a save that can't be read, recording a new ending, two tabs at once, repeated presses, reaching hover texts by keyboard, the fit on a phone, and which weeks the calendar shows there.
 
