@@ -1,6 +1,6 @@
 import test_tabs { becomes_true, css, open_tab }
 import ./driver {
-  begin, choose, open_career, open_workshop, pick, standings, tips_by_keyboard, win,
+  begin, choose, open_career, open_with_save, open_workshop, pick, standings, tips_by_keyboard, win,
 }
 import ./rules/helpers { career_after }
 import ./rules/inventions { Invention }
@@ -49,6 +49,27 @@ test "a game survives a reload, and can still be undone" {
   tab.click("Undo")
   expect standings(tab) == ["Not built", "Not built", "Hint ready", "Not built", "Not built"]
   expect tab.is_disabled("Undo")
+}
+
+// When this was saved, the visitor after each game's last week still spilled a secret.
+const older_save = [
+  `{"name":"Zoë","attempts":[["breakfast",{"moves":[{"part":"clock","method":"discover"},`,
+  `{"part":"kettle","method":"discover"},{"part":"pump","method":"discover"}],`,
+  `"is_unveiled":true,"best_medals":3}],["whale",{"moves":[{"part":"hull","method":"discover"},`,
+  `{"part":"tail","method":"discover"},{"part":"fin","method":"discover"},`,
+  `{"part":"lure","method":"borrow"}],"is_unveiled":false,"best_medals":1}]],`,
+  `"endings":["golden","footnote"]}`,
+].join("")
+
+test "an older career opens with its moves, medals and endings" {
+  tab = open_with_save(older_save)
+  expect tab.count(css(".medal.earned")) == 4
+  expect tab.texts(css(".reached b")) == ["The Age of Genius", "The Gray Footnote"]
+  begin(tab, "The Breakfast Engine")
+  expect tab.texts(css(".ending .plaque dd"))[4] == "Discovered by Zoë in week 15."
+  tab.click("All inventions")
+  begin(tab, "The Omnibus Whale")
+  expect tab.is_visible("0 weeks left") and standings(tab)[6] == "Paradox"
 }
 
 test "two tabs play the same game" {
