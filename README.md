@@ -18,12 +18,6 @@ Any other credit or clue only makes the loop longer, and each part gets one of e
 
 It's written in Stet, whose pages are experimental. It has only been tried in Chromium.
 
-## Questions for the owner
-
-The brief doesn't settle these, and the claims permit each of them.
-
-2. Is an assistant who scribbled an idea first its "actual originator"? A note counts only once it's credited, so you get the pump for week 15 though Hattie's note is from week 3. Crediting the earliest would mean rebalancing the third medal.
-
 ## The rules that it keeps
 
 1. An idea is marked paradoxical exactly when none of its chains of sources reaches an honest discovery.
@@ -33,6 +27,7 @@ The brief doesn't settle these, and the claims permit each of them.
 Where the brief is silent, these were decided.
 
 - An adapted part's originator is whoever discovered the part that it grew from. It shares that part's loop and its repair, unless you experiment on it first. Its line names any part between it and that discovery, as in "Adapted, by way of the tail drive, from the ribbed hull". A line that admits a loop names only the parent.
+- An assistant's note counts only once it's credited. Whoever works an idea out without that note is its originator.
 - A clue gives a rival the question and not the answer, so solving one is an honest discovery. It counts as soon as it's mailed, since the future already knows how it turned out. A rival takes four weeks longer than you would, and solves one clue at a time. A clue that fails takes none of their time.
 - The future belongs to whoever has the most lines on the plaque. Ties go to loops, and then to Voss, Lacroix, Hattie, Wilf and you. Before the first move, it's yours. A machine that can't be finished has a future of its own, and its missing parts read "Not built."
 - The future sets a visitor's clothes, skyline and talk, and which secret they spill. They have a ghostly double for each paradox, and a rosette for each person credited. Nothing is random.
@@ -104,4 +99,4 @@ The page uses Stet's look, icons, tabs, dialog and tooltips. It leaves these par
 - extra/undo keeps copies in memory. A game here is a saved list of moves, so Undo drops the last one, and works after a reload.
 - extra/zoomable would pull the diagram's columns away from the tabs that head them. On a phone, the diagram slides to the selected part instead.
 - extra/tree_view can't show a loop, and extra/data_table is for rows to sort and filter, which the plaque and the calendar aren't.
-- Toasts would only repeat what the next visitor says, and there are too few commands for shortcuts.
+- Toasts would only repeat what the next visitor says, and the message about a lost save has to stay on the title screen. There are too few commands for shortcuts.
