@@ -89,7 +89,10 @@ pub fn implied_era(shop: Workshop) -> Era {
 
 // A secret is only news while there's a week in which to use it.
 pub spec fn is_news(shop: Workshop, heard: [Part], part: Part) -> Bool {
-  shop.week < shop.invention.deadline and shop.invention.parts().has(part) and not was_built(shop.diary, part) and not heard.has(part)
+  shop.week < shop.invention.deadline
+    and shop.invention.parts().has(part)
+    and not was_built(shop.diary, part)
+    and not heard.has(part)
 }
 
 spec fn is_favored(era: Era, part: Part) -> Bool {

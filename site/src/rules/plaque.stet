@@ -93,5 +93,11 @@ pub fn medals(shop: Workshop) -> Medals {
   plaque = Plaque(shop)
   if plaque.unbuilt() > 0 { return 0 }
   if plaque.paradoxes() > 0 { return 1 }
+  prove every part in shop.invention.parts() {
+    not shop.lineage.has_no_origin(held_by(:player, part))
+  } by {
+    history.loop_has_no_originator(shop.diary, shop.lineage, part)
+  }
+
   if plaque.credited_to(:player) < shop.invention.ambition { 2 } else { 3 }
 }
