@@ -8,7 +8,7 @@ Pick one of three inventions. Select a part, and build it: use a hint, adapt a r
 - **Credit an assistant.** That works if they scribbled the idea down before you used the hint.
 - **Mail a rival a clue.** That works if it's in their field, and they can solve it by the Exhibition.
 
-Any other credit or clue only makes the loop longer, and each part gets one of each. There's a medal for finishing, a second for leaving no loop, and a third for also keeping enough of the credit. There are seven endings. Every move can be undone, and games are saved in the browser.
+Any other credit or clue only makes the loop longer, and each part gets one of each. There's a medal for finishing, a second for leaving no loop, and a third for also keeping enough of the credit. Visitors lend gadgets, each machine has two wagers to win, and there are seven endings. Every move can be undone, and games are saved in the browser.
 
     stet run --watch    # serves the page, and needs Node 22.15 or later
     stet prove          # proves the claims
@@ -18,13 +18,49 @@ Any other credit or clue only makes the loop longer, and each part gets one of e
 
 It's written in Stet, whose pages are experimental. It has only been tried in Chromium.
 
+## Gadgets
+
+Each future but The Gray Footnote has a gadget, so it pays to steer history toward the one that you need.
+
+| Future | Gadget | What it does |
+|-|-|-|
+| Age of Genius | biography | Borrows a missing part whose secret nobody has spilled. Cost, loop and repairs are a hint's. |
+| Perpetual Tuesday | stopwatch | An experiment takes a week less for each paradoxical part, its own included, but at least one week. |
+| Voss Electric Empire | fax machine | Either rival solves the clue in one week, after finishing their earlier ones. |
+| Perfumed Republic | scented envelope | Either rival takes the clue whatever its field, at their usual pace. |
+| United Workshops | power drill | Adapting takes one week. |
+| Long Tea Break | thermos | Working a part out takes half its weeks, rounded up. |
+
+- A visitor lends their future's gadget, unless it's been used in this game or no weeks are left. It's for the next move only. If unused, it returns with that future's next visitor.
+- The bench offers each move that it fits both with and without it. It's enough that the shortened move fits the deadline. Advice never rules out what the gadget on loan allows.
+- Using it uses it up, even on a clue that fails. Undo gives it back, and starting over gives back all six.
+- A gadget is a tool and never a source, and it bends no other rule. So the fax machine fits any clue, but one outside the rival's field still fails.
+- The calendar names a gadget on your bar for the move that used it. A rival's bar covers the weeks that they really take.
+
+## Wagers
+
+A wager is won the moment that the machine is finished, has no loop, and meets the condition. Adapted parts count for their originator. Gadgets may be used toward wagers and medals alike.
+
+| Machine | Wager | Condition |
+|-|-|-|
+| Breakfast Engine | All My Own Work | At least four parts are credited to you. |
+| Breakfast Engine | Early Riser | At least five weeks are left. |
+| Cloud Bicycle | Tailwind | At least nine weeks are left. |
+| Cloud Bicycle | Mail Order | Every part is credited to a rival. |
+| Omnibus Whale | Family Business | No part is credited to a rival. |
+| Omnibus Whale | Fin de Siècle | The steering fin is credited to Lacroix. |
+
+A won wager is kept as a medal is. Weeks left are counted after the last move, so waiting for the Exhibition costs none. A game that was saved before there were wagers wins any that its moves earn.
+
 ## The rules that it keeps
 
 1. An idea is marked paradoxical exactly when none of its chains of sources reaches an honest discovery.
 2. The final plaque credits every part to its actual originator, or admits the loop.
 3. Visitors are composed from the future that the current choices imply, and each move changes the next visitor and the plaque that they quote.
+4. A gadget is only ever used while the choices imply its future, and at most once in a game, whatever a save says. Rules 1 and 2 hold with any gadgets.
+5. A wager is awarded exactly when it's earned, and is never lost.
 
-Where the brief is silent, these were decided.
+Where the brief is silent, these were decided. They hold except where a gadget bends them.
 
 - An adapted part's originator is whoever discovered the part that it grew from. It shares that part's loop and its repair, unless you experiment on it first. Its line names any part between it and that discovery, as in "Adapted, by way of the tail drive, from the ribbed hull". A line that admits a loop names only the parent.
 - An assistant's note counts only once it's credited. Whoever works an idea out without that note is its originator.
