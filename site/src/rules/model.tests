@@ -156,6 +156,9 @@ pub fn Model.era(self) -> Era {
   leader
 }
 
+// The future if the machine went to the Exhibition now.
+pub fn Model.ending(self) -> Era { Model { ..self, week: @invention.deadline }.era() }
+
 pub fn Model.visitor(self) -> Visitor {
   Visitor {
     number: @moves.size,
@@ -211,4 +214,14 @@ pub fn random_turns(invention: Invention, seed: Int) -> List<Model> {
   var turns: List<Model> = [Model(invention)]
   for made, move in random_game(invention, seed) { turns.push(turns[made].after(move)) }
   turns
+}
+
+// The first random game whose last turn passes the test.
+pub fn first_game_where(invention: Invention, is_wanted: fn(Model) -> Bool) -> List<Move> {
+  for seed in 0..5000 {
+    turns = random_turns(invention, seed)
+    if is_wanted(turns[turns.size - 1]) { return turns[turns.size - 1].moves }
+  }
+
+  panic("no random game is like that")
 }

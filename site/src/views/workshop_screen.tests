@@ -5,7 +5,7 @@ import ../driver { begin, choose, standings }
 import ../rules/cast { Person }
 import ../rules/future { Era }
 import ../rules/inventions { Invention, Part }
-import ../rules/model { Model, random_game }
+import ../rules/model { Model, first_game_where, random_game }
 import ../rules/moves { Move }
 import ../story/inscriptions { dedication }
 import ../story/offers { label_of }
@@ -22,16 +22,16 @@ test "the diagram, the tabs, the visitors and the final plaque agree in any game
   _ = play_and_compare(invention, random_game(invention, seed))
 }
 
-// These seeds were found by a search, which has to be repeated if random_game changes.
-const games: List<(Invention, Int, Era)> = [
-  (:whale, 1, :tuesday), (:whale, 22, :empire), (:bicycle, 60, :republic), (:bicycle, 48, :guild),
-  (:whale, 267, :siesta), (:breakfast, 1, :golden), (:breakfast, 0, :footnote),
+const endings: List<(Invention, Era)> = [
+  (:whale, :tuesday), (:whale, :empire), (:bicycle, :republic), (:bicycle, :guild),
+  (:whale, :siesta), (:breakfast, :golden), (:breakfast, :footnote),
 ]
 
 test "they agree on the way to each ending" {
   set_time_limit(120s)
-  (invention, seed, ending) = games[each(0..games.size)]
-  expect play_and_compare(invention, random_game(invention, seed)) == ending
+  (invention, ending) = endings[each(0..endings.size)]
+  moves = first_game_where(invention, last => last.ending() == ending)
+  expect play_and_compare(invention, moves) == ending
 }
 
 test "they agree when an adapted part is repaired before its parent" {
