@@ -19,6 +19,8 @@
   --loop: #ff7a9c;
   --loop-ink: #a11645;
   --hint: #7fe3dc;
+  --loan: #e9e4fb;
+  --loan-ink: #4d3a9c;
 }
 
 html { background: var(--night) }

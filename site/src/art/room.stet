@@ -1,8 +1,8 @@
 // The workshop's back wall and floor, 980 by 360.
 pub view Room() {
   // The wall goes on upward, in case a long speech makes the scene taller.
-  <rect y="-300" width="980" height="660" fill="#28464d"/>
-  for x in 20..980 by 40 { <path d="M{x} -300V250" stroke="#2c4d54" stroke-width="14"/> }
+  <rect y="-900" width="980" height="1260" fill="#28464d"/>
+  for x in 20..980 by 40 { <path d="M{x} -900V250" stroke="#2c4d54" stroke-width="14"/> }
   <rect y="250" width="980" height="60" fill="#203940"/>
   <path d="M0 250h980" stroke="#182c32" stroke-width="5"/>
   <rect y="308" width="980" height="52" fill="#5d4029"/>

@@ -1,5 +1,6 @@
 // The 1999 that the player's choices imply, and the visitor that it sends back.
 import ./cast { Field, Person }
+import ./gadgets { Gadget, is_lent, on_loan }
 import ./history { was_built }
 import ./inventions { Part }
 import ./plaque {
@@ -138,6 +139,7 @@ pub data Visitor {
   // The line of the plaque that the last move changed.
   quote: Line?,
   hint: Part?,
+  loan: Gadget? = none,
 }
 
 fn idols_of(plaque: Plaque) -> List<Person> {
@@ -164,6 +166,7 @@ pub fn visitor_to(shop: Workshop) -> Visitor {
   }
 
   claim result.hint == shop.hints.get(result.number)
+  claim every gadget: Gadget { (result.loan == gadget) == is_lent(shop, gadget) }
   claim terminates
   claim never panics
 
@@ -176,5 +179,6 @@ pub fn visitor_to(shop: Workshop) -> Visitor {
     idols: idols_of(plaque),
     quote: last_part.map(part => Line { part, credit: credit_for(shop, part) }),
     hint: shop.hints.get(shop.diary.size),
+    loan: on_loan(shop),
   }
 }

@@ -2,8 +2,15 @@ import ./helpers { game_after, workshop_after }
 import ./moves { Method }
 
 test "the first visitor comes from the player's own golden age, with the hardest secret" {
-  expect visitor_to(game_after(:breakfast, []))
-    == Visitor { number: 0, era: :golden, echoes: 0, idols: [], quote: none, hint: :coil }
+  expect visitor_to(game_after(:breakfast, [])) == Visitor {
+    number: 0,
+    era: :golden,
+    echoes: 0,
+    idols: [],
+    quote: none,
+    hint: :coil,
+    loan: :biography,
+  }
 }
 
 test "a loop sends a visitor with an echo, who quotes it" {

@@ -3,6 +3,7 @@
 import random
 import ./cast { Field, Person, Rival }
 import ./future { Era, Visitor }
+import ./gadgets { Gadget }
 import ./inventions { Invention, Part }
 import ./lineage { Discovery }
 import ./moves { Method, Move }
@@ -159,6 +160,19 @@ pub fn Model.era(self) -> Era {
 // The future if the machine went to the Exhibition now.
 pub fn Model.ending(self) -> Era { Model { ..self, week: @invention.deadline }.era() }
 
+pub fn Model.loan(self) -> Gadget? {
+  if @week == @invention.deadline { return none }
+  match @era() {
+    :golden => :biography
+    :tuesday => :stopwatch
+    :empire => :fax
+    :republic => :envelope
+    :guild => :drill
+    :siesta => :thermos
+    :footnote => none
+  }
+}
+
 pub fn Model.visitor(self) -> Visitor {
   Visitor {
     number: @moves.size,
@@ -167,6 +181,7 @@ pub fn Model.visitor(self) -> Visitor {
     idols: founders.map(founder => founder.0).filter(person => @share(person) > 0),
     quote: @moves.last().map(move => Line { part: move.part, credit: @credit(move.part) }),
     hint: @latest_hint,
+    loan: @loan(),
   }
 }
 

@@ -1,6 +1,7 @@
 // How the people of each future are named, and how they talk.
 import ../rules/cast { Person }
 import ../rules/future { Era, Visitor }
+import ../rules/gadgets { Gadget }
 import ../rules/plaque { Line }
 
 // Visitors take turns through each list, so that two in a row never say the same thing.
@@ -118,6 +119,25 @@ pub fn regret(visitor: Visitor) -> Text {
     "You did know that? Please say you knew.",
     "Oh no. I know that look.",
   ])
+}
+
+// What the visitor says while handing over their gadget.
+pub table handover(gadget: Gadget) -> Str {
+  :biography => "Do borrow your biography. I’ve marked the good bits."
+  :stopwatch => "Borrow my stopwatch. You’ve already given it back."
+  :fax       => "You are ordered to borrow this fax machine."
+  :envelope  => "Take a scented envelope, darling. Nobody can resist one."
+  :drill     => "Here’s the union’s power drill. Sign for it."
+  :thermos   => "Mind my thermos for me. It thinks while you sip."
+}
+
+pub table effect(gadget: Gadget) -> Str {
+  :biography => "It lets you borrow a missing part whose secret nobody has spilled, as if you had the hint."
+  :stopwatch => "An experiment takes a week less for each paradoxical part, its own included, but at least one week."
+  :fax       => "Either rival solves a clue in their own field in one week, after finishing their earlier ones."
+  :envelope  => "Either rival takes a clue whatever its field, at their usual pace."
+  :drill     => "Adapting a part takes one week."
+  :thermos   => "Working a part out takes half its weeks, rounded up."
 }
 
 // What a visitor talks about when there are no secrets left to spill.

@@ -1,3 +1,4 @@
+import ../art/gizmo { Gizmo }
 import ../art/keepsake { Keepsake }
 import ../art/machine { Machine }
 import ../art/room { Inventor, Room }
@@ -55,6 +56,9 @@ view Arrival(visitor: Visitor) {
           <g transform="translate(-82 -143) scale(1.15)">
             <Keepsake souvenir={souvenir_of(part)}/>
           </g>
+        }
+        if visitor.loan is some(gadget) {
+          <g transform="translate(62 -62) scale(1.45)"><Gizmo gadget={gadget}/></g>
         }
       </g>
     </g>

@@ -48,6 +48,21 @@ blockquote {
 .gossip { border-color: #cdb98f; background: #fffaf0 }
 .gossip .eyebrow { color: var(--faded-ink) }
 
+.loan {
+  display: grid;
+  grid-template-columns: 40px 1fr;
+  align-items: center;
+  gap: 4px 10px;
+  padding: 7px 10px;
+  border: 1px solid var(--loan-ink);
+  border-radius: 8px;
+  background: var(--loan);
+  font-size: 0.92rem;
+}
+
+.loan svg { grid-row: span 2 }
+.loan b { color: var(--loan-ink); font: 600 0.78rem/1.3 var(--font-label) }
+
 @keyframes speak { from { opacity: 0 } }
 
 @media (max-width: 900px) {

@@ -1,5 +1,7 @@
 // What the visitor has to say.
 import icons { Icon }
+import ../art/gizmo { Gizmo }
+import ../rules/gadgets { Gadget }
 import ../rules/inventions { Part }
 import ../session
 import ../story/inscriptions { dedication, inscription }
@@ -27,6 +29,7 @@ pub view Speech() {
         <blockquote>{dedication(@visitor.era, session.inventor)}</blockquote>
       }
       if @visitor.hint is some(part) { <Slip part={part}/> } else { <Gossip/> }
+      if @visitor.loan is some(gadget) { <Loan gadget={gadget}/> }
     </div>
   </section>
 }
@@ -52,5 +55,13 @@ view Gossip() {
   <p class="gossip">
     <span>"“{voices.gossip(session.visitor)}”"</span>
     <span class="eyebrow"><Icon name={icons.newspaper}/>"News from 1999"</span>
+  </p>
+}
+
+view Loan(gadget: Gadget) {
+  <p class="loan">
+    <svg viewBox="-25 -25 50 50" aria-hidden="true"><Gizmo gadget={gadget}/></svg>
+    <span>"“{voices.handover(gadget)} {voices.effect(gadget)}”"</span>
+    <b>"On loan for your next move: {gadget.title}"</b>
   </p>
 }

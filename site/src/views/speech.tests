@@ -74,3 +74,14 @@ test "with one week left, even The Gray Footnote spills a secret" {
   tab.click("Undo")
   expect tab.texts(visit) == with_hint
 }
+
+test "a visitor says what their gadget does, and The Gray Footnote's has none" {
+  tab = open_workshop()
+  expect tab.has_text(css(".loan"), "borrow a missing part whose secret nobody has spilled")
+  choose(tab, "Toasting coil", "Use the hint")
+  expect tab.has_text(css(".loan"), "An experiment takes a week less for each paradoxical part")
+  tab.click("Undo")
+  choose(tab, "Toasting coil", "Work it out honestly")
+  choose(tab, "Fireless kettle", "Work it out honestly")
+  expect tab.has_text(css(".from"), "The Gray Footnote") and tab.count(css(".loan")) == 0
+}

@@ -247,6 +247,12 @@ fn expect_visitor(tab: BrowserTab, model: Model) {
   expect tab.texts(css("blockquote")) == [quoted else dedication(visitor.era, inventor)]
   expect tab.texts(css(".slip .eyebrow")).first()
     == visitor.hint.map(part => "New hint: {part.title}")
+
+  expect tab.count(css(".loan, .scene [data-gadget]")) == if visitor.loan is none { 0 } else { 2 }
+  if visitor.loan is some(gadget) {
+    expect tab.count(css(".scene [data-gadget={gadget.name}]")) == 1
+    expect tab.texts(css(".loan b")) == ["On loan for your next move: {gadget.title}"]
+  }
 }
 
 fn expect_bars(tab: BrowserTab, model: Model) {
