@@ -17,8 +17,10 @@ test "a hint costs a week and leaves a paradox, which a clue repairs" {
 
   choose(tab, "Toasting coil", "Use the hint")
   expect standings(tab) == ["Not built", "Not built", "Paradox", "Hint ready", "Not built"]
-  expect tab.texts(css(".offer .cost")) == ["5 weeks", "1 week", "1 week", "1 week", "1 week"]
-  expect tab.texts(css(".outlook-has_origin b")) == ["Experiment", "Mail Voss a clue"]
+  expect tab.texts(css(".offer .cost"))
+    == ["5 weeks", "4 weeks", "1 week", "1 week", "1 week", "1 week"]
+  expect tab.texts(css(".outlook-has_origin b"))
+    == ["Experiment", "Experiment, with the stopwatch", "Mail Voss a clue"]
 
   choose(tab, "Toasting coil", "Mail Voss a clue")
   expect standings(tab)[2] == "Origin: Voss"
@@ -175,7 +177,8 @@ test "the bench doesn't give up on a part that its parent's repair would mend" {
   tab = open_tab("/")
   begin(tab, "The Cloud Bicycle")
   choose(tab, "Lifting gas", "Work it out honestly")
-  choose(tab, "Wing varnish", "Work it out honestly")
+  choose(tab, "Wing varnish", "Adapt the lifting gas")
+  choose(tab, "Fog lamp", "Work it out honestly")
   choose(tab, "Sky gearbox", "Use the hint")
   choose(tab, "Propeller", "Adapt the sky gearbox")
   expect tab.texts(css(".situation"))

@@ -59,3 +59,16 @@ pub fn win(tab: BrowserTab) {
   choose(tab, "Marmalade pump", "Work it out honestly")
   tab.click("See what history makes of it")
 }
+
+// Makes each move in turn. A quicker press in the same place would be ignored as a double one.
+pub fn choose_each(tab: BrowserTab, steps: [(Str, Str)]) {
+  for (part, offer) in steps {
+    wait(1s)
+    choose(tab, part, offer)
+  }
+}
+
+pub fn has_bar(tab: BrowserTab, label: Str, is_pink: Bool = false) -> Bool {
+  color = if is_pink { ".looped" } else { ":not(.looped)" }
+  tab.count(css(".bar{color}[aria-label='{label}'][data-tip='{label}']")) == 1
+}

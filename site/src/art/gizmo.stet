@@ -1,5 +1,10 @@
 import ../rules/gadgets { Gadget }
 
+// A gadget among text, whose size is --gadget-size.
+pub view GadgetIcon(gadget: Gadget) {
+  <svg class="gadget-icon" viewBox="-25 -25 50 50" aria-hidden="true"><Gizmo gadget={gadget}/></svg>
+}
+
 // A gadget, at most 48 across, centered on the origin.
 pub view Gizmo(gadget: Gadget) {
   <g

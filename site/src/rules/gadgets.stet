@@ -1,5 +1,6 @@
 // The tools that visitors lend, each for the next move only.
 import ./future { Era, implied_era, is_implied }
+import ./moves { Method }
 import ./workshop { Workshop }
 
 pub table Gadget | title: Str         | era: Era {
@@ -14,6 +15,14 @@ pub table Gadget | title: Str         | era: Era {
 // The gadget's name in the middle of a sentence.
 pub fn Gadget.noun(self) -> Text { @title.lower_ascii() }
 
+pub fn Gadget.fits(self, method: Method) -> Bool {
+  (self, method) is (:stopwatch, :experiment) | (:drill, :adapt) | (:thermos, :discover)
+}
+
+pub fn is_used(shop: Workshop, gadget: Gadget) -> Bool {
+  shop.diary.any(entry => entry.move.gadget == gadget)
+}
+
 // This doesn't use the table, so that a slip in it is caught.
 pub spec fn home_of(gadget: Gadget) -> Era {
   match gadget {
@@ -27,7 +36,9 @@ pub spec fn home_of(gadget: Gadget) -> Era {
 }
 
 pub spec fn is_lent(shop: Workshop, gadget: Gadget) -> Bool {
-  is_implied(shop, home_of(gadget)) and shop.week < shop.invention.deadline
+  is_implied(shop, home_of(gadget))
+    and shop.week < shop.invention.deadline
+    and (every entry in shop.diary { entry.move.gadget != gadget })
 }
 
 // The gadget that the latest visitor lends.
@@ -36,5 +47,5 @@ pub fn on_loan(shop: Workshop) -> Gadget? {
 
   if shop.weeks_left() == 0 { return none }
   era = implied_era(shop)
-  Gadget.all.first_where(gadget => gadget.era == era)
+  Gadget.all.first_where(gadget => gadget.era == era and not is_used(shop, gadget))
 }

@@ -1,5 +1,6 @@
 import ./career { Attempt }
 import ./future { Era, visitor_to }
+import ./gadgets { Gadget }
 import ./helpers { game_after }
 import ./model { Model, random_game }
 import ./plaque { Plaque, credit_for, medals }
@@ -7,7 +8,7 @@ import ./plaque { Plaque, credit_for, medals }
 test "no machine can be finished without a hint, even by adapting" (invention: Invention) {
   quickest = invention.parts()
     .map(part => Move { part, method: if part.parent() is none { :discover } else { :adapt } })
-  expect quickest.sum(move => move.weeks()) > invention.deadline
+  expect quickest.sum(move => move.usual_weeks()) > invention.deadline
 }
 
 test "the Breakfast Engine can earn every medal" {
@@ -108,6 +109,10 @@ test "they also agree over games that are known to reach the rare cases" {
     for other in Era.all[Int(era) + 1..].filter_map(later => later.founder()) {
       expect turns.any(turn => turn.era() == era and turn.share(founder) == turn.share(other))
     }
+  }
+
+  for gadget in [Gadget.stopwatch, :drill, :thermos] {
+    expect turns.any(turn => turn.has_used(gadget))
   }
 
   for count in 0..=3 { expect turns.any(turn => turn.medals() == count) }

@@ -8,7 +8,7 @@ import ./workshop { Entry, Workshop }
 part proofs/history
 
 pub spec fn was_made(diary: [Entry], method: Method, part: Part) -> Bool {
-  any entry in diary { entry.move == Move { part, method } }
+  any entry in diary { entry.move.part == part and entry.move.method == method }
 }
 
 // Whether the idea really was had from that source. Each row is a learner and a teacher.

@@ -43,10 +43,17 @@ pub fn Model.lines(self) -> List<Line> {
   @invention.parts().map(part => Line { part, credit: @credit(part) })
 }
 
-pub fn Model.did(self, method: Method, part: Part) -> Bool { @moves.has(Move { part, method }) }
+pub fn Model.did(self, method: Method, part: Part) -> Bool {
+  @moves.any(move => move.part == part and move.method == method)
+}
 
-fn cost(move: Move) -> Int {
+pub fn Model.has_used(self, gadget: Gadget) -> Bool { @moves.any(move => move.gadget == gadget) }
+
+fn Model.cost(self, move: Move) -> Int {
   match move.method {
+    :discover if move.gadget == :thermos => (move.part.weeks + 1) / 2
+    :experiment if move.gadget == :stopwatch => max(move.part.weeks - 2 - @count(:paradox), 1)
+    :adapt if move.gadget == :drill => 1
     :discover => move.part.weeks
     :experiment => move.part.weeks - 2
     :adapt => 2
@@ -56,6 +63,7 @@ fn cost(move: Move) -> Int {
 
 pub fn Model.choices(self) -> List<Move> {
   var choices = List<Move>()
+  loan = @loan()
   for part in @invention.parts() {
     (is_new, is_loop) = (@credit(part) == :unbuilt, @credit(part) == :paradox)
     is_hearsay = is_loop and @did(:borrow, part)
@@ -70,18 +78,25 @@ pub fn Model.choices(self) -> List<Move> {
         :mail(_) => is_hearsay and not @did(:mail(:voss), part) and not @did(:mail(:lacroix), part)
       }
 
-      move = Move { part, method }
-      if makes_sense and @week + cost(move) <= @invention.deadline { choices.push(move) }
+      takes_gadget = match method {
+        :discover => loan == :thermos
+        :adapt => loan == :drill
+        :experiment => loan == :stopwatch
+        else => false
+      }
+
+      if makes_sense { choices.push(Move { part, method }) }
+      if makes_sense and takes_gadget { choices.push(Move { part, method, gadget: loan }) }
     }
   }
 
-  choices
+  choices.filter(move => @week + @cost(move) <= @invention.deadline)
 }
 
 pub fn Model.play(edit self, move: Move) {
   part = move.part
   if not @started.has(part) { @started[part] = @week }
-  @week += cost(move)
+  @week += @cost(move)
   @moves.push(move)
   match move.method {
     :borrow => @credits[part] = :paradox
@@ -162,15 +177,17 @@ pub fn Model.ending(self) -> Era { Model { ..self, week: @invention.deadline }.e
 
 pub fn Model.loan(self) -> Gadget? {
   if @week == @invention.deadline { return none }
-  match @era() {
+  gadget: Gadget = match @era() {
     :golden => :biography
     :tuesday => :stopwatch
     :empire => :fax
     :republic => :envelope
     :guild => :drill
     :siesta => :thermos
-    :footnote => none
+    :footnote => return none
   }
+
+  if @has_used(gadget) { none } else { gadget }
 }
 
 pub fn Model.visitor(self) -> Visitor {

@@ -1,9 +1,12 @@
 // The state of the work in 1899, and what each move does to it.
 import ./cast { Assistant, Person, Rival }
+import ./future { is_implied }
+import ./gadgets { Gadget, home_of, is_lent, on_loan }
 import ./history { has_true_discoveries, has_true_links, is_orderly, was_built, was_made }
 import ./inventions { Invention, Part }
 import ./lineage { Discovery, Idea, Lineage, held_by }
 import ./moves { Move, moves_for }
+import ./plaque { Plaque, parts_in_loops }
 
 // A rival takes this much longer than you would, what with the post and their own affairs.
 const rival_delay = 4
@@ -17,10 +20,12 @@ pub type Refusal =
   | nothing_to_adapt
   | nothing_to_repair
   | already_tried
+  | wrong_gadget
+  | not_on_loan
 
-// A move that was made, after `start` weeks had been spent, and whether its part was a paradox just
-// afterward.
-pub data Entry { move: Move, start: Int, left_loop: Bool }
+// A move that was made, the weeks that had been spent at its start and its end, and whether its
+// part was a paradox just afterward.
+pub data Entry { move: Move, start: Int, end: Int, left_loop: Bool }
 
 pub type Workshop {
   pub readonly invention: Invention,
@@ -36,6 +41,8 @@ pub type Workshop {
   claim has_true_discoveries(@diary, @lineage)
   // The plaque never gives a week before the work began, or after the Exhibition.
   claim every found in @lineage.discoveries { 1 <= found.week <= @invention.deadline }
+  // No gadget is used twice in a game.
+  claim every gadget: Gadget { @diary.count(entry => entry.move.gadget == gadget) <= 1 }
 
 pub fn Workshop.new(invention: Invention) -> Workshop { Workshop { invention } }
 
@@ -77,8 +84,38 @@ pub fn Workshop.overhear(edit self, part: Part) {
   @hints.push(part)
 }
 
+pub fn Workshop.weeks_for(self, move: Move) -> Int {
+  spec usual = move.usual_weeks()
+  claim 1 <= result <= usual
+  claim match move.gadget {
+    some(:stopwatch) => result == max(usual - parts_in_loops(self), 1)
+    some(:drill) => result == 1
+    some(:thermos) => usual <= 2 * result <= usual + 1
+    else => result == usual
+  }
+
+  match move.gadget {
+    some(:stopwatch) => max(move.usual_weeks() - Plaque(self).paradoxes(), 1)
+    some(:drill) => 1
+    some(:thermos) => move.usual_weeks().ceil_div(2)
+    else => move.usual_weeks()
+  }
+}
+
 pub fn Workshop.allowed_moves(self) -> List<Move> {
-  @invention.parts().flat_map(moves_for).filter(move => @refusal(move) is none)
+  loan = on_loan(self)
+  @invention.parts().flat_map(part => moves_for(part, loan)).filter(move => @refusal(move) is none)
+}
+
+pub fn Workshop.allowed_moves_for(self, part: Part) -> List<Move> {
+  moves_for(part, on_loan(self)).filter(move => @refusal(move) is none)
+}
+
+// How things would stand after a move that's allowed.
+pub fn Workshop.after(self, move: Move) -> Workshop {
+  var later = copy self
+  later.make(move) catch _ { panic("the move is allowed") }
+  later
 }
 
 pub spec fn Workshop.originator(self, part: Part) -> Discovery? {
@@ -100,7 +137,10 @@ pub spec fn Workshop.allows(self, move: Move) -> Bool {
     :mail(_) => is_borrowed_loop and (every who: Rival { not was_made(@diary, :mail(who), part) })
   }
 
-  makes_sense and @invention.parts().has(part) and @week + move.weeks() <= @invention.deadline
+  makes_sense
+    and @invention.parts().has(part)
+    and (if move.gadget is some(gadget) { gadget.fits(move.method) and is_lent(self, gadget) })
+    and @week + @weeks_for(move) <= @invention.deadline
 }
 
 // Says why a move isn't allowed. A repair that's bound to fail is allowed.
@@ -109,8 +149,13 @@ pub fn Workshop.refusal(self, move: Move) -> Refusal? {
 
   proof history.loop_has_no_originator(@diary, @lineage, move.part)
   if not @invention.parts().has(move.part) { return :not_in_machine }
+  if move.gadget is some(gadget) {
+    if not gadget.fits(move.method) { return :wrong_gadget }
+    if on_loan(self) != gadget { return :not_on_loan }
+  }
+
   reason = if move.method.builds() { @refusal_to_build(move) } else { @refusal_to_repair(move) }
-  if reason is none and move.weeks() > @weeks_left() { return :too_few_weeks }
+  if reason is none and @weeks_for(move) > @weeks_left() { return :too_few_weeks }
   reason
 }
 
@@ -144,7 +189,7 @@ pub fn Workshop.discovery_from(self, move: Move) -> Discovery? {
   // A discovery is of the move's own part, and belongs to whoever did the work.
   claim if result is some(found) {
     found.part == move.part and match move.method {
-      :discover | :experiment => found.person == :player and found.week == @week + move.weeks()
+      :discover | :experiment => found.person == :player and found.week == @week + @weeks_for(move)
       :credit(who) => found.person == :assistant(who) and found.week == move.part.note()?.week
       :mail(who) => found.person == :rival(who) and found.week == @week_solved(who, move.part)
       :adapt | :borrow => false
@@ -177,7 +222,7 @@ pub fn Workshop.discovery_from(self, move: Move) -> Discovery? {
     :discover | :experiment => Discovery {
       person: :player,
       part: move.part,
-      week: @week + move.weeks(),
+      week: @week + @weeks_for(move),
     }
     :credit(assistant) => @notebook_discovery(assistant, move.part)
     :mail(rival) => @rival_discovery(rival, move.part)
@@ -211,18 +256,21 @@ pub fn Workshop.week_solved(self, rival: Rival, part: Part, wait: u8 = 0) -> Int
   claim start > @week + wait and (every found in solved { found.week <= start })
   claim start == @week + wait + 1 or (any found in solved { found.week == start })
 
-  mailed = @week + wait + Move { part, method: :mail(rival) }.weeks()
+  mailed = @week + wait + Move { part, method: :mail(rival) }.usual_weeks()
   theirs = @lineage.discoveries.filter(discovery => discovery.person == :rival(rival))
   max(mailed, theirs.map(discovery => discovery.week).max() else 0) + weeks_for_rival(part)
 }
 
 pub fn Workshop.make(edit self, move: Move) {
   claim succeeds == old @allows(move)
-  claim if fails { identical(self, old self) } else { @week == old @week + move.weeks() }
+  claim if fails { identical(self, old self) } else { @week == old @week + old @weeks_for(move) }
   claim if succeeds {
     left_loop = @lineage.has_no_origin(held_by(:player, move.part))
-    @diary == old @diary + [Entry { move, start: old @week, left_loop }]
+    @diary == old @diary + [Entry { move, start: old @week, end: @week, left_loop }]
   }
+
+  // This is the only way into the diary, so no save can use a gadget outside its own future.
+  claim if succeeds and move.gadget is some(gadget) { is_implied(old self, home_of(gadget)) }
 
   claim @invention == old @invention and @hints == old @hints
 
@@ -261,12 +309,13 @@ pub fn Workshop.make(edit self, move: Move) {
 
   if @refusal(move) is some(reason) { fail reason }
   proof history.loop_has_no_originator(@diary, @lineage, move.part)
+  end = @week + @weeks_for(move)
   if @discovery_from(move) is some(discovery) { @lineage.discoveries.push(discovery) }
   @lineage.add_chain(chain_made_by(move))
   left_loop = @lineage.is_paradoxical(held_by(:player, move.part))
-  @diary.push(Entry { move, start: @week, left_loop })
-  @week += move.weeks()
-  proof history.one_more_move(old @diary, @diary, Entry { move, start: old @week, left_loop })
+  @diary.push(Entry { move, start: @week, end, left_loop })
+  @week = end
+  proof history.one_more_move(old @diary, @diary, Entry { move, start: old @week, end, left_loop })
   proof history.credit_stays(old self, self, move.part)
   prove if move.method != :adapt { @originator(move.part) == old @discovery_from(move) }
   proof history.loop_has_no_originator(@diary, @lineage, move.part)

@@ -1,7 +1,6 @@
 // What's worth knowing about a part before choosing how to build it.
 import ../rules/cast { Rival }
 import ../rules/inventions { Part }
-import ../rules/moves { Move, moves_for }
 import ../rules/workshop { Workshop }
 
 pub fn leads(shop: Workshop, part: Part) -> Text {
@@ -49,8 +48,9 @@ fn assistant_lead(shop: Workshop, part: Part) -> Text? {
 
 fn offshoot(shop: Workshop, part: Part) -> Text? {
   child = try shop.unbuilt().first_where(other => other.parent() == part)
-  ways_to_build = moves_for(part).filter(move => shop.refusal(move) is none)
-  quickest = try ways_to_build.map(move => move.weeks()).min()
-  if quickest + Move { part: child, method: :adapt }.weeks() > shop.weeks_left() { return none }
-  "The {child.noun()} can be adapted from it."
+  is_in_time = shop.allowed_moves_for(part).any(building => {
+    shop.after(building).allowed_moves_for(child).any(move => move.method == :adapt)
+  })
+
+  if is_in_time { "The {child.noun()} can be adapted from it." } else { none }
 }

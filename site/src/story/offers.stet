@@ -1,6 +1,7 @@
 // The choices for a part, each with a forecast of what it would do.
 import ../rules/cast { Assistant, Rival }
 import ../rules/future { is_hopeless }
+import ../rules/gadgets { on_loan }
 import ../rules/inventions { Part }
 import ../rules/moves { Move, moves_for }
 import ../rules/plaque { Credit, credit_for }
@@ -11,13 +12,14 @@ pub type Outlook = blocked | loops | has_origin
 pub data Offer {
   label: Text,
   move: Move,
+  weeks: Int,
   outlook: Outlook,
   forecast: Text,
   dooms_machine: Bool = false,
 }
 
 pub fn offers_for(shop: Workshop, part: Part) -> List<Offer> {
-  moves_for(part).filter_map(move => offer_of(shop, move))
+  moves_for(part, on_loan(shop)).filter_map(move => offer_of(shop, move))
 }
 
 // The forecast comes from trying the move on a copy, so it can't disagree with the rules.
@@ -27,6 +29,7 @@ fn offer_of(shop: Workshop, move: Move) -> Offer? {
     return Offer {
       label: label_of(move),
       move,
+      weeks: shop.weeks_for(move),
       outlook: :blocked,
       forecast: try obstacle(move, reason),
     }
@@ -36,6 +39,7 @@ fn offer_of(shop: Workshop, move: Move) -> Offer? {
   Offer {
     label: label_of(move),
     move,
+    weeks: shop.weeks_for(move),
     outlook: if credit == :paradox { :loops } else { :has_origin },
     forecast: forecast(shop, move, credit),
     dooms_machine: is_hopeless(after) and not is_hopeless(shop),
@@ -43,7 +47,7 @@ fn offer_of(shop: Workshop, move: Move) -> Offer? {
 }
 
 pub fn label_of(move: Move) -> Text {
-  match move.method {
+  deed: Text = match move.method {
     :borrow => "Use the hint"
     :adapt => "Adapt the {move.part.parent()?.noun() else ""}"
     :discover => "Work it out honestly"
@@ -51,17 +55,21 @@ pub fn label_of(move: Move) -> Text {
     :credit(assistant) => "Credit {assistant.short_name}"
     :mail(rival) => "Mail {rival.short_name} a clue"
   }
+
+  if move.gadget is some(gadget) { "{deed}, with the {gadget.noun()}" } else { deed }
 }
 
 // Explains a refusal, or returns none if the move isn't worth listing.
 fn obstacle(move: Move, reason: Refusal) -> Text? {
   match reason {
     :too_few_weeks => "There aren’t enough weeks left."
+    _ if move.gadget is not none => none  // The same move without the gadget explains it.
     :no_hint if move.method == :borrow => "No visitor has let this one slip yet."
     :nothing_to_adapt => "Build the {(try move.part.parent()).noun()} first."
     :already_tried if move.method is :credit(_) => "You’ve already credited an assistant with this."
     :already_tried => "You’ve already mailed this clue."
     :no_hint | :not_in_machine | :already_built | :not_built | :nothing_to_repair => none
+    :wrong_gadget | :not_on_loan => none
   }
 }
 
@@ -69,7 +77,7 @@ fn forecast(shop: Workshop, move: Move, credit: Credit) -> Text {
   match (move.method, credit.originator()) {
     (_, some(:player)) => "The credit is yours."
     (:borrow, _) =>
-      "Saves {move.part.weeks - move.weeks()} weeks, but nobody will have invented it."
+      "Saves {move.part.weeks - shop.weeks_for(move)} weeks, but nobody will have invented it."
     (:credit(_), some(person)) =>
       "It’s there in the notebook! The credit goes to {person.short_name()}."
     (:credit(assistant), none) => "{why_credit_fails(assistant, move.part)} The loop only grows."

@@ -15,6 +15,7 @@ test "an unbuilt part says what stands in the way of each shortcut" {
 test "each repair says whether it will work, and why" {
   expect listed(workshop_after(:breakfast, [(:discover, :clock), (:borrow, :kettle)]), :kettle) == [
     "Experiment: The credit is yours.",
+    "Experiment, with the stopwatch: The credit is yours.",
     "Credit Hattie: It isn’t in Hattie’s notebook. The loop only grows.",
     "Credit Wilf: You built it before Wilf’s note. The loop only grows.",
     "Mail Voss a clue: Voss knows no chemistry. The loop only grows.",

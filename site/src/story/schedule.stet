@@ -1,22 +1,32 @@
 // What each person does with their weeks.
 import ../rules/cast { Assistant, Person }
+import ../rules/gadgets { Gadget }
 import ../rules/inventions { Part }
 import ../rules/moves { Method }
 import ../rules/workshop { Workshop, weeks_for_rival }
 import ./offers { label_of }
 
-pub data Span { part: Part, method: Method, label: Text, key start: Int, end: Int, left_loop: Bool }
+pub data Span {
+  part: Part,
+  method: Method,
+  gadget: Gadget? = none,
+  label: Text,
+  key start: Int,
+  end: Int,
+  left_loop: Bool,
+}
 
 pub fn spans(shop: Workshop, person: Person) -> List<Span> {
   match person {
     :player => shop.diary.map(entry => {
-      (move, start) = (entry.move, entry.start)
+      move = entry.move
       Span {
         part: move.part,
         method: move.method,
+        gadget: move.gadget,
         label: label_of(move),
-        start,
-        end: start + move.weeks(),
+        start: entry.start,
+        end: entry.end,
         left_loop: entry.left_loop,
       }
     })

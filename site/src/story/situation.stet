@@ -1,4 +1,6 @@
 // What the bench says about a part, above its choices.
+import ../rules/future { is_hopeless }
+import ../rules/gadgets { is_used }
 import ../rules/inventions { Part }
 import ../rules/moves { Move }
 import ../rules/plaque { Line, credit_for }
@@ -22,12 +24,29 @@ fn advice_on_loop(shop: Workshop, part: Part) -> Text {
     return "It works, but nobody invented it. Give it an origin."
   }
 
-  ancestor = places.first() else return "Nobody invented it, and only Undo can help now."
-  "It works, but nobody invented it. Give the {ancestor.noun()} an origin."
+  if places.first() is some(ancestor) {
+    return "It works, but nobody invented it. Give the {ancestor.noun()} an origin."
+  }
+
+  if might_mend_later(shop, part) {
+    return "Nobody invented it, and only Undo or a later visitor’s gadget can help now."
+  }
+
+  "Nobody invented it, and only Undo can help now."
 }
 
 fn mends(shop: Workshop, move: Move, part: Part) -> Bool {
-  var after = copy shop
-  after.make(move) catch _ { panic("the move is allowed") }
-  credit_for(after, part) != :paradox
+  credit_for(shop.after(move), part) != :paradox
+}
+
+// Whether an unused gadget would mend the loop, supposing that the next visitor brought it.
+fn might_mend_later(shop: Workshop, part: Part) -> Bool {
+  if is_hopeless(shop) or shop.weeks_left() < 2 { return false }
+
+  // A week's wait adds at most one loop, so at best the stopwatch wins that week back.
+  timed = Move { part, method: :experiment, gadget: :stopwatch }
+  if not is_used(shop, :stopwatch) and shop.weeks_for(timed) <= shop.weeks_left() { return true }
+  shop.building(part)?.move.method == :adapt
+    and part.parent() is some(parent)
+    and might_mend_later(shop, parent)
 }

@@ -1,4 +1,5 @@
 import ../rules/game { replay }
+import ../rules/helpers { game_after }
 import ../rules/inventions { Invention }
 import ../rules/model { Model, random_turns }
 
@@ -18,11 +19,30 @@ fn expect_sound_advice(turn: Model, ending: Model) {
     advice = situation(shop, part, "Ada")
     mends = turn.choices().filter(move => turn.after(move).credit(part) != :paradox)
     if mends.is_empty() {
-      expect advice.contains("only Undo") and ending.credit(part) == :paradox
+      expect advice.contains("only Undo")
+      if advice.contains("gadget") {
+        expect not turn.has_used(:stopwatch)
+      } else {
+        expect ending.credit(part) == :paradox
+        if shop.weeks_left() <= 4 { expect not can_ever_mend(turn, part) }
+      }
     } else if mends.any(move => move.part == part) {
       expect advice.ends_with("Give it an origin.")
     } else {
       expect mends.any(move => advice.ends_with("Give the {move.part.noun()} an origin."))
     }
   }
+}
+
+fn can_ever_mend(turn: Model, part: Part) -> Bool {
+  turn.credit(part) != :paradox or turn.choices().any(move => can_ever_mend(turn.after(move), part))
+}
+
+test "the bench doesn't give up on a loop that a later visitor's stopwatch would mend" {
+  shop = game_after(:breakfast, [(:borrow, :coil), (:discover, :clock), (:discover, :kettle)])
+  expect situation(shop, :coil, "Ada")
+    == "Nobody invented it, and only Undo or a later visitor’s gadget can help now."
+
+  timed = Move { part: :coil, method: :experiment, gadget: :stopwatch }
+  expect mends(shop.after(Move { part: :pump, method: :borrow }), timed, :coil)
 }

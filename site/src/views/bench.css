@@ -22,6 +22,7 @@ h2 { font-size: 1.35rem }
   transition: translate 0.12s, box-shadow 0.12s;
 }
 
+.with-gadget { border-color: var(--loan-ink); background: var(--loan) }
 .offer:enabled:hover { translate: 0 -1px; border-color: var(--ink); box-shadow: 0 3px 8px #0003 }
 .offer:disabled { border-style: dashed; background: none; color: var(--faded-ink); opacity: 0.8 }
 .offer small { grid-column: 2 / -1; color: var(--faded-ink); font-size: 0.88rem }

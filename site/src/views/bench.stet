@@ -38,12 +38,13 @@ pub view Bench() {
 view OfferButton(offer: Offer) {
   <button
     class="offer plain outlook-{offer.outlook.name}"
+    class.with-gadget={offer.move.gadget is not none}
     disabled={offer.outlook == :blocked}
     on.click={play(offer.move)}
   >
-    <span class="method"><MethodIcon method={offer.move.method}/></span>
+    <span class="method"><MethodIcon method={offer.move.method} gadget={offer.move.gadget}/></span>
     <b>{offer.label}</b>
-    <span class="cost">{offer.move.weeks().with_noun("week", "weeks")}</span>
+    <span class="cost">{offer.weeks.with_noun("week", "weeks")}</span>
     <small>
       {offer.forecast}
       if offer.dooms_machine {

@@ -87,7 +87,7 @@ view Bar(span: Span) {
     style.left="{percent(span.start)}%"
     style.width="{percent(span.end - span.start)}%"
   >
-    <MethodIcon method={span.method}/>
+    <MethodIcon method={span.method} gadget={span.gadget}/>
     if span.end - span.start >= 4 { {span.part.title} }
   </span>
 }

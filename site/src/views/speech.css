@@ -49,8 +49,9 @@ blockquote {
 .gossip .eyebrow { color: var(--faded-ink) }
 
 .loan {
+  --gadget-size: 40px;
   display: grid;
-  grid-template-columns: 40px 1fr;
+  grid-template-columns: auto 1fr;
   align-items: center;
   gap: 4px 10px;
   padding: 7px 10px;
@@ -60,7 +61,7 @@ blockquote {
   font-size: 0.92rem;
 }
 
-.loan svg { grid-row: span 2 }
+.loan :global(svg) { grid-row: span 2 }
 .loan b { color: var(--loan-ink); font: 600 0.78rem/1.3 var(--font-label) }
 
 @keyframes speak { from { opacity: 0 } }

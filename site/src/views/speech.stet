@@ -1,6 +1,6 @@
 // What the visitor has to say.
 import icons { Icon }
-import ../art/gizmo { Gizmo }
+import ../art/gizmo { GadgetIcon }
 import ../rules/gadgets { Gadget }
 import ../rules/inventions { Part }
 import ../session
@@ -60,7 +60,7 @@ view Gossip() {
 
 view Loan(gadget: Gadget) {
   <p class="loan">
-    <svg viewBox="-25 -25 50 50" aria-hidden="true"><Gizmo gadget={gadget}/></svg>
+    <GadgetIcon gadget={gadget}/>
     <span>"“{voices.handover(gadget)} {voices.effect(gadget)}”"</span>
     <b>"On loan for your next move: {gadget.title}"</b>
   </p>

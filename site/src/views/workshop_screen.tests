@@ -4,6 +4,7 @@ import test_tabs { BrowserTab, css, open_tab, wait }
 import ../driver { begin, choose, standings }
 import ../rules/cast { Person }
 import ../rules/future { Era }
+import ../rules/gadgets { Gadget }
 import ../rules/inventions { Invention, Part }
 import ../rules/model { Model, first_game_where, random_game }
 import ../rules/moves { Move }
@@ -32,6 +33,13 @@ test "they agree on the way to each ending" {
   (invention, ending) = endings[each(0..endings.size)]
   moves = first_game_where(invention, last => last.ending() == ending)
   expect play_and_compare(invention, moves) == ending
+}
+
+test "they agree in a game with each gadget" {
+  set_time_limit(120s)
+  gadget = each(Gadget.stopwatch, :drill, :thermos)
+  invention: Invention = if gadget == :drill { :bicycle } else { :whale }
+  _ = play_and_compare(invention, first_game_where(invention, last => last.has_used(gadget)))
 }
 
 test "they agree when an adapted part is repaired before its parent" {

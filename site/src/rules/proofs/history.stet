@@ -76,7 +76,8 @@ pub proof fn one_more_move(earlier: [Entry], later: [Entry], entry: Entry) {
   claim every method: Method {
     every part: Part {
       was_made(later, method, part)
-        == (was_made(earlier, method, part) or entry.move == Move { part, method })
+        == (was_made(earlier, method, part)
+          or (entry.move.part == part and entry.move.method == method))
     }
   }
 }

@@ -1,0 +1,1 @@
+.gadget-icon { flex: none; width: var(--gadget-size, 24px); height: var(--gadget-size, 24px) }
