@@ -16,7 +16,13 @@ pub table Gadget | title: Str         | era: Era {
 pub fn Gadget.noun(self) -> Text { @title.lower_ascii() }
 
 pub fn Gadget.fits(self, method: Method) -> Bool {
-  (self, method) is (:stopwatch, :experiment) | (:drill, :adapt) | (:thermos, :discover)
+  match self {
+    :biography => method == :borrow
+    :stopwatch => method == :experiment
+    :fax | :envelope => false
+    :drill => method == :adapt
+    :thermos => method == :discover
+  }
 }
 
 pub fn is_used(shop: Workshop, gadget: Gadget) -> Bool {

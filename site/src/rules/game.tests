@@ -111,7 +111,7 @@ test "they also agree over games that are known to reach the rare cases" {
     }
   }
 
-  for gadget in [Gadget.stopwatch, :drill, :thermos] {
+  for gadget in [Gadget.biography, :stopwatch, :drill, :thermos] {
     expect turns.any(turn => turn.has_used(gadget))
   }
 

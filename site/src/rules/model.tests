@@ -85,6 +85,10 @@ pub fn Model.choices(self) -> List<Move> {
         else => false
       }
 
+      if method == :borrow and loan == :biography and is_new and not @heard.has(part) {
+        choices.push(Move { part, method, gadget: loan })
+      }
+
       if makes_sense { choices.push(Move { part, method }) }
       if makes_sense and takes_gadget { choices.push(Move { part, method, gadget: loan }) }
     }

@@ -129,6 +129,7 @@ pub spec fn Workshop.allows(self, move: Move) -> Bool {
   is_borrowed_loop = is_loop and was_made(@diary, :borrow, part)
   makes_sense = match move.method {
     :discover => is_new
+    :borrow if move.gadget == :biography => is_new and not @hints.has(part)
     :borrow => is_new and @hints.has(part)
     :adapt => is_new and part.parent() is some(parent) and was_built(@diary, parent)
     :experiment => is_loop
@@ -162,6 +163,7 @@ pub fn Workshop.refusal(self, move: Move) -> Refusal? {
 fn Workshop.refusal_to_build(self, move: Move) -> Refusal? {
   if @is_built(move.part) { return :already_built }
   match move.method {
+    :borrow if move.gadget == :biography => if @hints.has(move.part) { :wrong_gadget } else { none }
     :borrow if not @hints.has(move.part) => :no_hint
     :adapt if not (move.part.parent() is some(parent) and @is_built(parent)) => :nothing_to_adapt
     else => none

@@ -49,7 +49,7 @@ test "a line leads back to its discovery through adaptations that the player rea
   set_time_limit(120s)
   var longest = 0
   for invention in Invention.all {
-    for seed in 0..200 {
+    for seed in 0..1000 {
       for turn in random_turns(invention, seed) {
         for at, words in engraved(replay(invention, turn.moves)) {
           var part = invention.parts()[at]

@@ -1,5 +1,6 @@
 // What's worth knowing about a part before choosing how to build it.
 import ../rules/cast { Rival }
+import ../rules/gadgets { on_loan }
 import ../rules/inventions { Part }
 import ../rules/workshop { Workshop }
 
@@ -10,10 +11,14 @@ pub fn leads(shop: Workshop, part: Part) -> Text {
   if found.is_empty() { "Nobody else will think of this one." } else { found.join(" ") }
 }
 
-// The fewest weeks before the part could be a loop to repair. A hint that hasn't been heard is at
+fn is_secret_at_hand(shop: Workshop, part: Part) -> Bool {
+  shop.hints.has(part) or on_loan(shop) == :biography
+}
+
+// The fewest weeks before the part could be a loop to repair. A secret that isn't at hand is at
 // least one visitor away.
 fn weeks_until_borrowed(shop: Workshop, part: Part) -> u8 {
-  if shop.hints.has(part) { 1 } else { 2 }
+  if is_secret_at_hand(shop, part) { 1 } else { 2 }
 }
 
 fn rival_lead(shop: Workshop, part: Part) -> Text? {
@@ -21,7 +26,7 @@ fn rival_lead(shop: Workshop, part: Part) -> Text? {
   name = rival.short_name
   week = shop.week_solved(rival, part, wait: weeks_until_borrowed(shop, part))
   if week > shop.invention.deadline { return "{name} couldn’t solve a clue to this in time." }
-  if not shop.hints.has(part) {
+  if not is_secret_at_hand(shop, part) {
     return "It’s in {name}’s field, but a clue has to wait for a hint."
   }
 
@@ -37,7 +42,7 @@ fn assistant_lead(shop: Workshop, part: Part) -> Text? {
 
   prospect = if weeks_until_borrowed(shop, part) >= shop.weeks_left() {
     "but there’s no time left to give the credit"
-  } else if shop.hints.has(part) {
+  } else if is_secret_at_hand(shop, part) {
     "and could be credited"
   } else {
     "but a credit has to wait for a hint"

@@ -2,6 +2,7 @@ import ../rules/game { replay }
 import ../rules/helpers { game_after }
 import ../rules/inventions { Invention }
 import ../rules/model { Model, random_turns }
+import ../rules/moves { Move }
 
 test "a rival's lead allows a week to borrow and a week to write" {
   expect leads(game_after(:breakfast, []), :coil)
@@ -22,9 +23,13 @@ test "a note becomes a lead in the week that it's written" {
 
 test "a lead promises nothing that there's no hint or no time for" {
   // Waiting even a week for the hint would take Voss past the Exhibition.
-  expect leads(game_after(:whale, [(:discover, :hull)]), :lure)
-    == "Voss couldn’t solve a clue to this in time."
-  expect rival_lead(game_after(:breakfast, []), :kettle)
+  twelfth_week = replay(:whale, [
+    Move { part: :fin, method: :borrow, gadget: :biography },
+    Move { part: :gill, method: :discover },
+    Move { part: :spout, method: :adapt },
+  ])
+  expect leads(twelfth_week, :lure) == "Voss couldn’t solve a clue to this in time."
+  expect rival_lead(game_after(:bicycle, [(:borrow, :gas)]), :varnish)
     == "It’s in Lacroix’s field, but a clue has to wait for a hint."
 
   last_week = game_after(:breakfast, [
@@ -32,6 +37,12 @@ test "a lead promises nothing that there's no hint or no time for" {
   ])
   expect leads(last_week, :pump)
     == "Hattie has scribbled something like this, but there’s no time left to give the credit."
+}
+
+test "with the biography on loan, a lead doesn't wait for a hint" {
+  expect leads(game_after(:whale, [(:discover, :hull)]), :lure)
+    == "Given a clue, Voss could solve this by week 24."
+  expect leads(game_after(:bicycle, [(:discover, :dynamo)]), :gearbox).contains("could be credited")
 }
 
 test "an offshoot is mentioned until it's built" {

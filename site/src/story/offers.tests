@@ -7,6 +7,7 @@ fn listed(shop: Workshop, part: Part) -> List<Text> {
 test "an unbuilt part says what stands in the way of each shortcut" {
   expect listed(game_after(:breakfast, []), :crane) == [
     "Use the hint: No visitor has let this one slip yet.",
+    "Use the hint, with the biography: Saves 3 weeks, but nobody will have invented it.",
     "Adapt the cockerel clock: Build the cockerel clock first.",
     "Work it out honestly: The credit is yours.",
   ]
@@ -30,5 +31,5 @@ test "a settled part has no offers" {
 test "only a move that leaves too few weeks to finish is flagged" {
   shop = game_after(:breakfast, [(:discover, :coil)])
   expect offers_for(shop, :kettle).map(offer => offer.dooms_machine) == [false, true]
-  expect offers_for(shop, :pump).map(offer => offer.dooms_machine) == [false, false]
+  expect offers_for(shop, :pump).map(offer => offer.dooms_machine) == [false, false, false]
 }

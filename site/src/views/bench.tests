@@ -1,5 +1,5 @@
 import test_tabs { BrowserTab, css }
-import ../driver { choose_each, has_bar, open_workshop, pick }
+import ../driver { choose_each, has_bar, standings, open_workshop, pick }
 
 with test_tabs
 
@@ -31,4 +31,41 @@ test "it's enough that the shortened move fits the deadline" {
   expect tab.texts(css(".plaque dd"))[2] == "Discovered by Ada Quill in week 13."
   expect has_bar(tab, "Toasting coil: Experiment, with the stopwatch, weeks 12 to 13")
   expect tab.has_text(css(".from"), "The Perpetual Tuesday") and tab.count(css(".loan")) == 0
+}
+
+fn loan(tab: BrowserTab) -> Text? {
+  tab.texts(css(".loan b")).first().map(words => words.replace("On loan for your next move: ", ""))
+}
+
+test "a gadget is lent until it's used, through a reload, and Undo gives it back" {
+  tab = open_workshop()
+  expect tab.has_text(css(".slip"), "Toasting coil") and loan(tab) == "Biography"
+  for part in [
+    "Cockerel clock", "Egg crane", "Toasting coil", "Fireless kettle", "Marmalade pump",
+  ] {
+    pick(tab, part)
+    expect tab.is_visible("Use the hint, with the biography") == (part != "Toasting coil")
+  }
+
+  choose_each(tab, [("Cockerel clock", "Use the hint, with the biography")])
+  expect standings(tab)[0] == "Paradox"
+  expect tab.texts(css(".plaque dd"))[0]
+    == "Invented by nobody. Ada Quill had it from a visitor, who read it on this plaque, which had it from Ada Quill."
+  expect tab.has_text(css(".slip"), "Fireless kettle") and loan(tab) == "Stopwatch"
+
+  choose_each(tab, [("Cockerel clock", "Experiment")])
+  expect has_bar(tab, "Cockerel clock: Experiment, weeks 2 to 3")
+  expect tab.has_text(css(".from"), "The Age of Genius") and loan(tab) is none
+  choose_each(tab, [("Toasting coil", "Use the hint")])
+  expect loan(tab) == "Stopwatch"
+  tab.reload()
+  expect loan(tab) == "Stopwatch"
+
+  for _ in 0..3 { tab.click("Undo") }
+  expect loan(tab) == "Biography"
+  choose_each(tab, [
+    ("Toasting coil", "Work it out honestly"),
+    ("Fireless kettle", "Work it out honestly"),
+  ])
+  expect tab.has_text(css(".from"), "The Gray Footnote") and loan(tab) is none
 }

@@ -37,7 +37,7 @@ test "they agree on the way to each ending" {
 
 test "they agree in a game with each gadget" {
   set_time_limit(120s)
-  gadget = each(Gadget.stopwatch, :drill, :thermos)
+  gadget = each(Gadget.biography, :stopwatch, :drill, :thermos)
   invention: Invention = if gadget == :drill { :bicycle } else { :whale }
   _ = play_and_compare(invention, first_game_where(invention, last => last.has_used(gadget)))
 }
