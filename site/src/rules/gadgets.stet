@@ -19,7 +19,7 @@ pub fn Gadget.fits(self, method: Method) -> Bool {
   match self {
     :biography => method == :borrow
     :stopwatch => method == :experiment
-    :fax | :envelope => false
+    :fax | :envelope => method is :mail(_)
     :drill => method == :adapt
     :thermos => method == :discover
   }

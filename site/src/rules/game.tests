@@ -1,4 +1,5 @@
 import ./career { Attempt }
+import ./cast { Rival }
 import ./future { Era, visitor_to }
 import ./gadgets { Gadget }
 import ./helpers { game_after }
@@ -64,9 +65,8 @@ test "in any game, there's always a hint to use, and using one leaves a loop" (
   }
 }
 
-// Compares the two at each turn of a random game, and at its Exhibition. Returns those turns.
-fn compare_with_model(invention: Invention, seed: Int) -> List<Model> {
-  moves = random_game(invention, seed)
+// Compares the two at each turn of a game, and at its Exhibition. Returns those turns.
+fn compare_with_model(invention: Invention, moves: [Move]) -> List<Model> {
   var model = Model(invention), turns = List<Model>()
   for made in 0..=moves.size {
     shop = replay(invention, moves[..made])
@@ -92,14 +92,16 @@ test "the moves, the plaque and the visitors agree with a plain model" (
   invention: Invention,
   seed: u32,
 ) {
-  _ = compare_with_model(invention, seed)
+  _ = compare_with_model(invention, random_game(invention, seed))
 }
 
 test "they also agree over games that are known to reach the rare cases" {
   set_time_limit(120s)
   var turns = List<Model>()
   for invention in Invention.all {
-    for seed in 0..2000 { turns.append(compare_with_model(invention, seed)) }
+    for seed in 0..2000 {
+      turns.append(compare_with_model(invention, random_game(invention, seed)))
+    }
   }
 
   // Each future came about, and each founder won a tie with each later one.
@@ -111,16 +113,30 @@ test "they also agree over games that are known to reach the rare cases" {
     }
   }
 
-  for gadget in [Gadget.biography, :stopwatch, :drill, :thermos] {
-    expect turns.any(turn => turn.has_used(gadget))
+  for gadget in Gadget.all { expect turns.any(turn => turn.has_used(gadget)) }
+
+  // Each rival both failed and solved a clue with each gadget that takes one. Voss can only solve a
+  // faxed one after he has had the envelope, which chance doesn't manage, so the next test does.
+  for rival in Rival.all {
+    for gadget in [Gadget.fax, :envelope] {
+      outcomes = turns.filter_map(turn => {
+        last = try turn.moves.last()
+        if last.method != :mail(rival) or last.gadget != gadget { return none }
+        turn.credit(last.part) == :paradox
+      })
+
+      expect outcomes.has(true)
+      expect outcomes.has(false) or (rival, gadget) == (:voss, :fax)
+    }
   }
 
   for count in 0..=3 { expect turns.any(turn => turn.medals() == count) }
 
   // The tables offer no false hope: every note was credited, and every clue in a rival's field was
-  // solved.
+  // solved, with no help from the fax machine or the envelope.
   for part in Part.all {
     finders = turns.filter_map(turn => {
+      if turn.has_used(:envelope) or turn.has_used(:fax) { return none }
       if turn.credit(part) is :origin(found) and found.part == part { found.person } else { none }
     })
 
@@ -136,4 +152,18 @@ test "they also agree over games that are known to reach the rare cases" {
   }))
 
   expect turns.any(turn => turn.busy_until.any((_, week) => week == turn.invention.deadline))
+}
+
+test "they agree when Voss solves a clue from the envelope, and then a faxed one" {
+  turns = compare_with_model(:bicycle, [
+    Move { part: :gas, method: :borrow },
+    Move { part: :gas, method: :mail(:lacroix) },
+    Move { part: :varnish, method: :adapt },
+    Move { part: :gearbox, method: :borrow },
+    Move { part: :gearbox, method: :mail(:voss), gadget: :envelope },
+    Move { part: :propeller, method: :adapt },
+    Move { part: :dynamo, method: :borrow },
+    Move { part: :dynamo, method: :mail(:voss), gadget: :fax },
+  ])
+  expect turns[8].credit(:dynamo) is :origin(found) and found.week == 18
 }

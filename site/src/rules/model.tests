@@ -82,7 +82,8 @@ pub fn Model.choices(self) -> List<Move> {
         :discover => loan == :thermos
         :adapt => loan == :drill
         :experiment => loan == :stopwatch
-        else => false
+        :mail(_) => loan == :fax or loan == :envelope
+        :borrow | :credit(_) => false
       }
 
       if method == :borrow and loan == :biography and is_new and not @heard.has(part) {
@@ -112,9 +113,10 @@ pub fn Model.play(edit self, move: Move) {
       @settle(part, Discovery { person: :assistant(who), part, week: note.week })
     }
     :mail(who) => {
-      week = max(@week, @busy_until.get(who) else 0) + part.weeks + 4
+      pace = if move.gadget == :fax { 1 } else { part.weeks + 4 }
+      week = max(@week, @busy_until.get(who) else 0) + pace
       is_expert = (who, part.field) is (:voss, :electricity) | (:lacroix, :chemistry)
-      if is_expert and week <= @invention.deadline {
+      if (is_expert or move.gadget == :envelope) and week <= @invention.deadline {
         @busy_until[who] = week
         @settle(part, Discovery { person: :rival(who), part, week })
       }
@@ -223,14 +225,27 @@ fn Model.is_wasteful(self, move: Move) -> Bool {
   move.part.note() is some(note) and (@week < note.week or move.method != :borrow)
 }
 
+// Whether the move uses a gadget that only an assistant's or a rival's future lends, or brings one.
+fn Model.is_steering(self, move: Move) -> Bool {
+  [move.gadget, @after(move).loan()].any(
+    gadget => gadget is some(:fax | :envelope | :drill | :thermos)
+  )
+}
+
 // A game that goes on until no move is left. Some of its moves are chosen with care, since blind
-// play seldom gets an assistant or a rival onto the plaque.
+// play seldom gets an assistant or a rival onto the plaque, or their gadget onto the bench.
 pub fn random_game(invention: Invention, seed: Int) -> List<Move> {
   var model = Model(invention), rng = random.new(seed)
   care = rng.below(5)
+  steers = rng.below(3) == 0
   loop {
     var choices = model.choices()
     if choices.is_empty() { return model.moves }
+    if steers {
+      steering = choices.filter(move => model.is_steering(move))
+      if not steering.is_empty() { choices = steering }
+    }
+
     if rng.below(4) < care {
       generous = choices.filter(move => model.is_generous(move))
       thrifty = choices.filter(move => not model.is_wasteful(move))

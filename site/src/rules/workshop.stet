@@ -193,7 +193,8 @@ pub fn Workshop.discovery_from(self, move: Move) -> Discovery? {
     found.part == move.part and match move.method {
       :discover | :experiment => found.person == :player and found.week == @week + @weeks_for(move)
       :credit(who) => found.person == :assistant(who) and found.week == move.part.note()?.week
-      :mail(who) => found.person == :rival(who) and found.week == @week_solved(who, move.part)
+      :mail(who) =>
+        found.person == :rival(who) and found.week == @week_solved(who, move.part, move.gadget)
       :adapt | :borrow => false
     }
   }
@@ -204,10 +205,12 @@ pub fn Workshop.discovery_from(self, move: Move) -> Discovery? {
       == (move.part.note() is some(note) and note.assistant == who and note.week <= built.start)
   }
 
-  // A clue works exactly when it's in the rival's field, and they can solve it in time.
+  // A clue works exactly when it's in the rival's field or the envelope, and they can solve it in
+  // time.
   claim if move.method is :mail(who) {
+    is_taken = who.field == move.part.field or move.gadget == :envelope
     (result is not none)
-      == (who.field == move.part.field and @week_solved(who, move.part) <= @invention.deadline)
+      == (is_taken and @week_solved(who, move.part, move.gadget) <= @invention.deadline)
   }
 
   // An assistant's discovery was made before they could have seen the part on the machine.
@@ -227,7 +230,7 @@ pub fn Workshop.discovery_from(self, move: Move) -> Discovery? {
       week: @week + @weeks_for(move),
     }
     :credit(assistant) => @notebook_discovery(assistant, move.part)
-    :mail(rival) => @rival_discovery(rival, move.part)
+    :mail(rival) => @rival_discovery(rival, move.part, move.gadget)
     :adapt | :borrow => none
   }
 }
@@ -242,25 +245,35 @@ fn Workshop.notebook_discovery(self, assistant: Assistant, part: Part) -> Discov
 
 // A clue gives the question and not the answer. A rival who hasn't solved it by the Exhibition
 // copies your machine there.
-fn Workshop.rival_discovery(self, rival: Rival, part: Part) -> Discovery? {
-  week = @week_solved(rival, part)
-  if rival.field != part.field or week > @invention.deadline { return none }
-  Discovery { person: :rival(rival), part, week }
+fn Workshop.rival_discovery(self, rival: Rival, part: Part, gadget: Gadget?) -> Discovery? {
+  if not @would_solve(rival, part, gadget) { return none }
+  Discovery { person: :rival(rival), part, week: @week_solved(rival, part, gadget) }
 }
 
-pub fn weeks_for_rival(part: Part) -> Int { part.weeks + rival_delay }
+pub fn takes_clue(rival: Rival, part: Part, gadget: Gadget?) -> Bool {
+  rival.field == part.field or gadget == :envelope
+}
+
+pub fn weeks_for_rival(part: Part, gadget: Gadget?) -> Int {
+  if gadget == :fax { 1 } else { part.weeks + rival_delay }
+}
+
+pub fn Workshop.would_solve(self, rival: Rival, part: Part, gadget: Gadget?, wait: u8 = 0) -> Bool {
+  takes_clue(rival, part, gadget)
+    and @week_solved(rival, part, gadget, wait: wait) <= @invention.deadline
+}
 
 // When a rival would solve a clue if you wrote it after `wait` weeks. They work on one at a time.
-pub fn Workshop.week_solved(self, rival: Rival, part: Part, wait: u8 = 0) -> Int {
+pub fn Workshop.week_solved(self, rival: Rival, part: Part, gadget: Gadget?, wait: u8 = 0) -> Int {
   // They start as soon as they have both the letter and no earlier clue to finish.
-  spec start = result - part.weeks - rival_delay
+  spec start = if gadget == :fax { result - 1 } else { result - part.weeks - rival_delay }
   spec solved = @lineage.discoveries.filter(found => found.person == :rival(rival))
   claim start > @week + wait and (every found in solved { found.week <= start })
   claim start == @week + wait + 1 or (any found in solved { found.week == start })
 
   mailed = @week + wait + Move { part, method: :mail(rival) }.usual_weeks()
   theirs = @lineage.discoveries.filter(discovery => discovery.person == :rival(rival))
-  max(mailed, theirs.map(discovery => discovery.week).max() else 0) + weeks_for_rival(part)
+  max(mailed, theirs.map(discovery => discovery.week).max() else 0) + weeks_for_rival(part, gadget)
 }
 
 pub fn Workshop.make(edit self, move: Move) {

@@ -48,8 +48,10 @@ test "a rival may finish in the last week, and no later" {
 
 test "a rival works on one clue at a time" {
   shop = workshop_after(:whale, [(:borrow, :battery), (:mail(:voss), :battery), (:borrow, :lure)])
-  expect shop.week_solved(:voss, :lure) == 2 + 12 + 10
-  expect shop.week_solved(:lacroix, :spout) == 4 + 9
+  expect shop.week_solved(:voss, :lure, none) == 2 + 12 + 10
+  expect shop.week_solved(:lacroix, :spout, none) == 4 + 9
+  expect shop.week_solved(:voss, :lure, :fax) == 2 + 12 + 1
+  expect shop.week_solved(:lacroix, :spout, :fax) == 4 + 1
 }
 
 test "moves that make no sense are refused" {

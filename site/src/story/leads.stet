@@ -5,9 +5,12 @@ import ../rules/inventions { Part }
 import ../rules/workshop { Workshop }
 
 pub fn leads(shop: Workshop, part: Part) -> Text {
-  found = [rival_lead(shop, part), assistant_lead(shop, part), offshoot(shop, part)].filter_map(
-    lead => lead
-  )
+  found = [
+    rival_lead(shop, part),
+    gadget_lead(shop, part),
+    assistant_lead(shop, part),
+    offshoot(shop, part),
+  ].filter_map(lead => lead)
   if found.is_empty() { "Nobody else will think of this one." } else { found.join(" ") }
 }
 
@@ -24,13 +27,29 @@ fn weeks_until_borrowed(shop: Workshop, part: Part) -> u8 {
 fn rival_lead(shop: Workshop, part: Part) -> Text? {
   rival = try Rival.all.first_where(expert => expert.field == part.field)
   name = rival.short_name
-  week = shop.week_solved(rival, part, wait: weeks_until_borrowed(shop, part))
+  week = shop.week_solved(rival, part, none, wait: weeks_until_borrowed(shop, part))
+  if needs_loan(shop, rival, part) { return none }
   if week > shop.invention.deadline { return "{name} couldn’t solve a clue to this in time." }
   if not is_secret_at_hand(shop, part) {
     return "It’s in {name}’s field, but a clue has to wait for a hint."
   }
 
   "Given a clue, {name} could solve this by week {week}."
+}
+
+// Whether a clue would work with the gadget that's on loan, and fail without it.
+fn needs_loan(shop: Workshop, rival: Rival, part: Part) -> Bool {
+  wait = weeks_until_borrowed(shop, part)
+  shop.would_solve(rival, part, on_loan(shop), wait: wait)
+    and not shop.would_solve(rival, part, none, wait: wait)
+}
+
+// This promises nothing, since the gadget would have to come back after the part was borrowed.
+fn gadget_lead(shop: Workshop, part: Part) -> Text? {
+  gadget = try on_loan(shop)
+  names = Rival.all.filter(rival => needs_loan(shop, rival, part)).map(rival => rival.short_name)
+  if names.is_empty() { return none }
+  "{names.join(" or ")} would need the {gadget.noun()} to solve a clue to this."
 }
 
 fn assistant_lead(shop: Workshop, part: Part) -> Text? {

@@ -11,7 +11,21 @@ test "a rival's lead allows a week to borrow and a week to write" {
 
 test "a rival who is too busy is no lead" {
   shop = game_after(:bicycle, [(:borrow, :gas), (:mail(:lacroix), :gas)])
-  expect leads(shop, :varnish) == "Lacroix couldn’t solve a clue to this in time."
+  expect rival_lead(shop, :varnish) == "Lacroix couldn’t solve a clue to this in time."
+}
+
+test "a lead says where the gadget on loan would get a clue solved" {
+  republic = game_after(:bicycle, [(:borrow, :gas), (:mail(:lacroix), :gas)])
+  expect leads(republic, :varnish)
+    == "Lacroix couldn’t solve a clue to this in time. Voss would need the scented envelope to solve a clue to this."
+  expect leads(republic, :propeller)
+    == "Voss would need the scented envelope to solve a clue to this."
+
+  empire = game_after(:bicycle, [
+    (:borrow, :gas), (:borrow, :dynamo), (:mail(:voss), :dynamo), (:experiment, :gas),
+  ])
+  expect leads(empire, :lamp) == "Voss would need the fax machine to solve a clue to this."
+  expect leads(empire, :propeller) == "Nobody else will think of this one."
 }
 
 test "a note becomes a lead in the week that it's written" {
@@ -64,16 +78,39 @@ test "a lead makes a promise exactly when the next two moves can keep it" {
         expect promises.all(promise => said.contains(promise))
         expect said.words().list().count(word => word is "could" | "can") == promises.size
 
-        // Nor is a rival written off who goes on to solve it.
-        if turns[turns.size - 1].credit(part) is :origin(found) and found.person is :rival(_) {
-          expect found.part != part or not said.contains("couldn’t")
+        for rival in rivals_within_reach(turn, part) { expect_mention(said, rival) }
+
+        // Nor is a rival written off who goes on to solve it, unaided or with the gadget on loan.
+        ending = turns[turns.size - 1]
+        letter = ending.moves.first_where(move => move.part == part and move.method is :mail(_))
+          else continue
+        if letter.gadget is some(gadget) and turn.loan() != gadget { continue }
+        if ending.credit(part) is :origin(found) and found.person is :rival(who) {
+          expect_mention(said, who)
         }
       }
     }
   }
 }
 
-// What can truly be promised, going by each way to build the part and each move after that.
+fn expect_mention(said: Str, rival: Rival) {
+  expect said.contains(rival.short_name) and not said.contains("{rival.short_name} couldn’t")
+}
+
+// Who can be credited with the part in two moves, with any gadgets.
+fn rivals_within_reach(turn: Model, part: Part) -> List<Rival> {
+  turn.choices()
+    .filter(move => move.part == part and move.method == :borrow)
+    .flat_map(borrowing => {
+      built = turn.after(borrowing)
+      built.choices().filter_map(next => {
+        if built.after(next).credit(part).originator() is some(:rival(who)) { who } else { none }
+      })
+    })
+}
+
+// What can truly be promised, going by each way to build the part and each move after that. A
+// repair that needs a gadget is never promised.
 fn promises_kept(turn: Model, part: Part) -> Set<Text> {
   var promises = Set<Text>()
   for building in turn.choices().filter(move => move.part == part) {
@@ -81,7 +118,9 @@ fn promises_kept(turn: Model, part: Part) -> Set<Text> {
     for next in built.choices() {
       if next.method == :adapt and next.part.parent() == part {
         promises.add("The {next.part.noun()} can be adapted from it.")
-      } else if next.part == part and built.after(next).credit(part) is :origin(found) {
+      } else if next.part == part
+          and next.gadget is none
+          and built.after(next).credit(part) is :origin(found) {
         match found.person {
           :rival(who) => promises.add("{who.short_name} could solve this by week {found.week}.")
           :assistant(who) => promises.add(

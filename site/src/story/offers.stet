@@ -5,7 +5,7 @@ import ../rules/gadgets { on_loan }
 import ../rules/inventions { Part }
 import ../rules/moves { Move, moves_for }
 import ../rules/plaque { Credit, credit_for }
-import ../rules/workshop { Refusal, Workshop }
+import ../rules/workshop { Refusal, Workshop, takes_clue }
 
 pub type Outlook = blocked | loops | has_origin
 
@@ -81,8 +81,8 @@ fn forecast(shop: Workshop, move: Move, credit: Credit) -> Text {
     (:credit(_), some(person)) =>
       "It’s there in the notebook! The credit goes to {person.short_name()}."
     (:credit(assistant), none) => "{why_credit_fails(assistant, move.part)} The loop only grows."
-    (:mail(rival), some(_)) => "{rival.short_name} solves it in week {shop.week_solved(rival, move.part)}, and takes the credit."
-    (:mail(rival), none) => "{why_clue_fails(shop, rival, move.part)} The loop only grows."
+    (:mail(rival), some(_)) => "{rival.short_name} solves it in week {shop.week_solved(rival, move.part, move.gadget)}, and takes the credit."
+    (:mail(rival), none) => "{why_clue_fails(shop, rival, move)} The loop only grows."
     (_, some(person)) => "The credit follows it to {person.short_name()}."
     (_, none) => "That has no origin, so this won’t either."
   }
@@ -96,10 +96,10 @@ fn why_credit_fails(assistant: Assistant, part: Part) -> Text {
   }
 }
 
-fn why_clue_fails(shop: Workshop, rival: Rival, part: Part) -> Text {
-  if rival.field == part.field {
-    "{rival.short_name} would need until week {shop.week_solved(rival, part)}."
+fn why_clue_fails(shop: Workshop, rival: Rival, move: Move) -> Text {
+  if takes_clue(rival, move.part, move.gadget) {
+    "{rival.short_name} would need until week {shop.week_solved(rival, move.part, move.gadget)}."
   } else {
-    "{rival.short_name} knows no {part.field.name}."
+    "{rival.short_name} knows no {move.part.field.name}."
   }
 }

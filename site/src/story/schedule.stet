@@ -32,11 +32,13 @@ pub fn spans(shop: Workshop, person: Person) -> List<Span> {
     })
     :rival(_) => shop.lineage.discoveries.filter(found => found.person == person).map(found => {
       (part, end) = (found.part, found.week)
+      letter =
+        shop.diary.first_where(entry => entry.move.part == part and entry.move.method is :mail(_))
       Span {
         part,
         method: :experiment,
         label: "Solve your clue",
-        start: end - weeks_for_rival(part),
+        start: end - weeks_for_rival(part, letter?.move.gadget),
         end,
         left_loop: false,
       }

@@ -1,6 +1,7 @@
 // What the bench says about a part, above its choices.
+import ../rules/cast { Rival }
 import ../rules/future { is_hopeless }
-import ../rules/gadgets { is_used }
+import ../rules/gadgets { Gadget, is_used }
 import ../rules/inventions { Part }
 import ../rules/moves { Move }
 import ../rules/plaque { Line, credit_for }
@@ -46,6 +47,16 @@ fn might_mend_later(shop: Workshop, part: Part) -> Bool {
   // A week's wait adds at most one loop, so at best the stopwatch wins that week back.
   timed = Move { part, method: :experiment, gadget: :stopwatch }
   if not is_used(shop, :stopwatch) and shop.weeks_for(timed) <= shop.weeks_left() { return true }
+
+  for rival in Rival.all {
+    if shop.refusal(Move { part, method: :mail(rival) }) is not none { continue }
+    for gadget in [Gadget.fax, :envelope] {
+      if not is_used(shop, gadget) and shop.would_solve(rival, part, gadget, wait: 1) {
+        return true
+      }
+    }
+  }
+
   shop.building(part)?.move.method == :adapt
     and part.parent() is some(parent)
     and might_mend_later(shop, parent)

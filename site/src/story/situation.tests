@@ -1,3 +1,4 @@
+import ../rules/gadgets { Gadget }
 import ../rules/game { replay }
 import ../rules/helpers { game_after }
 import ../rules/inventions { Invention }
@@ -21,7 +22,7 @@ fn expect_sound_advice(turn: Model, ending: Model) {
     if mends.is_empty() {
       expect advice.contains("only Undo")
       if advice.contains("gadget") {
-        expect not turn.has_used(:stopwatch)
+        expect not [Gadget.stopwatch, :fax, :envelope].all(gadget => turn.has_used(gadget))
       } else {
         expect ending.credit(part) == :paradox
         if shop.weeks_left() <= 4 { expect not can_ever_mend(turn, part) }

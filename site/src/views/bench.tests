@@ -1,5 +1,5 @@
-import test_tabs { BrowserTab, css }
-import ../driver { choose_each, has_bar, standings, open_workshop, pick }
+import test_tabs { BrowserTab, css, open_tab }
+import ../driver { begin, choose_each, has_bar, standings, open_workshop, pick }
 
 with test_tabs
 
@@ -68,4 +68,45 @@ test "a gadget is lent until it's used, through a reload, and Undo gives it back
     ("Fireless kettle", "Work it out honestly"),
   ])
   expect tab.has_text(css(".from"), "The Gray Footnote") and loan(tab) is none
+}
+
+test "the envelope and the fax machine fit any clue, and are used up even if it fails" {
+  tab = open_tab("/")
+  begin(tab, "The Cloud Bicycle")
+  choose_each(tab, [
+    ("Lifting gas", "Use the hint"),
+    ("Lifting gas", "Mail Lacroix a clue"),
+    ("Wing varnish", "Adapt the lifting gas"),
+    ("Sky gearbox", "Use the hint"),
+  ])
+  expect offers(tab)[3..] == [
+    "Mail Voss a clue | 1 week | Voss knows no mechanics. The loop only grows.",
+    "Mail Voss a clue, with the scented envelope | 1 week | Voss solves it in week 17, and takes the credit.",
+    "Mail Lacroix a clue | 1 week | Lacroix knows no mechanics. The loop only grows.",
+    "Mail Lacroix a clue, with the scented envelope | 1 week | Lacroix would need until week 26. The loop only grows.",
+  ]
+
+  choose_each(tab, [("Sky gearbox", "Mail Lacroix a clue, with the scented envelope")])
+  failure = "Sky gearbox: Mail Lacroix a clue, with the scented envelope, week 6, left a loop"
+  expect has_bar(tab, failure, is_pink: true)
+  expect tab.has_text(css(".from"), "The Perfumed Republic") and loan(tab) is none
+
+  tab.click("Undo")
+  choose_each(tab, [
+    ("Sky gearbox", "Mail Voss a clue, with the scented envelope"),
+    ("Propeller", "Adapt the sky gearbox"),
+    ("Storm dynamo", "Use the hint"),
+  ])
+  expect offers(tab)[3..] == [
+    "Mail Voss a clue | 1 week | Voss would need until week 29. The loop only grows.",
+    "Mail Voss a clue, with the fax machine | 1 week | Voss solves it in week 18, and takes the credit.",
+    "Mail Lacroix a clue | 1 week | Lacroix knows no electricity. The loop only grows.",
+    "Mail Lacroix a clue, with the fax machine | 1 week | Lacroix knows no electricity. The loop only grows.",
+  ]
+
+  choose_each(tab, [("Storm dynamo", "Mail Voss a clue, with the fax machine")])
+  expect tab.texts(css(".plaque dd"))[2] == "Discovered by Baron Voss in week 17."
+  expect tab.texts(css(".plaque dd"))[4] == "Discovered by Baron Voss in week 18."
+  expect has_bar(tab, "Sky gearbox: Solve your clue, weeks 7 to 17")
+  expect has_bar(tab, "Storm dynamo: Solve your clue, week 18")
 }

@@ -42,7 +42,8 @@ pub view Calendar() {
       </p>
       <p>
         <b>"Write to rivals early."</b>
-        " They solve one clue at a time, in their own field, and have to finish by the Exhibition."
+        " They solve one clue at a time, in their own field unless it comes in the scented "
+        "envelope, and have to finish by the Exhibition."
       </p>
     </div>
   </section>

@@ -2,7 +2,7 @@
 // compared with the plain model, so they also agree with one another.
 import test_tabs { BrowserTab, css, open_tab, wait }
 import ../driver { begin, choose, standings }
-import ../rules/cast { Person }
+import ../rules/cast { Person, Rival }
 import ../rules/future { Era }
 import ../rules/gadgets { Gadget }
 import ../rules/inventions { Invention, Part }
@@ -37,7 +37,7 @@ test "they agree on the way to each ending" {
 
 test "they agree in a game with each gadget" {
   set_time_limit(120s)
-  gadget = each(Gadget.biography, :stopwatch, :drill, :thermos)
+  gadget = Gadget.all[each(0..Gadget.all.size)]
   invention: Invention = if gadget == :drill { :bicycle } else { :whale }
   _ = play_and_compare(invention, first_game_where(invention, last => last.has_used(gadget)))
 }
@@ -263,12 +263,16 @@ fn expect_visitor(tab: BrowserTab, model: Model) {
   }
 }
 
+fn weeks_between(first: Int, last: Int) -> Text {
+  if first == last { "week {first}" } else { "weeks {first} to {last}" }
+}
+
 fn expect_bars(tab: BrowserTab, model: Model) {
-  var turn = Model(model.invention), bars = List<Text>(), loops = 0
+  var turn = Model(model.invention), bars = List<Text>(), loops = 0, busy_until = Map<Rival, Int>()
   for move in model.moves {
     first = turn.week + 1
     turn.play(move)
-    weeks = if first == turn.week { "week {first}" } else { "weeks {first} to {turn.week}" }
+    weeks = weeks_between(first, turn.week)
     var label = "{move.part.title}: {label_of(move)}, {weeks}", color = ":not(.looped)"
     if turn.credit(move.part) == :paradox {
       label.add(", left a loop")
@@ -277,8 +281,16 @@ fn expect_bars(tab: BrowserTab, model: Model) {
     }
 
     bars.push(".bar{color}[aria-label='{label}'][data-tip='{label}']")
+
+    if move.method is :mail(rival) and turn.credit(move.part) is :origin(found) {
+      begun = max(turn.week, busy_until.get(rival) else 0) + 1
+      busy_until[rival] = found.week
+      solving = "{move.part.title}: Solve your clue, {weeks_between(begun, found.week)}"
+      bars.push(".bar:not(.looped)[aria-label='{solving}']")
+    }
   }
 
+  expect tab.count(css(".bar")) == bars.size
   expect bars.is_empty() or tab.count(css(bars.join(", "))) == bars.size
 
   // So no rival's bar is marked.
