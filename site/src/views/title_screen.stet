@@ -105,7 +105,7 @@ view Rules() {
     </p>
     <p>
       <b>"Be remembered."</b>" Each choice rewrites the museum’s plaque, and the plaque decides "
-      "which future sends your next visitor."
+      "which future sends your next visitor, and so which gadget they lend you."
     </p>
   </section>
 }

@@ -4,7 +4,7 @@
   gap: 14px;
 }
 
-.workshop > :global(:is(.calendar, .plaque)) { grid-column: 1 / -1 }
+.workshop > :global(:is(.calendar, .rack, .plaque)) { grid-column: 1 / -1 }
 
 .sources { display: flex; flex-direction: column; overflow: clip; border-radius: var(--radius); background: var(--panel) }
 

@@ -2,6 +2,7 @@ import ./bench { Bench }
 import ./brass_plaque { BrassPlaque }
 import ./calendar { Calendar }
 import ./diagram { Diagram }
+import ./gadget_rack { GadgetRack }
 import ./part_tabs { PartTabs }
 import ./scene { Scene }
 import ./speech { Speech }
@@ -18,6 +19,7 @@ pub view WorkshopScreen() {
     </section>
     <Bench/>
     <Calendar/>
+    <GadgetRack/>
     <BrassPlaque/>
   </main>
 }

@@ -82,6 +82,18 @@ fn expect_workshop(tab: BrowserTab, model: Model) {
   expect_plaque(tab, model)
   expect_visitor(tab, model)
   expect_bars(tab, model)
+  expect_rack(tab, model)
+}
+
+fn expect_rack(tab: BrowserTab, model: Model) {
+  var marks = List<Text>()
+  for gadget in Gadget.all {
+    marks.push(gadget.title)
+    if model.loan() == gadget { marks.push("On loan") }
+    if model.has_used(gadget) { marks.push("Used") }
+  }
+
+  expect tab.texts(css(".rack :is(h3, .mark)")) == marks
 }
 
 fn standing_of(model: Model, part: Part) -> Text {

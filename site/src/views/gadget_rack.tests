@@ -1,0 +1,32 @@
+import test_tabs { css }
+import ../driver { choose_each, open_workshop }
+
+with test_tabs
+
+test "the rack lists each gadget with its future and its effect" {
+  tab = open_workshop()
+  expect tab.texts(css(".rack :is(h3, .home b)")) == [
+    "Biography", "The Age of Genius.", "Stopwatch", "The Perpetual Tuesday.", "Fax machine",
+    "The Voss Electric Empire.", "Scented envelope", "The Perfumed Republic.", "Power drill",
+    "The United Workshops.", "Thermos", "The Long Tea Break.",
+  ]
+  effects = tab.texts(css(".rack .effect"))
+  for at, words in [
+    "secret", "experiment", "in one week", "whatever its field", "Adapting", "half",
+  ] {
+    expect effects[at].contains(words)
+  }
+}
+
+test "a used gadget stays marked after a reload, and starting over gives back all six" {
+  marked = css(".rack li:is(.on-loan, .used) :is(h3, .mark)")
+  tab = open_workshop()
+  choose_each(tab, [("Cockerel clock", "Use the hint, with the biography")])
+  tab.reload()
+  expect tab.texts(marked) == ["Biography", "Used", "Stopwatch", "On loan"]
+  choose_each(tab, [("Cockerel clock", "Experiment, with the stopwatch")])
+  expect tab.texts(marked) == ["Biography", "Used", "Stopwatch", "Used"]
+  tab.click("Start over")
+  tab.click("Start again")
+  expect tab.texts(marked) == ["Biography", "On loan"]
+}
