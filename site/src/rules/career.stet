@@ -5,10 +5,17 @@ import ./game { replay }
 import ./inventions { Invention }
 import ./moves { Move }
 import ./plaque { Medals, medals }
+import ./wagers { Wager, earns, is_earned, wagers_on }
 import ./workshop { Workshop }
 
-// `best_medals` may leave out what the moves now earn, so ask Career.medals_won.
-pub data Attempt { moves: List<Move> = [], is_unveiled: Bool = false, best_medals: Medals = 0 }
+// `best_medals` and `kept_wagers` may leave out what the moves now earn, so ask Career.medals_won
+// and Career.has_won.
+pub data Attempt {
+  moves: List<Move> = [],
+  is_unveiled: Bool = false,
+  best_medals: Medals = 0,
+  kept_wagers: List<Wager> = [],
+}
 
 pub data Career {
   name: Text = "",
@@ -43,6 +50,12 @@ pub fn Attempt.workshop(self, invention: Invention) -> Workshop {
 pub fn Career.medals_won(self, invention: Invention) -> Medals {
   attempt = @attempt(invention)
   max(attempt.best_medals, medals(replay(invention, attempt.moves)))
+}
+
+// Whether the wager has been won, in this game or an earlier one.
+pub fn Career.has_won(self, wager: Wager) -> Bool {
+  attempt = @attempt(wager.invention)
+  attempt.kept_wagers.has(wager) or earns(replay(wager.invention, attempt.moves), wager)
 }
 
 // What the player can do to the game on the bench.
@@ -87,12 +100,23 @@ pub fn Career.obey(edit self, command: Command, seen: Career) {
       == max(old @medals_won(machine), medals(replay(machine, @attempt(machine).moves)))
   }
 
+  // Nor is a wager, and it's won as soon as the moves earn it.
+  claim every wager: Wager {
+    played = replay(wager.invention, @attempt(wager.invention).moves)
+    @has_won(wager) == (old @has_won(wager) or is_earned(played, wager))
+  }
+
   claim @name == old @name and @current == old @current
   claim every ending in old @endings { @endings.has(ending) }
 
   if self != seen { return }
   invention = @current else return
-  var attempt = Attempt { ..@attempt(invention), best_medals: @medals_won(invention) }
+  var attempt = Attempt {
+    ..@attempt(invention),
+    best_medals: @medals_won(invention),
+    kept_wagers: wagers_on(invention).filter(wager => @has_won(wager)),
+  }
+
   match command {
     :play(move) => attempt.play(invention, move)
     :undo => attempt.undo(invention)
@@ -101,7 +125,7 @@ pub fn Career.obey(edit self, command: Command, seen: Career) {
       era = implied_era(attempt.workshop(invention))
       if not @endings.has(era) { @endings.push(era) }
     }
-    :start_over => attempt = Attempt { best_medals: attempt.best_medals }
+    :start_over => attempt = Attempt { ..attempt, moves: [], is_unveiled: false }
   }
 
   @attempts[invention] = attempt

@@ -1,3 +1,5 @@
+import ./gadgets { Gadget }
+import ./helpers { career_after, winning_game }
 import ./inventions { Part }
 import ./model { random_game }
 
@@ -59,4 +61,49 @@ test "any game can be undone, a move at a time" (invention: Invention, seed: u32
     expect career.attempt(invention).moves == moves[..left]
     expect not career.attempt(invention).is_unveiled
   }
+}
+
+fn won(career: Career) -> List<Wager> { Wager.all.filter(wager => career.has_won(wager)) }
+
+test "a wager is won by its last move, and outlasts whatever comes next" (
+  wager: Wager,
+  commands: List<Command>,
+) {
+  var career = Career { current: wager.invention }
+  for move in winning_game(wager) {
+    expect won(career) == []
+    give(edit career, :play(move))
+  }
+
+  expect won(career) == [wager]
+  for command in commands {
+    give(edit career, command)
+    expect career.has_won(wager)
+  }
+}
+
+test "a machine's second wager joins its first" {
+  var career = career_after(:bicycle, winning_game(:mail_order))
+  give(edit career, :start_over)
+  for move in winning_game(:tailwind) { give(edit career, :play(move)) }
+  give(edit career, :undo)
+  expect won(career) == [:tailwind, :mail_order]
+}
+
+test "a wager for speed is missed by a single week" {
+  (wager, gadget) = each((Wager.early_riser, Gadget.stopwatch), (:tailwind, :drill))
+  moves = winning_game(wager)
+  slower =
+    moves.map(move => if move.gadget == gadget { Move { ..move, gadget: none } } else { move })
+  career = career_after(wager.invention, slower)
+  expect replay(wager.invention, slower).week == replay(wager.invention, moves).week + 1
+  expect career.medals_won(wager.invention) == 2 and won(career) == []
+}
+
+test "a save wins nothing with a gadget that wasn't on loan" {
+  var moves = winning_game(:tailwind)
+  moves[8] = Move { ..moves[8], gadget: :drill }
+  moves[9] = Move { ..moves[9], gadget: none }
+  career = career_after(:bicycle, moves)
+  expect career.medals_won(:bicycle) == 0 and won(career) == []
 }

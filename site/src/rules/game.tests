@@ -2,9 +2,10 @@ import ./career { Attempt }
 import ./cast { Rival }
 import ./future { Era, visitor_to }
 import ./gadgets { Gadget }
-import ./helpers { game_after }
+import ./helpers { game_after, winning_game }
 import ./model { Model, random_game }
 import ./plaque { Plaque, credit_for, medals }
+import ./wagers { Wager, earns }
 
 test "no machine can be finished without a hint, even by adapting" (invention: Invention) {
   quickest = invention.parts()
@@ -71,6 +72,7 @@ fn compare_with_model(invention: Invention, moves: [Move]) -> List<Model> {
   for made in 0..=moves.size {
     shop = replay(invention, moves[..made])
     expect shop.allowed_moves() == model.choices()
+    expect Wager.all.filter(wager => earns(shop, wager)) == model.wagers()
     expect_agreement(shop, model)
     turns.push(model)
     if moves.get(made) is some(move) { model.play(move) }
@@ -116,7 +118,8 @@ test "they also agree over games that are known to reach the rare cases" {
   for gadget in Gadget.all { expect turns.any(turn => turn.has_used(gadget)) }
 
   // Each rival both failed and solved a clue with each gadget that takes one. Voss can only solve a
-  // faxed one after he has had the envelope, which chance doesn't manage, so the next test does.
+  // faxed one after he has had the envelope, which chance doesn't manage, so the next test's Mail
+  // Order does.
   for rival in Rival.all {
     for gadget in [Gadget.fax, :envelope] {
       outcomes = turns.filter_map(turn => {
@@ -154,16 +157,8 @@ test "they also agree over games that are known to reach the rare cases" {
   expect turns.any(turn => turn.busy_until.any((_, week) => week == turn.invention.deadline))
 }
 
-test "they agree when Voss solves a clue from the envelope, and then a faxed one" {
-  turns = compare_with_model(:bicycle, [
-    Move { part: :gas, method: :borrow },
-    Move { part: :gas, method: :mail(:lacroix) },
-    Move { part: :varnish, method: :adapt },
-    Move { part: :gearbox, method: :borrow },
-    Move { part: :gearbox, method: :mail(:voss), gadget: :envelope },
-    Move { part: :propeller, method: :adapt },
-    Move { part: :dynamo, method: :borrow },
-    Move { part: :dynamo, method: :mail(:voss), gadget: :fax },
-  ])
-  expect turns[8].credit(:dynamo) is :origin(found) and found.week == 18
+test "they agree on the way to each wager" {
+  wager = Wager.all[each(0..Wager.all.size)]
+  turns = compare_with_model(wager.invention, winning_game(wager))
+  expect turns.flat_map(turn => turn.wagers()) == [wager]
 }

@@ -8,6 +8,7 @@ import ./inventions { Invention, Part }
 import ./lineage { Discovery }
 import ./moves { Method, Move }
 import ./plaque { Credit, Line }
+import ./wagers { Wager }
 
 const methods: List<Method> = [
   :borrow, :adapt, :discover, :experiment, :credit(:hattie), :credit(:wilf), :mail(:voss),
@@ -212,6 +213,20 @@ pub fn Model.medals(self) -> Int {
   if @count(:unbuilt) > 0 { return 0 }
   if @count(:paradox) > 0 { return 1 }
   if @share(:player) >= @invention.ambition { 3 } else { 2 }
+}
+
+pub fn Model.wagers(self) -> List<Wager> {
+  if @count(:unbuilt) > 0 or @count(:paradox) > 0 { return [] }
+  left = @invention.deadline - @week
+  rivals = @share(:rival(:voss)) + @share(:rival(:lacroix))
+  is_fin_hers = @credit(:fin) is :origin(found) and found.person == :rival(:lacroix)
+  conditions: List<(Wager, Bool)> = match @invention {
+    :breakfast => [(:own_work, @share(:player) >= 4), (:early_riser, left >= 5)]
+    :bicycle => [(:tailwind, left >= 9), (:mail_order, rivals == 6)]
+    :whale => [(:family_business, rivals == 0), (:fin_de_siecle, is_fin_hers)]
+  }
+
+  conditions.filter(condition => condition.1).map(condition => condition.0)
 }
 
 // Whether the move is a credit or a clue that works.
