@@ -4,6 +4,7 @@ import ./brass_plaque { BrassPlaque }
 import ./goals { Goals }
 import ./museum { Museum }
 import ./questions
+import ./wager_list { WagerList }
 
 pub view EndingScreen() {
   <main class="ending">
@@ -22,6 +23,7 @@ pub view EndingScreen() {
           <button on.click={session.undo()}>"Back to 1899"</button>
         </div>
       </section>
+      <WagerList/>
     </div>
     <BrassPlaque/>
   </main>

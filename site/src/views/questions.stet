@@ -6,7 +6,7 @@ pub action ask_to_start_over() {
   skip if running
 
   seen = session.career
-  detail = "The machine goes back to chalk. You keep any medals that it has won."
+  detail = "The machine goes back to chalk. You keep any medals and wagers that it has won."
   if await dialog.confirm("Start this invention again?", detail: detail, accept: "Start again") {
     session.start_over(seen)
   }

@@ -40,6 +40,8 @@ header p { max-width: 46rem; margin: 8px auto 0; font-size: 1.2rem }
 .invention b { font-size: 1.3rem }
 .invention small { color: var(--faded-ink); font-size: 0.95rem }
 
+.bets { display: grid; justify-items: start; gap: 4px; margin-top: 8px }
+
 .record { display: flex; align-items: center; gap: 4px; margin-top: 8px }
 .record .eyebrow { margin-left: auto; padding: 6px 14px; border-radius: 99px; background: var(--gold) }
 

@@ -3,9 +3,11 @@ import ../art/skyline { Skyline }
 import ../art/traveler { Traveler }
 import ../rules/future { Era, Visitor }
 import ../rules/inventions { Invention }
+import ../rules/wagers { wagers_on }
 import ../session
 import ../story/voices { cause }
 import ./goals { Medal }
+import ./wager_list { WagerBadge }
 
 pub view TitleScreen() {
   <main class="title">
@@ -83,6 +85,9 @@ view InventionCard(invention: Invention) {
     <small>
       "{invention.parts().size} parts. {invention.honest_weeks()} weeks’ work, and {invention.deadline} to do it in."
     </small>
+    <span class="bets">
+      for wager in wagers_on(invention) { <WagerBadge wager={wager}/> }
+    </span>
     <span class="record">
       for medal in 1..=3 { <Medal is_earned={@won >= medal}/> }
       <span class="eyebrow">

@@ -7,6 +7,7 @@ import ./part_tabs { PartTabs }
 import ./scene { Scene }
 import ./speech { Speech }
 import ./top_bar { TopBar }
+import ./wager_list { WagerList }
 
 pub view WorkshopScreen() {
   <TopBar/>
@@ -18,6 +19,7 @@ pub view WorkshopScreen() {
       <Diagram/>
     </section>
     <Bench/>
+    <WagerList/>
     <Calendar/>
     <GadgetRack/>
     <BrassPlaque/>
