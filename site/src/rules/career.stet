@@ -117,6 +117,10 @@ pub fn Career.obey(edit self, command: Command, seen: Career) {
     kept_wagers: wagers_on(invention).filter(wager => @has_won(wager)),
   }
 
+  prove every wager: Wager {
+    if wager.invention == invention { attempt.kept_wagers.has(wager) == @has_won(wager) }
+  }
+
   match command {
     :play(move) => attempt.play(invention, move)
     :undo => attempt.undo(invention)

@@ -15,6 +15,8 @@ pub table Wager   | title: Str        | invention: Invention {
 }
 
 pub fn wagers_on(invention: Invention) -> List<Wager> {
+  claim every wager: Wager { result.has(wager) == (wager.invention == invention) }
+
   Wager.all.filter(wager => wager.invention == invention)
 }
 
