@@ -2,9 +2,11 @@ import test_tabs { becomes_true, css, open_tab }
 import ./driver {
   begin, choose, open_career, open_with_save, open_workshop, pick, standings, tips_by_keyboard, win,
 }
-import ./rules/helpers { career_after }
+import ./rules/helpers { career_after, winning_game }
 import ./rules/inventions { Invention }
 import ./rules/model { random_turns }
+import ./rules/moves { Move }
+import ./story/offers { label_of }
 import ./story/secrets { slip }
 
 with test_tabs
@@ -185,4 +187,47 @@ test "the bench doesn't give up on a part that its parent's repair would mend" {
     == ["It works, but nobody invented it. Give the sky gearbox an origin."]
   choose(tab, "Sky gearbox", "Credit Hattie")
   expect standings(tab)[3] == "Origin: Hattie"
+}
+
+test "a wager can be won by keyboard alone" {
+  tab = open_career(career_after(:bicycle, []))
+  for move in winning_game(:mail_order) {
+    tab.press_in(css("[role=tab][aria-selected=true]"), "home")
+    for _ in 0..(Invention.bicycle.parts().find(move.part) else panic("it's a part")) {
+      tab.press("right")
+    }
+
+    at = tab.texts(css(".offer:enabled b")).find(label_of(move)) else panic("it's offered")
+    tab.press("tab")  // The bench itself comes first.
+    for _ in 0..=at { tab.press("tab") }
+    tab.press("enter")
+  }
+
+  expect tab.texts(css(".wager.won")) == ["Mail Order: won"]
+}
+
+test "on a phone, gadgets and wagers fit, and the calendar names gadgets without a hover" {
+  set_time_limit(120s)
+  tab = open_career(career_after(:bicycle, winning_game(:mail_order)[..7]))
+  tab.resize(300, 700)
+  for box in ["html", ".loan", ".bench", ".rack", ".wagers"] {
+    expect not tab.overflows_horizontally(css(box))
+  }
+
+  tab.tap(css(".offer b", text: "Mail Voss a clue, with the fax machine"))
+  expect tab.count(css(".bar [data-gadget=fax]")) == 1
+  expect tab.texts(css(".calendar .footnote")) == [
+    "Sky gearbox: Mail Voss a clue, with the scented envelope, week 6",
+    "Storm dynamo: Mail Voss a clue, with the fax machine, week 10",
+  ]
+  expect not tab.overflows_horizontally(css("html"))
+}
+
+test "a save that uses a gadget twice opens just before the second time" {
+  tab = open_career(career_after(:breakfast, [
+    Move { part: :clock, method: :borrow, gadget: :biography },
+    Move { part: :clock, method: :experiment },
+    Move { part: :crane, method: :borrow, gadget: :biography },
+  ]))
+  expect tab.is_visible("12 weeks left") and standings(tab)[..2] == ["Origin: You", "Not built"]
 }

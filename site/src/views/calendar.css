@@ -25,6 +25,8 @@ h2 { margin-bottom: 6px; font-size: 1.35rem }
 .stage-written { background: var(--gold) }
 .stage-spoiled { background: #e4d7ba; color: var(--faded-ink) }
 
+.footnote { display: flex; align-items: center; gap: 8px; padding-block: 3px; font: 0.78rem var(--font-label) }
+
 .advice {
   display: grid;
   grid-template-columns: repeat(auto-fit, minmax(240px, 1fr));

@@ -3,6 +3,7 @@ import icons { Icon }
 import page
 import viewport
 import ../art/cameo { Cameo }
+import ../art/gizmo { GadgetIcon }
 import ../rules/cast { Assistant, Person, Rival }
 import ../session
 import ../story/schedule { Scribble, Span, scribbles, spans }
@@ -35,6 +36,11 @@ pub view Calendar() {
         <Lane person={:rival(rival)} role="rival in {rival.field.name}"/>
       }
     </div>
+    // A finger can't bring up a bar's hover text, so those that name a gadget are repeated here.
+    for span in spans(session.shop, :player) {
+      gadget = span.gadget else continue
+      <p class="footnote"><GadgetIcon gadget={gadget}/>{span.description()}</p>
+    }
     <div class="advice">
       <p>
         <b>"Wait for assistants."</b>
