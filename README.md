@@ -35,7 +35,8 @@ Each future but The Gray Footnote has a gadget, so it pays to steer history towa
 - The bench offers each move that it fits both with and without it. It's enough that the shortened move fits the deadline. Advice never rules out what the gadget on loan allows.
 - Using it uses it up, even on a clue that fails. Undo gives it back, and starting over gives back all six.
 - A gadget is a tool and never a source, and it bends no other rule. So the fax machine fits any clue, but one outside the rival's field still fails.
-- The calendar names a gadget on your bar for the move that used it. A rival's bar covers the weeks that they really take.
+- Leads on a missing part allow for the gadget on loan, but not for one that a later visitor might bring. The bench says that only Undo can mend a loop when no unused gadget could either.
+- Your bar for a move shows its gadget, and names it in its hover text. Those texts are repeated under the calendar, for a phone. A rival's bar covers the weeks that they really take.
 
 ## Wagers
 
@@ -50,7 +51,7 @@ A wager is won the moment that the machine is finished, has no loop, and meets t
 | Omnibus Whale | Family Business | No part is credited to a rival. |
 | Omnibus Whale | Fin de Siècle | The steering fin is credited to Lacroix. |
 
-A won wager is kept as a medal is. Weeks left are counted after the last move, so waiting for the Exhibition costs none. A game that was saved before there were wagers wins any that its moves earn.
+A won wager is kept as a medal is. Weeks left are counted after the last move, so waiting for the Exhibition costs none.
 
 ## The rules that it keeps
 
@@ -80,7 +81,7 @@ Where the brief is silent, these were decided. They hold except where a gadget b
 
 ## What's proved
 
-These hold for every call that returns. Replaying any list of moves, and working out its visitor and medals, is also proved to end without a crash.
+These hold for every call that returns. Replaying any list of moves, and working out its visitor, medals and wagers, is also proved to end without a crash.
 
 **Loops**
 
@@ -94,8 +95,8 @@ These hold for every call that returns. Replaying any list of moves, and working
 - It has one line for each part, and there's just one thing that the line can say. A built part's line names its own discovery, or else, if it was adapted, the one that its parent's line names. Otherwise it admits the loop.
 - No part is discovered twice. A move records at most one discovery, of its own part and in the name of whoever did the work. Using a hint or adapting a part records none.
 - Credit that has been given never changes. A move leaves the credit for other parts alone, unless they grew from its own. The unveiling changes none.
-- A credit works exactly when that assistant's note is dated no later than your start on the part. A clue works exactly when it's in the rival's field, and they can solve it by the Exhibition after finishing their earlier ones.
-- Each medal is given exactly when it's earned.
+- A credit works exactly when that assistant's note is dated no later than your start on the part. A clue works exactly when it's in the rival's field or the scented envelope, and they can solve it by the Exhibition after finishing their earlier ones. A faxed one takes them a week.
+- Each medal and each wager is given exactly when it's earned. No wager is given for a machine with a missing part or a loop.
 
 **Visitors**
 
@@ -103,28 +104,35 @@ These hold for every call that returns. Replaying any list of moves, and working
 - The visitor comes from that future, has a double for each paradoxical part and one rosette for each person credited, and quotes the line of the part last worked on.
 - After each move, the visitor spills the secret that their future would, or none if there's no secret or no week left. The player can always use that hint at once. While a part is missing and a week is left, there's a hint for some missing part.
 
+**Gadgets**
+
+- A visitor lends their future's gadget exactly when it hasn't been used and a week is left.
+- No move with a gadget is made unless the choices before it imply that gadget's future, and no game uses one twice. That covers the moves of any save.
+- The stopwatch, the drill and the thermos take off the weeks that the table says, and the others none of yours. The biography borrows only a missing part that has no hint. Which kind of move each gadget fits is only tested.
+- All that's said here of loops and the plaque holds with any gadgets.
+
 **Moves**
 
 - A move is allowed exactly when it makes sense and there are weeks enough, as `Workshop.allows` spells out. It costs exactly its weeks, a refused move changes nothing, and the deadline is never passed.
 - A move is recorded as leaving a loop exactly when its part has no origin just afterward, and no later move changes that record. Turning the record into a bar is only tested.
-- A hint and one repair take fewer weeks than working the part out.
+- With no gadgets, a hint and one repair take fewer weeks than working the part out.
 - A saved game's moves are made in order, stopping only at one that isn't allowed.
 
 **Saved games**
 
-- A move, Undo, the unveiling and starting over each change the moves of the game on the bench as they should. None touches another game, or loses a medal or an ending, and no medal is given unearned.
+- A move, Undo, the unveiling and starting over each change the moves of the game on the bench as they should. None touches another game, or loses a medal, a wager or an ending, and no medal or wager is given unearned. Those that a save lists as already won are taken on trust.
 - They change nothing if the career differs from the one that they're told the player saw. That the screens tell them the right one is only tested.
 - No screen starts a game over without a yes to a question.
 
 ## What's only tested
 
-- How many weeks each kind of move costs, and how much longer a rival takes. Thousands of random games are compared, turn by turn, with a plain model (rules/model.tests) that works out its own allowed moves, discoveries, plaque, visitors and medals. They include every future, and a tie between each two people.
+- How many weeks each kind of move costs without a gadget, which moves a gadget fits, and how much longer a rival takes. Thousands of random games are compared, turn by turn, with a plain model (rules/model.tests) that works out its own allowed moves, discoveries, plaque, visitors, loans, medals and wagers. They include every future, every gadget, and a tie between each two people.
 - That each move changes the plaque's words, that they name each step of an adaptation, and that two visitors in a row differ.
-- That no machine can be finished without a hint, that each can earn all three medals, and that every ending can be reached. The proofs and the model both take the tables in inventions.stet as given: each part's weeks, field, parent and note, and each machine's parts, deadline and ambition. Fixed games check those, and show that every note, and every clue in a rival's field, can work.
-- All that's shown, since the proofs stop at the values that the views are given. Random games on all three machines are played on the page. After each move the tabs, the diagram's marks, arrows and roots, the plaque's words, the visitor and your bars on the calendar are compared with the model, and at the end so are the ending and the final plaque. The rest of the calendar, the forecasts and the visitors' talk have fixed examples.
+- That no machine can be finished without borrowing, that each can earn all three medals, that every wager can be won, and that every ending can be reached. The proofs and the model both take the tables in inventions.stet as given: each part's weeks, field, parent and note, and each machine's parts, deadline and ambition. Fixed games check those, and show that every note, and every clue in a rival's field, can work.
+- All that's shown, since the proofs stop at the values that the views are given. Random games on all three machines are played on the page. After each move the tabs, the diagram's marks, arrows and roots, the plaque's words, the visitor and their loan, the list of gadgets and the calendar's bars are compared with the model, and at the end so are the ending and the final plaque. The rest of the calendar, the forecasts, the wagers on each screen and the visitors' talk have fixed examples.
 - That a loop, its Paradox badge and its bar are pink, and that an honest chain, badge and bar are gold. test/colors.py reads them from Chromium's pixels, in one game. No test looks at any other color.
 - The bench's advice on a loop, and its leads on a missing part. Both are followed in the model, at each turn of hundreds of games.
-- Writing to the browser's storage, announcing a save that can't be read, recording a new ending, two tabs at once, repeated presses, reaching hover texts by keyboard, the fit on a phone, and which weeks the calendar shows there.
+- Writing to the browser's storage, announcing a save that can't be read, recording a new ending, two tabs at once, repeated presses, reaching hover texts and gadgets by keyboard, the fit on a phone, and which weeks the calendar shows there.
 
 ## The code
 
@@ -134,5 +142,5 @@ The page uses Stet's look, icons, tabs, dialog and tooltips. It leaves these par
 
 - extra/undo keeps copies in memory. A game here is a saved list of moves, so Undo drops the last one, and works after a reload.
 - extra/zoomable would pull the diagram's columns away from the tabs that head them. On a phone, the diagram slides to the selected part instead.
-- extra/tree_view can't show a loop, and extra/data_table is for rows to sort and filter, which the plaque and the calendar aren't.
+- extra/tree_view can't show a loop, and extra/data_table is for rows to sort and filter, which the plaque, the calendar and the lists of gadgets and wagers aren't.
 - Toasts would only repeat what the next visitor says, and the message about a lost save has to stay on the title screen. There are too few commands for shortcuts.
