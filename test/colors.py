@@ -130,7 +130,7 @@ def open_site():
             try:
                 tab = Tab(chromium)
                 tab.send("Emulation.setDeviceMetricsOverride",
-                         width=1280, height=1100, deviceScaleFactor=1, mobile=False)
+                         width=1280, height=1500, deviceScaleFactor=1, mobile=False)
                 # Nothing else may change between two pictures.
                 tab.send("Emulation.setEmulatedMedia",
                          features=[{"name": "prefers-reduced-motion", "value": "reduce"}])
