@@ -18,6 +18,18 @@ Any other credit or clue only makes the loop longer, and each part gets one of e
 
 It's written in Stet, whose pages are experimental. It has only been tried in Chromium.
 
+## Waiting
+
+"Wait a week" is on the bench, below the offers, while a part is missing and a week is left.
+
+- A wait spends one week. It isn't a move: it builds nothing and mends nothing. You can wait several times running, and before your first move.
+- Your visitor stays for tea, with the same words, and their gadget stays on loan. No secret is spilled and no souvenir is added. The next visitor comes after your next move.
+- **There's one exception, since rules 3 and 4 below come first.** If a wait leaves fewer weeks than there are missing parts, the machine can't be finished, so the future becomes The Gray Footnote. The visitor then belongs to that future, and has no gadget to lend. They keep their first name and their secret. The button warns of that wait, and Undo takes it back.
+- The week counts like any other for assistants' notes, later clues, the deadline, wagers, and the bench's leads and forecasts. Clues already mailed keep their dates.
+- Each wait has its own gray bar on your line of the calendar, which reads like "Wait a week, week 3".
+- The selected part stays selected and the page stays put, so the button can be pressed again at once.
+- Undo takes back one wait at a time, and keeps the selected part. Starting over clears them all. Waits are saved with the game.
+
 ## Gadgets
 
 Each future but The Gray Footnote has a gadget, so it pays to steer history toward the one that you need.
@@ -60,6 +72,8 @@ A won wager is kept as a medal is. Weeks left are counted after the last move, s
 3. Visitors are composed from the future that the current choices imply, and each move changes the next visitor and the plaque that they quote.
 4. A gadget is only ever used while the choices imply its future, and at most once in a game, whatever a save says. Rules 1 and 2 hold with any gadgets.
 5. A wager is awarded exactly when it's earned, and is never lost.
+6. A wait costs exactly one week, never passes the deadline, and changes nobody's credit for any part.
+7. Undoing a wait leaves the game just as it was before that wait.
 
 Where the brief is silent, these were decided. They hold except where a gadget bends them.
 
@@ -69,10 +83,10 @@ Where the brief is silent, these were decided. They hold except where a gadget b
 - The future belongs to whoever has the most lines on the plaque. Ties go to loops, and then to Voss, Lacroix, Hattie, Wilf and you. Before the first move, it's yours. A machine that can't be finished has a future of its own, and its missing parts read "Not built."
 - The future sets a visitor's clothes, skyline and talk, and which secret they spill. They have a ghostly double for each paradox, and a rosette for each person credited. Nothing is random.
 - A visitor spills the hardest secret that's neither built nor already told, and the leftmost if two are as hard. Voss's future tells electricity first, Lacroix's chemistry and Hattie's mechanics.
-- A visitor spills a secret only if there's still a week in which to use it. With no weeks left they bring news from 1999, and hints heard earlier stay. While even one is left, The Gray Footnote spills secrets too.
+- A visitor spills a secret only if there's still a week in which to use it. One who arrives with no weeks left brings news from 1999, and hints heard earlier stay. While even one is left, The Gray Footnote spills secrets too.
 - A hint, a credit or a clue costs a week, and adapting costs two. An experiment takes two weeks less than working the part out.
-- Each of your bars on the calendar is pink if its part was a paradox just after that move, and gold otherwise. Later repairs don't repaint it. A pink bar's hover text and spoken label end with ", left a loop". Rivals' bars are gold.
-- Where the calendar doesn't fit, its weeks slide under the names. It brings the last week spent into sight (week 1 if none is) on opening a game, after each move, Undo or start over, and when the window's width changes. That never moves the page, though in a single column a move still goes up to the new visitor.
+- A move's bar on the calendar is pink if its part was a paradox just after that move, and gold otherwise. Later repairs don't repaint it. A pink bar's hover text and spoken label end with ", left a loop". Rivals' bars are gold.
+- Where the calendar doesn't fit, its weeks slide under the names. It brings the last week spent into sight (week 1 if none is) on opening a game, after each move, wait, Undo or start over, and when the window's width changes. That never moves the page, though in a single column a move still goes up to the new visitor.
 - A medal is kept from the moment that it's earned, through Undo and starting over. An ending counts only at the Exhibition.
 - Starting over can't be undone, so it always asks first.
 - If the save can't be read, the title screen says so until a new career has been saved, and the player can play at once. The old text is then kept under "career.unread". A tab that was already open still has the career, so it says nothing and saves that again at its next change.
