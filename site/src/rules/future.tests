@@ -78,3 +78,16 @@ test "each rival and assistant has an ending that can be reached" {
     (:adapt, :varnish),
   ]) == :siesta
 }
+
+test "a visitor stays through each wait, until one leaves too few weeks to finish the machine" {
+  var shop = game_after(:breakfast, [(:borrow, :coil)])
+  guest = visitor_to(shop)
+  expect guest.era == :tuesday and guest.loan == :stopwatch and guest.hint == :kettle
+
+  // Four parts are missing, so week 11 is the last that can be spared.
+  for week in 2..=15 {
+    shop.wait()
+    expect visitor_to(shop)
+      == if week <= 11 { guest } else { Visitor { ..guest, era: :footnote, loan: none } }
+  }
+}

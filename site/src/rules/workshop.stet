@@ -1,12 +1,12 @@
 // The state of the work in 1899, and what each move does to it.
 import ./cast { Assistant, Person, Rival }
-import ./future { is_implied }
+import ./future { Visitor, is_hopeless, is_implied, visitor_to }
 import ./gadgets { Gadget, home_of, is_lent, on_loan }
 import ./history { has_true_discoveries, has_true_links, is_orderly, was_built, was_made }
 import ./inventions { Invention, Part }
 import ./lineage { Discovery, Idea, Lineage, held_by }
 import ./moves { Move, moves_for }
-import ./plaque { Plaque, parts_in_loops }
+import ./plaque { Plaque, parts_in_loops, parts_missing, rightful_credit }
 
 // A rival takes this much longer than you would, what with the post and their own affairs.
 const rival_delay = 4
@@ -32,6 +32,8 @@ pub type Workshop {
   // The number of weeks spent so far.
   pub readonly week: Int = 0,
   pub readonly diary: List<Entry> = [],
+  // The weeks in which the player waited. A wait isn't a move, so the diary leaves it out.
+  pub readonly waits: List<Int> = [],
   pub readonly hints: List<Part> = [],
   pub readonly lineage: Lineage = Lineage {},
 }
@@ -75,6 +77,33 @@ pub fn Workshop.wait_for_exhibition(edit self) {
   claim identical(self, Workshop { ..old self, week: @invention.deadline })
 
   @week = @invention.deadline
+}
+
+pub fn Workshop.can_wait(self) -> Bool {
+  claim result == (parts_missing(self) > 0 and @week < @invention.deadline)
+
+  not @unbuilt().is_empty() and @weeks_left() > 0
+}
+
+pub fn Workshop.wait(edit self) {
+  require @can_wait()
+  claim identical(self, Workshop { ..old self, week: old @week + 1, waits: old @waits + [@week] })
+
+  // Nobody gains or loses the credit for anything.
+  claim every part: Part {
+    rightful_credit(self, part) == rightful_credit(old self, part)
+  }
+
+  // The visitor stays with their loan, unless this week was needed to finish the machine. Then
+  // their future is no longer the one that the choices imply.
+  claim if is_hopeless(self) == is_hopeless(old self) {
+    visitor_to(self) == visitor_to(old self)
+  } else {
+    visitor_to(self) == Visitor { ..visitor_to(old self), era: :footnote, loan: none }
+  }
+
+  @week += 1
+  @waits.push(@week)
 }
 
 pub fn Workshop.overhear(edit self, part: Part) {
@@ -287,7 +316,7 @@ pub fn Workshop.make(edit self, move: Move) {
   // This is the only way into the diary, so no save can use a gadget outside its own future.
   claim if succeeds and move.gadget is some(gadget) { is_implied(old self, home_of(gadget)) }
 
-  claim @invention == old @invention and @hints == old @hints
+  claim @invention == old @invention and @hints == old @hints and @waits == old @waits
 
   // A move records its own discovery, if it has one, and no other.
   claim if succeeds and old @discovery_from(move) is some(found) {

@@ -81,3 +81,23 @@ test "the very last week can be spent" {
   shop = workshop_after(:breakfast, [(:discover, :coil), (:discover, :crane), (:discover, :clock)])
   expect shop.weeks_left() == 0 and shop.unbuilt() == [:kettle, :pump]
 }
+
+test "a wait can be the week in which a note is written" {
+  var shop = workshop_after(:breakfast, [(:borrow, :coil), (:mail(:voss), :coil)])
+  shop.wait()
+  shop.make(Move { part: :pump, method: :borrow })
+  shop.make(Move { part: :pump, method: :credit(:hattie) })
+  expect shop.week == 5 and shop.waits == [3]
+  expect shop.lineage.discoveries.map(found => (found.person, found.week))
+    == [(:rival(:voss), 13), (:assistant(:hattie), 3)]
+}
+
+test "the player can wait while a part is missing and a week is left" {
+  var idle = Workshop(:breakfast)
+  while idle.can_wait() { idle.wait() }
+  expect idle.week == 15 and idle.waits.size == 15 and idle.diary.is_empty()
+
+  expect not workshop_after(:breakfast, [
+    (:borrow, :clock), (:borrow, :crane), (:borrow, :coil), (:borrow, :kettle), (:borrow, :pump),
+  ]).can_wait()
+}
