@@ -2,7 +2,7 @@ import test_tabs { becomes_true, css, open_tab }
 import ./driver {
   begin, choose, open_career, open_with_save, open_workshop, pick, standings, tips_by_keyboard, win,
 }
-import ./rules/helpers { career_after, winning_game }
+import ./rules/helpers { as_steps, career_after, winning_game }
 import ./rules/inventions { Invention }
 import ./rules/model { random_turns }
 import ./rules/moves { Move }
@@ -76,6 +76,26 @@ test "an older career opens with its moves, medals and endings" {
   expect tab.is_visible("0 weeks left") and standings(tab)[6] == "Paradox"
 }
 
+// The last version without waits saved this.
+const save_with_gadget = [
+  `{"name":"","current":"breakfast","attempts":[["breakfast",{"moves":[`,
+  `{"part":"clock","method":"borrow","gadget":"biography"},`,
+  `{"part":"clock","method":{"credit":"wilf"}}],`,
+  `"is_unveiled":false,"best_medals":2,"kept_wagers":["early_riser"]}]],"endings":[]}`,
+].join("")
+
+test "a career from before waits keeps its gadgets, medals and wagers once it's saved again" {
+  tab = open_with_save(save_with_gadget)
+  expect tab.is_visible("13 weeks left")
+  tab.click("Undo")
+  tab.reload()
+  expect tab.texts(css(".footnote"))
+    == ["Cockerel clock: Use the hint, with the biography, week 1, left a loop"]
+  expect tab.is_visible("14 weeks left") and tab.texts(css(".wager.won")) == ["Early Riser: won"]
+  tab.click("All inventions")
+  expect tab.count(css(".medal.earned")) == 2
+}
+
 test "two tabs play the same game" {
   first = open_workshop()
   second = open_tab("/")
@@ -112,7 +132,7 @@ test "whatever hovering reveals, the keyboard can find out too" {
   invention = Invention.all[each(0..Invention.all.size)]
   turns = random_turns(invention, 22)
   turn = turns[each(1, turns.size - 1)]
-  tab = open_career(career_after(invention, turn.moves))
+  tab = open_career(career_after(invention, turn.steps))
   expect tips_by_keyboard(tab).size == tab.count(css("[data-tip]"))
 
   // A title only shows to a mouse, so each kind needs another way. A fitting is painted when its
@@ -208,7 +228,7 @@ test "a wager can be won by keyboard alone" {
 
 test "on a phone, gadgets and wagers fit, and the calendar names gadgets without a hover" {
   set_time_limit(120s)
-  tab = open_career(career_after(:bicycle, winning_game(:mail_order)[..7]))
+  tab = open_career(career_after(:bicycle, as_steps(winning_game(:mail_order)[..7])))
   tab.resize(300, 700)
   for box in ["html", ".loan", ".bench", ".rack", ".wagers"] {
     expect not tab.overflows_horizontally(css(box))
@@ -224,10 +244,10 @@ test "on a phone, gadgets and wagers fit, and the calendar names gadgets without
 }
 
 test "a save that uses a gadget twice opens just before the second time" {
-  tab = open_career(career_after(:breakfast, [
+  tab = open_career(career_after(:breakfast, as_steps([
     Move { part: :clock, method: :borrow, gadget: :biography },
     Move { part: :clock, method: :experiment },
     Move { part: :crane, method: :borrow, gadget: :biography },
-  ]))
+  ])))
   expect tab.is_visible("12 weeks left") and standings(tab)[..2] == ["Origin: You", "Not built"]
 }

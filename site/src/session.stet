@@ -44,7 +44,7 @@ fn forget_selection() { @picked = none }
 fn give(command: Command, seen: Career) { @saved.change(it => it.obey(command, seen)) }
 
 pub fn play(move: Move) {
-  give(:play(move), @career)
+  give(:play(:move(move)), @career)
   forget_selection()
 }
 

@@ -22,14 +22,14 @@ fn each_last_press(tab: BrowserTab) -> Text {
 
 // A tab is behind while it waits for an answer, or if it was frozen and missed the other's save.
 test "a press changes the saved game exactly when that's the game that the player saw" {
-  moves = random_game(:breakfast, 0)
-  tab = open_career(career_after(:breakfast, moves[..2]))
+  steps = random_game(:breakfast, 0)
+  tab = open_career(career_after(:breakfast, steps[..2]))
   target = each_last_press(tab)
   if each(true, false) {
     newer = each(
-      career_after(:breakfast, moves[..1]),
-      career_after(:breakfast, moves[..3]),
-      career_after(:breakfast, moves, is_unveiled: true),
+      career_after(:breakfast, steps[..1]),
+      career_after(:breakfast, steps[..3]),
+      career_after(:breakfast, steps, is_unveiled: true),
       career_after(:whale, random_game(:whale, 0)),
     )
     tab.store(:local, "career", json.encode(newer), is_heard: tab.count(css("dialog")) > 0)

@@ -3,7 +3,7 @@ import json { Json }
 import ./future { Era, implied_era }
 import ./game { replay }
 import ./inventions { Invention }
-import ./moves { Move }
+import ./moves { Move, Step }
 import ./plaque { Medals, medals }
 import ./wagers { Wager, earns, is_earned, wagers_on }
 import ./workshop { Workshop }
@@ -11,11 +11,34 @@ import ./workshop { Workshop }
 // `best_medals` and `kept_wagers` may leave out what the moves now earn, so ask Career.medals_won
 // and Career.has_won.
 pub data Attempt {
+  steps: List<Step> = [],
+  is_unveiled: Bool = false,
+  best_medals: Medals = 0,
+  kept_wagers: List<Wager> = [],
+}
+
+pub Attempt is Json {
+  version = 2
+
+  fn upgrade(take old: AttemptV1) -> Attempt {
+    Attempt {
+      steps: old.moves.map(move => Step.move(move)),
+      is_unveiled: old.is_unveiled,
+      best_medals: old.best_medals,
+      kept_wagers: old.kept_wagers,
+    }
+  }
+}
+
+// An attempt as it was saved before the player could wait.
+data AttemptV1 {
   moves: List<Move> = [],
   is_unveiled: Bool = false,
   best_medals: Medals = 0,
   kept_wagers: List<Wager> = [],
 }
+
+pub AttemptV1 is Json
 
 pub data Career {
   name: Text = "",
@@ -26,7 +49,7 @@ pub data Career {
   endings: List<Era> = [],
 }
 
-pub Career is Json
+pub Career is Json { is_saved = true }
 
 pub fn Career.attempt(self, invention: Invention) -> Attempt {
   @attempts.get(invention) else Attempt {}
@@ -34,14 +57,15 @@ pub fn Career.attempt(self, invention: Invention) -> Attempt {
 
 pub fn Attempt.workshop(self, invention: Invention) -> Workshop {
   // The unveiling only uses up the weeks, so the final plaque is the one that the moves earned.
-  spec played = replay(invention, @moves)
+  spec played = replay(invention, @steps)
   claim result.invention == invention
     and result.diary == played.diary
+    and result.waits == played.waits
     and result.hints == played.hints
     and result.lineage == played.lineage
   claim result.week == if @is_unveiled { invention.deadline } else { played.week }
 
-  var shop = replay(invention, @moves)
+  var shop = replay(invention, @steps)
   if @is_unveiled { shop.wait_for_exhibition() }
   shop
 }
@@ -49,17 +73,17 @@ pub fn Attempt.workshop(self, invention: Invention) -> Workshop {
 // The most medals that the invention has earned, in this game or an earlier one.
 pub fn Career.medals_won(self, invention: Invention) -> Medals {
   attempt = @attempt(invention)
-  max(attempt.best_medals, medals(replay(invention, attempt.moves)))
+  max(attempt.best_medals, medals(replay(invention, attempt.steps)))
 }
 
 // Whether the wager has been won, in this game or an earlier one.
 pub fn Career.has_won(self, wager: Wager) -> Bool {
   attempt = @attempt(wager.invention)
-  attempt.kept_wagers.has(wager) or earns(replay(wager.invention, attempt.moves), wager)
+  attempt.kept_wagers.has(wager) or earns(replay(wager.invention, attempt.steps), wager)
 }
 
 // What the player can do to the game on the bench.
-pub type Command = play(Move) | undo | unveil | start_over
+pub type Command = play(Step) | undo | unveil | start_over
 
 spec fn is_carried_out(
   command: Command,
@@ -67,16 +91,16 @@ spec fn is_carried_out(
   earlier: Attempt,
   later: Attempt,
 ) -> Bool {
-  shop = replay(invention, earlier.moves)
-  made = earlier.moves[..shop.diary.size]
+  shop = replay(invention, earlier.steps)
+  made = earlier.steps[..shop.steps_taken()]
   match command {
-    :play(move) if shop.allows(move) and not earlier.is_unveiled =>
-      later.moves == made + [move] and not later.is_unveiled
-    :play(_) => later.moves == earlier.moves and later.is_unveiled == earlier.is_unveiled
-    :undo if earlier.is_unveiled => later.moves == earlier.moves and not later.is_unveiled
-    :undo => later.moves == made[..max(made.size - 1, 0)] and not later.is_unveiled
-    :unveil => later.moves == earlier.moves and later.is_unveiled
-    :start_over => later.moves.is_empty() and not later.is_unveiled
+    :play(step) if shop.can_take(step) and not earlier.is_unveiled =>
+      later.steps == made + [step] and not later.is_unveiled
+    :play(_) => later.steps == earlier.steps and later.is_unveiled == earlier.is_unveiled
+    :undo if earlier.is_unveiled => later.steps == earlier.steps and not later.is_unveiled
+    :undo => later.steps == made[..max(made.size - 1, 0)] and not later.is_unveiled
+    :unveil => later.steps == earlier.steps and later.is_unveiled
+    :start_over => later.steps.is_empty() and not later.is_unveiled
   }
 }
 
@@ -97,12 +121,12 @@ pub fn Career.obey(edit self, command: Command, seen: Career) {
   // No medal is ever lost, and a new one only comes from moves that earn it.
   claim every machine: Invention {
     @medals_won(machine)
-      == max(old @medals_won(machine), medals(replay(machine, @attempt(machine).moves)))
+      == max(old @medals_won(machine), medals(replay(machine, @attempt(machine).steps)))
   }
 
   // Nor is a wager, and it's won as soon as the moves earn it.
   claim every wager: Wager {
-    played = replay(wager.invention, @attempt(wager.invention).moves)
+    played = replay(wager.invention, @attempt(wager.invention).steps)
     @has_won(wager) == (old @has_won(wager) or is_earned(played, wager))
   }
 
@@ -122,33 +146,33 @@ pub fn Career.obey(edit self, command: Command, seen: Career) {
   }
 
   match command {
-    :play(move) => attempt.play(invention, move)
+    :play(step) => attempt.play(invention, step)
     :undo => attempt.undo(invention)
     :unveil => {
       attempt.is_unveiled = true
       era = implied_era(attempt.workshop(invention))
       if not @endings.has(era) { @endings.push(era) }
     }
-    :start_over => attempt = Attempt { ..attempt, moves: [], is_unveiled: false }
+    :start_over => attempt = Attempt { ..attempt, steps: [], is_unveiled: false }
   }
 
   @attempts[invention] = attempt
 }
 
-// A move that isn't allowed changes nothing.
-fn Attempt.play(edit self, invention: Invention, move: Move) {
+// A step that isn't allowed changes nothing.
+fn Attempt.play(edit self, invention: Invention, step: Step) {
   shop = @workshop(invention)
-  if @is_unveiled or shop.refusal(move) is not none { return }
-  @moves.truncate(shop.diary.size)
-  @moves.push(move)
+  if @is_unveiled or not shop.can_take(step) { return }
+  @steps.truncate(shop.steps_taken())
+  @steps.push(step)
 }
 
-// Takes back the unveiling if there has been one, and otherwise the last move.
+// Takes back the unveiling if there has been one, and otherwise the last move or wait.
 fn Attempt.undo(edit self, invention: Invention) {
   if @is_unveiled {
     @is_unveiled = false
   } else {
-    @moves = @workshop(invention).diary.map(entry => entry.move)
-    _ = @moves.pop()
+    @steps.truncate(@workshop(invention).steps_taken())
+    _ = @steps.pop()
   }
 }

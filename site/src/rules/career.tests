@@ -1,9 +1,9 @@
 import ./gadgets { Gadget }
-import ./helpers { career_after, winning_game }
+import ./helpers { as_steps, career_after, winning_game }
 import ./inventions { Part }
 import ./model { random_game }
 
-fn borrow(part: Part) -> Move { Move { part, method: :borrow } }
+fn borrow(part: Part) -> Step { :move(Move { part, method: :borrow }) }
 
 fn give(edit career: Career, command: Command) { career.obey(command, copy career) }
 
@@ -13,7 +13,7 @@ test "a move made twice, or after the unveiling, is ignored" {
   give(edit career, :play(borrow(:coil)))
   give(edit career, :unveil)
   give(edit career, :play(borrow(:kettle)))
-  expect career.attempt(:breakfast).moves == [borrow(:coil)]
+  expect career.attempt(:breakfast).steps == [borrow(:coil)]
 }
 
 test "undo takes back the unveiling first, and stops at the beginning" {
@@ -21,7 +21,7 @@ test "undo takes back the unveiling first, and stops at the beginning" {
   give(edit career, :play(borrow(:coil)))
   give(edit career, :unveil)
   give(edit career, :undo)
-  expect career.attempt(:breakfast) == Attempt { moves: [borrow(:coil)] }
+  expect career.attempt(:breakfast) == Attempt { steps: [borrow(:coil)] }
   give(edit career, :undo)
   give(edit career, :undo)
   expect career.attempt(:breakfast) == Attempt {}
@@ -39,26 +39,26 @@ test "medals and endings outlast a worse attempt" {
 
 test "play goes on from the last good move of a damaged save" {
   var career = Career { current: :breakfast }
-  career.attempts[:breakfast] = Attempt { moves: [borrow(:coil), borrow(:hull)] }
+  career.attempts[:breakfast] = Attempt { steps: [borrow(:coil), borrow(:hull)] }
   give(edit career, :play(borrow(:kettle)))
-  expect career.attempt(:breakfast).moves == [borrow(:coil), borrow(:kettle)]
+  expect career.attempt(:breakfast).steps == [borrow(:coil), borrow(:kettle)]
 }
 
 test "undo takes back the last good move of a damaged save" {
   var career = Career { current: :breakfast }
-  career.attempts[:breakfast] = Attempt { moves: [borrow(:coil), borrow(:hull)] }
+  career.attempts[:breakfast] = Attempt { steps: [borrow(:coil), borrow(:hull)] }
   give(edit career, :undo)
-  expect career.attempt(:breakfast).moves == []
+  expect career.attempt(:breakfast).steps == []
 }
 
-test "any game can be undone, a move at a time" (invention: Invention, seed: u32) {
-  moves = random_game(invention, seed)
+test "any game can be undone, a step at a time" (invention: Invention, seed: u32) {
+  steps = random_game(invention, seed)
   var career = Career { current: invention }
-  for move in moves { give(edit career, :play(move)) }
+  for step in steps { give(edit career, :play(step)) }
   give(edit career, :unveil)
-  for left in reverse 0..=moves.size {
+  for left in reverse 0..=steps.size {
     give(edit career, :undo)
-    expect career.attempt(invention).moves == moves[..left]
+    expect career.attempt(invention).steps == steps[..left]
     expect not career.attempt(invention).is_unveiled
   }
 }
@@ -72,7 +72,7 @@ test "a wager is won by its last move, and outlasts whatever comes next" (
   var career = Career { current: wager.invention }
   for move in winning_game(wager) {
     expect won(career) == []
-    give(edit career, :play(move))
+    give(edit career, :play(:move(move)))
   }
 
   expect won(career) == [wager]
@@ -83,9 +83,9 @@ test "a wager is won by its last move, and outlasts whatever comes next" (
 }
 
 test "a machine's second wager joins its first" {
-  var career = career_after(:bicycle, winning_game(:mail_order))
+  var career = career_after(:bicycle, as_steps(winning_game(:mail_order)))
   give(edit career, :start_over)
-  for move in winning_game(:tailwind) { give(edit career, :play(move)) }
+  for move in winning_game(:tailwind) { give(edit career, :play(:move(move))) }
   give(edit career, :undo)
   expect won(career) == [:tailwind, :mail_order]
 }
@@ -93,10 +93,14 @@ test "a machine's second wager joins its first" {
 test "a wager for speed is missed by a single week" {
   (wager, gadget) = each((Wager.early_riser, Gadget.stopwatch), (:tailwind, :drill))
   moves = winning_game(wager)
-  slower =
-    moves.map(move => if move.gadget == gadget { Move { ..move, gadget: none } } else { move })
+  slower = as_steps(moves.map(move => if move.gadget == gadget {
+    Move { ..move, gadget: none }
+  } else {
+    move
+  }))
+
   career = career_after(wager.invention, slower)
-  expect replay(wager.invention, slower).week == replay(wager.invention, moves).week + 1
+  expect replay(wager.invention, slower).week == replay(wager.invention, as_steps(moves)).week + 1
   expect career.medals_won(wager.invention) == 2 and won(career) == []
 }
 
@@ -104,6 +108,35 @@ test "a save wins nothing with a gadget that wasn't on loan" {
   var moves = winning_game(:tailwind)
   moves[8] = Move { ..moves[8], gadget: :drill }
   moves[9] = Move { ..moves[9], gadget: none }
-  career = career_after(:bicycle, moves)
+  career = career_after(:bicycle, as_steps(moves))
   expect career.medals_won(:bicycle) == 0 and won(career) == []
+}
+
+test "undo takes back one wait at a time, and starting over clears them all" {
+  var career = career_after(:breakfast, [:wait, borrow(:coil)])
+  give(edit career, :play(:wait))
+  give(edit career, :play(:wait))
+  expect career.attempt(:breakfast).workshop(:breakfast).waits == [1, 3, 4]
+  give(edit career, :undo)
+  expect career.attempt(:breakfast).workshop(:breakfast).waits == [1, 3]
+  give(edit career, :start_over)
+  expect career.attempt(:breakfast) == Attempt {}
+}
+
+test "a wait is ignored at the deadline, with no part missing, or after the unveiling" {
+  seen = each(
+    career_after(:breakfast, List.filled(15, Step.wait)),
+    career_after(:breakfast, [Part.coil, :kettle, :pump, :clock, :crane].map(borrow)),
+    career_after(:breakfast, [], is_unveiled: true),
+  )
+  var career = copy seen
+  give(edit career, :play(:wait))
+  expect career.attempt(:breakfast).steps == seen.attempt(:breakfast).steps
+}
+
+test "a damaged save's waits stop at the deadline, and undo takes back the last good one" {
+  var career = career_after(:breakfast, List.filled(40, Step.wait))
+  expect career.attempt(:breakfast).workshop(:breakfast).week == 15
+  give(edit career, :undo)
+  expect career.attempt(:breakfast).steps == List.filled(14, Step.wait)
 }

@@ -21,15 +21,18 @@ test "a save that names any gadget for any move stops just where the model does"
   seed: u32,
   gadget: Gadget,
 ) {
-  moves = random_game(invention, seed)
-  for at, honest in moves {
-    var forged = copy moves, model = Model(invention)
-    forged[at] = Move { ..honest, gadget }
-    for move in forged {
-      if not model.choices().has(move) { break }
-      model.play(move)
+  steps = random_game(invention, seed)
+  for at in 0..steps.size {
+    :move(honest) = steps[at] else continue
+    var forged = copy steps, model = Model(invention)
+    forged[at] = :move(Move { ..honest, gadget })
+    for step in forged {
+      is_allowed = if step is :move(move) { model.choices().has(move) } else { model.can_wait() }
+      if not is_allowed { break }
+      model.follow(step)
     }
 
-    expect replay(invention, forged).diary.map(entry => entry.move) == model.moves
+    shop = replay(invention, forged)
+    expect shop.diary.map(entry => entry.move) == model.moves and shop.week == model.week
   }
 }

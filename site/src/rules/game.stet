@@ -1,8 +1,8 @@
-// A game is only a list of moves. Everything else comes from playing them in order.
+// A game is only a list of moves and waits. Everything else comes from playing them in order.
 import ./future { Era, is_implied, is_news, is_next_secret, next_hint }
 import ./history { was_built }
 import ./inventions { Invention, Part }
-import ./moves { Move }
+import ./moves { Move, Step }
 import ./workshop { Workshop }
 
 // The latest visitor's hint is the one that their future would spill, after all that the earlier
@@ -24,30 +24,37 @@ spec fn has_hint_to_use(shop: Workshop) -> Bool {
     or (any part in parts { shop.hints.has(part) and not was_built(shop.diary, part) })
 }
 
-// Stops at a move that isn't allowed, which only a damaged save can hold.
-pub fn replay(invention: Invention, moves: [Move]) -> Workshop {
-  claim result.invention == invention and result.diary.size <= moves.size
-  claim every i, entry in result.diary { entry.move == moves[i] }
-  claim if moves.get(result.diary.size) is some(next) { not result.allows(next) }
-  claim has_heard_visitor(result)
+// Stops at a step that isn't allowed, which only a damaged save can hold.
+pub fn replay(invention: Invention, steps: [Step]) -> Workshop {
+  claim result.invention == invention and result.steps_taken() <= steps.size
+  spec taken = steps[..result.steps_taken()]
+  claim result.diary.map(entry => Step.move(entry.move)) == taken.filter(step => step != :wait)
+  claim if steps.get(taken.size) is some(next) { not result.can_take(next) }
+  spec has_waited = taken.last() == :wait
+  claim has_waited or has_heard_visitor(result)
   claim has_hint_to_use(result)
 
-  // The latest visitor never spills a secret that the player can't use.
+  // The latest visitor's secret can be used, unless the player has since waited out the last week.
   claim if result.hints.get(result.diary.size) is some(part) {
-    result.allows(Move { part, method: :borrow })
+    result.allows(Move { part, method: :borrow }) or (has_waited and result.weeks_left() == 0)
   }
 
-  // No list of moves, however damaged, can crash or hang the game that loads it.
+  // No list of steps, however damaged, can crash or hang the game that loads it.
   claim terminates
   claim never panics
 
   var shop = Workshop(invention)
   admit_visitor(edit shop)
-  for move in moves {
-    invariant has_heard_visitor(shop) and has_hint_to_use(shop)
+  for step in steps {
+    invariant has_hint_to_use(shop)
 
-    shop.make(move) catch _ { break }
-    admit_visitor(edit shop)
+    match step {
+      :move(move) => {
+        shop.make(move) catch _ { break }
+        admit_visitor(edit shop)
+      }
+      :wait => if shop.can_wait() { shop.wait() } else { break }
+    }
   }
 
   shop

@@ -2,7 +2,7 @@ import ./career { Attempt }
 import ./cast { Rival }
 import ./future { Era, visitor_to }
 import ./gadgets { Gadget }
-import ./helpers { game_after, winning_game }
+import ./helpers { as_steps, game_after, winning_game }
 import ./model { Model, random_game }
 import ./plaque { Plaque, credit_for, medals }
 import ./wagers { Wager, earns }
@@ -45,7 +45,7 @@ test "a replay stops at a move that isn't allowed" {
     Move { part: :hull, method: :borrow },
     Move { part: :crane, method: :adapt },
   ]
-  expect replay(:breakfast, moves).week == 4
+  expect replay(:breakfast, as_steps(moves)).week == 4
 }
 
 test "in any game, there's always a hint to use, and using one leaves a loop" (
@@ -67,19 +67,19 @@ test "in any game, there's always a hint to use, and using one leaves a loop" (
 }
 
 // Compares the two at each turn of a game, and at its Exhibition. Returns those turns.
-fn compare_with_model(invention: Invention, moves: [Move]) -> List<Model> {
+fn compare_with_model(invention: Invention, steps: [Step]) -> List<Model> {
   var model = Model(invention), turns = List<Model>()
-  for made in 0..=moves.size {
-    shop = replay(invention, moves[..made])
-    expect shop.allowed_moves() == model.choices()
+  for made in 0..=steps.size {
+    shop = replay(invention, steps[..made])
+    expect shop.allowed_moves() == model.choices() and shop.can_wait() == model.can_wait()
     expect Wager.all.filter(wager => earns(shop, wager)) == model.wagers()
     expect_agreement(shop, model)
     turns.push(model)
-    if moves.get(made) is some(move) { model.play(move) }
+    if steps.get(made) is some(step) { model.follow(step) }
   }
 
   model.week = invention.deadline
-  expect_agreement(Attempt { moves, is_unveiled: true }.workshop(invention), model)
+  expect_agreement(Attempt { steps, is_unveiled: true }.workshop(invention), model)
   turns
 }
 
@@ -159,6 +159,6 @@ test "they also agree over games that are known to reach the rare cases" {
 
 test "they agree on the way to each wager" {
   wager = Wager.all[each(0..Wager.all.size)]
-  turns = compare_with_model(wager.invention, winning_game(wager))
+  turns = compare_with_model(wager.invention, as_steps(winning_game(wager)))
   expect turns.flat_map(turn => turn.wagers()) == [wager]
 }

@@ -2,7 +2,7 @@ import ./career { Attempt, Career }
 import ./gadgets { Gadget }
 import ./game { replay }
 import ./inventions { Invention, Part }
-import ./moves { Method, Move }
+import ./moves { Method, Move, Step }
 import ./wagers { Wager }
 import ./workshop { Workshop }
 
@@ -16,15 +16,17 @@ pub fn workshop_after(invention: Invention, steps: [(Method, Part)]) -> Workshop
 
 // A real game after these moves, in which hints come only from visitors.
 pub fn game_after(invention: Invention, steps: [(Method, Part)]) -> Workshop {
-  shop = replay(invention, steps.map(((method, part)) => Move { part, method }))
+  shop = replay(invention, steps.map(((method, part)) => Step.move(Move { part, method })))
   if shop.diary.size < steps.size { panic("move {shop.diary.size} was refused") }
   shop
 }
 
+pub fn as_steps(moves: [Move]) -> List<Step> { moves.map(move => Step.move(move)) }
+
 // A career with just this game, which is on the bench.
-pub fn career_after(invention: Invention, made: [Move], is_unveiled: Bool = false) -> Career {
+pub fn career_after(invention: Invention, steps: [Step], is_unveiled: Bool = false) -> Career {
   var saved = Career { current: invention }
-  saved.attempts[invention] = Attempt { moves: made, is_unveiled }
+  saved.attempts[invention] = Attempt { steps, is_unveiled }
   saved
 }
 

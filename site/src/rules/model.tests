@@ -6,7 +6,7 @@ import ./future { Era, Visitor }
 import ./gadgets { Gadget }
 import ./inventions { Invention, Part }
 import ./lineage { Discovery }
-import ./moves { Method, Move }
+import ./moves { Method, Move, Step }
 import ./plaque { Credit, Line }
 import ./wagers { Wager }
 
@@ -24,6 +24,7 @@ const founders: List<(Person, Era)> = [
 pub data Model {
   invention: Invention,
   week: Int = 0,
+  steps: List<Step> = [],
   moves: List<Move> = [],
   heard: List<Part> = [],
   latest_hint: Part? = none,
@@ -103,6 +104,7 @@ pub fn Model.play(edit self, move: Move) {
   part = move.part
   if not @started.has(part) { @started[part] = @week }
   @week += @cost(move)
+  @steps.push(:move(move))
   @moves.push(move)
   match move.method {
     :borrow => @credits[part] = :paradox
@@ -125,6 +127,18 @@ pub fn Model.play(edit self, move: Move) {
   }
 
   @hear_visitor()
+}
+
+pub fn Model.can_wait(self) -> Bool { @count(:unbuilt) > 0 and @week < @invention.deadline }
+
+pub fn Model.follow(edit self, step: Step) {
+  match step {
+    :move(move) => @play(move)
+    :wait => {
+      @week += 1
+      @steps.push(:wait)
+    }
+  }
 }
 
 pub fn Model.after(self, move: Move) -> Model {
@@ -249,13 +263,13 @@ fn Model.is_steering(self, move: Move) -> Bool {
 
 // A game that goes on until no move is left. Some of its moves are chosen with care, since blind
 // play seldom gets an assistant or a rival onto the plaque, or their gadget onto the bench.
-pub fn random_game(invention: Invention, seed: Int) -> List<Move> {
+pub fn random_game(invention: Invention, seed: Int) -> List<Step> {
   var model = Model(invention), rng = random.new(seed)
   care = rng.below(5)
   steers = rng.below(3) == 0
   loop {
     var choices = model.choices()
-    if choices.is_empty() { return model.moves }
+    if choices.is_empty() { return model.steps }
     if steers {
       steering = choices.filter(move => model.is_steering(move))
       if not steering.is_empty() { choices = steering }
@@ -275,18 +289,22 @@ pub fn random_game(invention: Invention, seed: Int) -> List<Move> {
   }
 }
 
-// How that game stood at its start, and after each move.
+// How that game stood at its start, and after each step.
 pub fn random_turns(invention: Invention, seed: Int) -> List<Model> {
-  var turns: List<Model> = [Model(invention)]
-  for made, move in random_game(invention, seed) { turns.push(turns[made].after(move)) }
+  var model = Model(invention), turns: List<Model> = [model]
+  for step in random_game(invention, seed) {
+    model.follow(step)
+    turns.push(model)
+  }
+
   turns
 }
 
 // The first random game whose last turn passes the test.
-pub fn first_game_where(invention: Invention, is_wanted: fn(Model) -> Bool) -> List<Move> {
+pub fn first_game_where(invention: Invention, is_wanted: fn(Model) -> Bool) -> List<Step> {
   for seed in 0..5000 {
     turns = random_turns(invention, seed)
-    if is_wanted(turns[turns.size - 1]) { return turns[turns.size - 1].moves }
+    if is_wanted(turns[turns.size - 1]) { return turns[turns.size - 1].steps }
   }
 
   panic("no random game is like that")

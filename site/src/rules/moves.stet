@@ -12,6 +12,9 @@ pub type Method = discover | adapt | borrow | experiment | credit(Assistant) | m
 
 pub data Move { part: Part, method: Method, gadget: Gadget? = none }
 
+// What Undo takes back, one at a time.
+pub type Step = move(Move) | wait
+
 // The first three methods build a part, and the others repair one that has no origin.
 pub fn Method.builds(self) -> Bool { self is :discover | :adapt | :borrow }
 

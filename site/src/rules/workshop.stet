@@ -5,7 +5,7 @@ import ./gadgets { Gadget, home_of, is_lent, on_loan }
 import ./history { has_true_discoveries, has_true_links, is_orderly, was_built, was_made }
 import ./inventions { Invention, Part }
 import ./lineage { Discovery, Idea, Lineage, held_by }
-import ./moves { Move, moves_for }
+import ./moves { Move, Step, moves_for }
 import ./plaque { Plaque, parts_in_loops, parts_missing, rightful_credit }
 
 // A rival takes this much longer than you would, what with the post and their own affairs.
@@ -49,6 +49,8 @@ pub type Workshop {
 pub fn Workshop.new(invention: Invention) -> Workshop { Workshop { invention } }
 
 pub fn Workshop.weeks_left(self) -> Int { @invention.deadline - @week }
+
+pub fn Workshop.steps_taken(self) -> Int { @diary.size + @waits.size }
 
 // The move that built a part, if one has.
 pub fn Workshop.building(self, part: Part) -> Entry? {
@@ -171,6 +173,18 @@ pub spec fn Workshop.allows(self, move: Move) -> Bool {
     and @invention.parts().has(part)
     and (if move.gadget is some(gadget) { gadget.fits(move.method) and is_lent(self, gadget) })
     and @week + @weeks_for(move) <= @invention.deadline
+}
+
+pub fn Workshop.can_take(self, step: Step) -> Bool {
+  claim result == match step {
+    :move(move) => @allows(move)
+    :wait => @can_wait()
+  }
+
+  match step {
+    :move(move) => @refusal(move) is none
+    :wait => @can_wait()
+  }
 }
 
 // Says why a move isn't allowed. A repair that's bound to fail is allowed.

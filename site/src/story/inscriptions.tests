@@ -51,7 +51,7 @@ test "a line leads back to its discovery through adaptations that the player rea
   for invention in Invention.all {
     for seed in 0..1000 {
       for turn in random_turns(invention, seed) {
-        for at, words in engraved(replay(invention, turn.moves)) {
+        for at, words in engraved(replay(invention, turn.steps)) {
           var part = invention.parts()[at]
           sources = parts_named_in(words)
           for source in sources {

@@ -1,5 +1,5 @@
 import ../rules/game { replay }
-import ../rules/helpers { game_after }
+import ../rules/helpers { as_steps, game_after }
 import ../rules/inventions { Invention }
 import ../rules/model { Model, random_turns }
 import ../rules/moves { Move }
@@ -37,11 +37,11 @@ test "a note becomes a lead in the week that it's written" {
 
 test "a lead promises nothing that there's no hint or no time for" {
   // Waiting even a week for the hint would take Voss past the Exhibition.
-  twelfth_week = replay(:whale, [
+  twelfth_week = replay(:whale, as_steps([
     Move { part: :fin, method: :borrow, gadget: :biography },
     Move { part: :gill, method: :discover },
     Move { part: :spout, method: :adapt },
-  ])
+  ]))
   expect leads(twelfth_week, :lure) == "Voss couldn’t solve a clue to this in time."
   expect rival_lead(game_after(:bicycle, [(:borrow, :gas)]), :varnish)
     == "It’s in Lacroix’s field, but a clue has to wait for a hint."
@@ -71,7 +71,7 @@ test "a lead makes a promise exactly when the next two moves can keep it" {
   for seed in 0..200 {
     turns = random_turns(invention, seed)
     for turn in turns {
-      shop = replay(invention, turn.moves)
+      shop = replay(invention, turn.steps)
       for part in shop.unbuilt() {
         said = leads(shop, part)
         promises = promises_kept(turn, part)

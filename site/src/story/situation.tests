@@ -14,7 +14,7 @@ test "the bench gives up on a loop exactly when no move mends it, and otherwise 
 }
 
 fn expect_sound_advice(turn: Model, ending: Model) {
-  shop = replay(turn.invention, turn.moves)
+  shop = replay(turn.invention, turn.steps)
   for part in turn.invention.parts() {
     if turn.credit(part) != :paradox { continue }
     advice = situation(shop, part, "Ada")

@@ -109,7 +109,7 @@ test "at any width, each turn brings its week into sight, and leaves the page wh
   set_time_limit(120s)
   invention = Invention.all[each(0..Invention.all.size)]
   turns = random_turns(invention, 22)
-  tab = open_career(career_after(invention, turns[turns.size - 1].moves))
+  tab = open_career(career_after(invention, turns[turns.size - 1].steps))
   tab.resize(each(300, 390, 820), 700)
   for turn in reverse turns {
     wait(1s)
@@ -123,7 +123,7 @@ test "at any width, each turn brings its week into sight, and leaves the page wh
       expect becomes_true(2s, () => shows_week(tab, week))
     }
 
-    if not turn.moves.is_empty() { tab.click("Undo") }
+    if not turn.steps.is_empty() { tab.click("Undo") }
   }
 }
 

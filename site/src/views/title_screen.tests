@@ -82,8 +82,8 @@ test "a card says Begin exactly when it opens an untouched workshop" {
   invention = Invention.all[each(0..Invention.all.size)]
 
   // Two of these are another machine's moves, as a damaged save might hold.
-  moves = random_game(Invention.all[each(0..Invention.all.size)], 0)
-  saved = career_after(invention, moves[..each(0, 1)], is_unveiled: each(false, true))
+  steps = random_game(Invention.all[each(0..Invention.all.size)], 0)
+  saved = career_after(invention, steps[..each(0, 1)], is_unveiled: each(false, true))
   tab = open_career(Career { ..saved, current: none })
   says_begin = tab.texts(css(".record"))[Int(invention)] == "Begin →"
   begin(tab, invention.title)

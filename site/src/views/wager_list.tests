@@ -1,6 +1,6 @@
 import test_tabs { BrowserTab, css, open_tab }
 import ../driver { begin, choose_each, open_career }
-import ../rules/helpers { career_after, winning_game }
+import ../rules/helpers { as_steps, career_after, winning_game }
 import ../rules/inventions { Invention }
 import ../rules/moves { Move }
 import ../story/offers { label_of }
@@ -117,7 +117,7 @@ test "a wager is won by the last move, and shows on every screen from then on" {
 
 test "a tie that goes to Voss brings no drill" {
   moves = winning_game(:tailwind)
-  tab = open_career(career_after(:bicycle, moves[..8]))
+  tab = open_career(career_after(:bicycle, as_steps(moves[..8])))
   expect tab.texts(css(".rack .on-loan h3")) == ["Fax machine"]
   make(tab, moves[8])
   expect tab.texts(css(".from b, .rack .on-loan h3"))

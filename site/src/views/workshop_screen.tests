@@ -5,6 +5,7 @@ import ../driver { begin, choose, standings }
 import ../rules/cast { Person, Rival }
 import ../rules/future { Era }
 import ../rules/gadgets { Gadget }
+import ../rules/helpers { as_steps }
 import ../rules/inventions { Invention, Part }
 import ../rules/model { Model, first_game_where, random_game }
 import ../rules/moves { Move }
@@ -31,8 +32,8 @@ const endings: List<(Invention, Era)> = [
 test "they agree on the way to each ending" {
   set_time_limit(120s)
   (invention, ending) = endings[each(0..endings.size)]
-  moves = first_game_where(invention, last => last.ending() == ending)
-  expect play_and_compare(invention, moves) == ending
+  game = first_game_where(invention, last => last.ending() == ending)
+  expect play_and_compare(invention, game) == ending
 }
 
 test "they agree in a game with each gadget" {
@@ -43,22 +44,23 @@ test "they agree in a game with each gadget" {
 }
 
 test "they agree when an adapted part is repaired before its parent" {
-  _ = play_and_compare(:whale, [
+  _ = play_and_compare(:whale, as_steps([
     Move { part: :hull, method: :borrow },
     Move { part: :tail, method: :adapt },
     Move { part: :fin, method: :adapt },
     Move { part: :tail, method: :experiment },
     Move { part: :hull, method: :experiment },
-  ])
+  ]))
 }
 
 // Returns the future in which the game ended.
-fn play_and_compare(invention: Invention, moves: [Move]) -> Era {
+fn play_and_compare(invention: Invention, game: [moves.Step]) -> Era {
   tab = open_tab("/")
   begin(tab, invention.title)
   var model = Model(invention)
   expect_workshop(tab, model)
-  for move in moves {
+  for turn in game {
+    :move(move) = turn else panic("the page can't wait yet")
     wait(1s)  // A quicker press in the same place would be ignored as a double one.
     choose(tab, move.part.title, label_of(move))
     model.play(move)
