@@ -1,5 +1,5 @@
 #!/usr/bin/env python3
-"""Checks that a loop is drawn pink and an honest chain gold, from Chromium's own pixels.
+"""Checks that a loop is drawn pink, an honest chain gold and a wait gray, from Chromium's own pixels.
 
 This is a script because a page test can only read the colors of a canvas.
 """
@@ -32,6 +32,7 @@ MARKS = [
     ("gold", 1, "[role=tab]:nth-child(1) .standing"),
     ("gold", 1, ".bar[aria-label^='Cockerel clock']"),
     ("gold", 1, ".legend span:nth-child(2)"),
+    ("gray", 1, ".bar[aria-label^='Wait a week']"),
 ]
 
 # The first picture's commonest color among the pixels in which the two differ.
@@ -150,6 +151,8 @@ def name_of(color):
             return "pink"
         if 35 <= hue * 360 <= 50 and lightness < 0.75:
             return "gold"
+    if saturation < 0.1 and 0.5 < lightness < 0.9:
+        return "gray"
     return f"rgb{tuple(color)}"
 
 
@@ -162,6 +165,8 @@ def main():
             tab.wait_for(".bench h2", part)
             tab.click(".offer b", offer)
         tab.wait_for(".countdown strong", "10 weeks left")
+        tab.click(".wait b", "Wait a week")
+        tab.wait_for(".countdown strong", "9 weeks left")
 
         for expected, count, selector in MARKS:
             drawn = [name_of(color) for color in tab.colors_of(selector)]

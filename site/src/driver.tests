@@ -33,6 +33,11 @@ pub fn choose(tab: BrowserTab, part: Str, offer: Str) {
   tab.click(css(".offer b", text: offer))
 }
 
+pub fn wait_weeks(tab: BrowserTab, weeks: Int) {
+  wait(1s)
+  for _ in 0..weeks { tab.click(css(".wait b", text: "Wait a week")) }
+}
+
 pub fn standings(tab: BrowserTab) -> List<Text> { tab.texts(css(".standing")) }
 
 // The tooltips that appear as Tab goes from the top of the workshop to its end.
@@ -69,6 +74,6 @@ pub fn choose_each(tab: BrowserTab, steps: [(Str, Str)]) {
 }
 
 pub fn has_bar(tab: BrowserTab, label: Str, is_pink: Bool = false) -> Bool {
-  color = if is_pink { ".looped" } else { ":not(.looped)" }
+  color = if is_pink { ".looped" } else { ":not(.looped, .waited)" }
   tab.count(css(".bar{color}[aria-label='{label}'][data-tip='{label}']")) == 1
 }

@@ -48,8 +48,11 @@ pub fn play(move: Move) {
   forget_selection()
 }
 
+pub fn wait() { give(:play(:wait), @career) }
+
 pub fn undo() {
-  @picked = @visitor.quote?.part
+  has_just_waited = @shop.waits.last() == @shop.week
+  if not has_just_waited { @picked = @visitor.quote?.part }
   give(:undo, @career)
 }
 

@@ -10,6 +10,7 @@ with test_tabs
 fn each_last_press(tab: BrowserTab) -> Text {
   presses: List<Text> = each(
     [css(".offer b", text: tab.texts(css(".offer:enabled b"))[0])],
+    [css(".wait")],
     ["Undo"],
     ["Start over", "Start again"],
     ["Go to the Exhibition", "Unveil it"],

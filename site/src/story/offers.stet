@@ -7,6 +7,8 @@ import ../rules/moves { Move, moves_for }
 import ../rules/plaque { Credit, credit_for }
 import ../rules/workshop { Refusal, Workshop, takes_clue }
 
+pub const wait_label = "Wait a week"
+
 pub type Outlook = blocked | loops | has_origin
 
 pub data Offer {
@@ -44,6 +46,14 @@ fn offer_of(shop: Workshop, move: Move) -> Offer? {
     forecast: forecast(shop, move, credit),
     dooms_machine: is_hopeless(after) and not is_hopeless(shop),
   }
+}
+
+// Whether the machine can be finished now, and couldn't be after a wait.
+pub fn wait_dooms_machine(shop: Workshop) -> Bool {
+  if not shop.can_wait() { return false }
+  var after = copy shop
+  after.wait()
+  is_hopeless(after) and not is_hopeless(shop)
 }
 
 pub fn label_of(move: Move) -> Text {

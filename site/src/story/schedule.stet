@@ -1,15 +1,13 @@
 // What each person does with their weeks.
 import ../rules/cast { Assistant, Person }
-import ../rules/gadgets { Gadget }
 import ../rules/inventions { Part }
-import ../rules/moves { Method }
+import ../rules/moves { Move }
 import ../rules/workshop { Workshop, weeks_for_rival }
-import ./offers { label_of }
+import ./offers { label_of, wait_label }
 
 pub data Span {
-  part: Part,
-  method: Method,
-  gadget: Gadget? = none,
+  // This is none for a wait.
+  work: Move?,
   label: Text,
   key start: Int,
   end: Int,
@@ -18,25 +16,13 @@ pub data Span {
 
 pub fn spans(shop: Workshop, person: Person) -> List<Span> {
   match person {
-    :player => shop.diary.map(entry => {
-      move = entry.move
-      Span {
-        part: move.part,
-        method: move.method,
-        gadget: move.gadget,
-        label: label_of(move),
-        start: entry.start,
-        end: entry.end,
-        left_loop: entry.left_loop,
-      }
-    })
+    :player => own_spans(shop)
     :rival(_) => shop.lineage.discoveries.filter(found => found.person == person).map(found => {
       (part, end) = (found.part, found.week)
       letter =
         shop.diary.first_where(entry => entry.move.part == part and entry.move.method is :mail(_))
       Span {
-        part,
-        method: :experiment,
+        work: Move { part, method: :experiment },
         label: "Solve your clue",
         start: end - weeks_for_rival(part, letter?.move.gadget),
         end,
@@ -47,10 +33,31 @@ pub fn spans(shop: Workshop, person: Person) -> List<Span> {
   }
 }
 
+fn own_spans(shop: Workshop) -> List<Span> {
+  worked = shop.diary.map(entry => Span {
+    work: entry.move,
+    label: label_of(entry.move),
+    start: entry.start,
+    end: entry.end,
+    left_loop: entry.left_loop,
+  })
+
+  waited = shop.waits.map(week => Span {
+    work: none,
+    label: wait_label,
+    start: week - 1,
+    end: week,
+    left_loop: false,
+  })
+
+  (worked + waited).sorted_by(span => span.start)
+}
+
 pub fn Span.description(self) -> Text {
   weeks = if @end == @start + 1 { "week {@end}" } else { "weeks {@start + 1} to {@end}" }
   outcome = if @left_loop { ", left a loop" } else { "" }
-  "{@part.title}: {@label}, {weeks}{outcome}"
+  subject: Text = if @work is some(work) { "{work.part.title}: " } else { "" }
+  "{subject}{@label}, {weeks}{outcome}"
 }
 
 // A scribble is spoiled if the player starts on its part before it's written.

@@ -6,7 +6,7 @@ h2 { font-size: 1.35rem }
 .situation { margin-bottom: 4px; font-style: italic }
 .overheard { color: #0b5d5c; font-size: 0.88rem }
 
-.offer {
+.offer, .wait {
   display: grid;
   grid-template-columns: auto 1fr auto;
   align-items: center;
@@ -23,10 +23,10 @@ h2 { font-size: 1.35rem }
 }
 
 .with-gadget { border-color: var(--loan-ink); background: var(--loan) }
-.offer:enabled:hover { translate: 0 -1px; border-color: var(--ink); box-shadow: 0 3px 8px #0003 }
+.offer:enabled:hover, .wait:hover { translate: 0 -1px; border-color: var(--ink); box-shadow: 0 3px 8px #0003 }
 .offer:disabled { border-style: dashed; background: none; color: var(--faded-ink); opacity: 0.8 }
-.offer small { grid-column: 2 / -1; color: var(--faded-ink); font-size: 0.88rem }
-.offer strong { color: var(--loop-ink) }
+.offer small, .wait small { grid-column: 2 / -1; color: var(--faded-ink); font-size: 0.88rem }
+.offer strong, .wait strong { color: var(--loop-ink) }
 .cost { font: 600 0.8rem var(--font-label) }
 
 .method {

@@ -1,8 +1,9 @@
 // The choices for the selected part.
+import icons { Icon }
 import widgets/tabs
 import ../rules/moves { Move }
 import ../session
-import ../story/offers { Offer, offers_for }
+import ../story/offers { Offer, offers_for, wait_dooms_machine, wait_label }
 import ../story/secrets { slip }
 import ../story/situation { situation }
 import ./goals { Goals }
@@ -23,6 +24,7 @@ pub view Bench() {
     for offer in @choices key (session.shop.week, offer.label) {
       <OfferButton offer={offer}/>
     }
+    if session.shop.can_wait() { <WaitButton/> }
     if session.shop.allowed_moves().is_empty() {
       <div class="last-call">
         <p>"There’s nothing more that you can do here."</p>
@@ -49,6 +51,22 @@ view OfferButton(offer: Offer) {
       {offer.forecast}
       if offer.dooms_machine {
         <strong>" You won’t have time to finish the machine."</strong>
+      }
+    </small>
+  </button>
+}
+
+// Unlike an offer, this stays the same button, so that it keeps the focus for the next press.
+view WaitButton() {
+  <button class="wait plain" on.click={session.wait()}>
+    <span class="method"><Icon name={icons.coffee}/></span>
+    <b>{wait_label}</b>
+    <span class="cost">"1 week"</span>
+    <small>
+      if wait_dooms_machine(session.shop) {
+        <strong>"You won’t have time to finish the machine."</strong>
+      } else {
+        "Your visitor stays for tea."
       }
     </small>
   </button>

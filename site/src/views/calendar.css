@@ -20,6 +20,7 @@ h2 { margin-bottom: 6px; font-size: 1.35rem }
 
 .bar { justify-content: center; overflow: hidden; border: 1px solid #6d4f17; border-radius: 6px; background: var(--gold) }
 .looped { background: #ffd0dc; color: var(--loop-ink) }
+.waited { border-color: #666; background: #ccc }
 
 .flag { padding-inline: 6px 10px; border-left: 3px solid; border-radius: 0 6px 6px 0; background: #fffaf0 }
 .stage-written { background: var(--gold) }

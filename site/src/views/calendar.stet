@@ -38,7 +38,7 @@ pub view Calendar() {
     </div>
     // A finger can't bring up a bar's hover text, so those that name a gadget are repeated here.
     for span in spans(session.shop, :player) {
-      gadget = span.gadget else continue
+      gadget = span.work?.gadget else continue
       <p class="footnote"><GadgetIcon gadget={gadget}/>{span.description()}</p>
     }
     <div class="advice">
@@ -87,6 +87,7 @@ view Bar(span: Span) {
   <span
     class="bar"
     class.looped={span.left_loop}
+    class.waited={span.work is none}
     role="img"
     tabindex="0"
     aria-label={span.description()}
@@ -94,8 +95,12 @@ view Bar(span: Span) {
     style.left="{percent(span.start)}%"
     style.width="{percent(span.end - span.start)}%"
   >
-    <MethodIcon method={span.method} gadget={span.gadget}/>
-    if span.end - span.start >= 4 { {span.part.title} }
+    if span.work is some(work) {
+      <MethodIcon method={work.method} gadget={work.gadget}/>
+      if span.end - span.start >= 4 { {work.part.title} }
+    } else {
+      <Icon name={icons.coffee}/>
+    }
   </span>
 }
 

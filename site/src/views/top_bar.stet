@@ -17,12 +17,12 @@ pub view TopBar() {
       <strong>{session.shop.weeks_left().with_noun("week", "weeks")} " left"</strong>
       <span>"{session.shop.week} of {session.invention.deadline} spent"</span>
     </p>
-    <button class="ghost" disabled={session.shop.diary.is_empty()} on.click={session.undo()}>
+    <button class="ghost" disabled={session.shop.steps_taken() == 0} on.click={session.undo()}>
       <Icon name={icons.undo_2}/><span class="words">"Undo"</span>
     </button>
     <button
       class="ghost"
-      disabled={session.shop.diary.is_empty()}
+      disabled={session.shop.steps_taken() == 0}
       on.click={questions.ask_to_start_over()}
     >
       <Icon name={icons.rotate_ccw}/><span class="words">"Start over"</span>
