@@ -1,5 +1,5 @@
 // Waiting a week, as the player sees it.
-import test_tabs { BrowserTab, css, open_tab }
+import test_tabs { BrowserTab, css, open_tab, wait }
 import ./driver { begin, choose_each, has_bar, open_workshop, pick, standings, wait_weeks }
 
 with test_tabs
@@ -189,4 +189,29 @@ test "the keyboard can press the button again at once" {
   tab.focus(css(".wait"))
   for key in ["enter", "enter", "space"] { tab.press(key) }
   expect has_waits(tab, [1, 2, 3]) and tab.is_focused(css(".wait"))
+}
+
+// Leads and forecasts change their length with the week, and week 11 takes the loan away.
+test "on a phone, the button stays under the finger through every wait" {
+  set_time_limit(120s)
+  tab = open_workshop()
+  tab.resize(each(300, 390), 700)
+  pick(tab, "Fireless kettle")
+  wait(1s)
+  tab.tap(css(".wait"))
+
+  // A test's tap scrolls to a button that's partly out of sight, so get it clear of the edge.
+  tab.scroll_by(css(".wait"), 0.0, 200.0)
+  wait(1s)
+  place = tab.bounding_box(css(".wait")).y
+  for week in 2..=14 {
+    tab.tap(css(".wait"))
+    expect tab.is_visible("{week} of 15 spent")
+
+    // A browser scrolls by whole pixels.
+    expect (tab.bounding_box(css(".wait")).y - place).abs() < 2.0
+    expect tab.bounding_box(css(".scene")).y < 0.0
+  }
+
+  expect not tab.overflows_horizontally(css("html"))
 }

@@ -1,5 +1,6 @@
 // The choices for the selected part.
 import icons { Icon }
+import page
 import widgets/tabs
 import ../rules/moves { Move }
 import ../session
@@ -58,7 +59,7 @@ view OfferButton(offer: Offer) {
 
 // Unlike an offer, this stays the same button, so that it keeps the focus for the next press.
 view WaitButton() {
-  <button class="wait plain" on.click={session.wait()}>
+  <button class="wait plain" on.click={wait_in_place()}>
     <span class="method"><Icon name={icons.coffee}/></span>
     <b>{wait_label}</b>
     <span class="cost">"1 week"</span>
@@ -76,5 +77,21 @@ fn play(move: Move) {
   session.play(move)
 
   // In a single column, the next visitor would arrive out of sight.
-  if Window.matches_media("(max-width: 900px)") { Window.scroll_to("top") }
+  if is_single_column() { Window.scroll_to("top") }
 }
+
+// The words above the button change with the week, and would push it from under the finger.
+action wait_in_place() {
+  overlap if running
+
+  place = if is_single_column() { page.rect(".wait") } else { none }
+  session.wait()
+  before = place else return
+  await next_draw()
+  after = page.rect(".wait") else return
+  whole = page.rect("html") else return
+  top = after.y - whole.y - before.y
+  Window.scroll("html", 0, top.round().to_int() else panic("a height is finite"))
+}
+
+fn is_single_column() -> Bool { Window.matches_media("(max-width: 900px)") }
