@@ -133,6 +133,13 @@ test "they also agree over games that are known to reach the rare cases" {
     }
   }
 
+  // Each future's visitor sat through a wait, and waits came first, ran on and reached the
+  // deadline.
+  waited = turns.filter(turn => turn.steps.last() == :wait)
+  for era in Era.all { expect waited.any(turn => turn.era() == era) }
+  expect waited.any(turn => turn.moves.is_empty() and turn.week > 1)
+  expect waited.any(turn => turn.week == turn.invention.deadline and turn.latest_hint is not none)
+
   for count in 0..=3 { expect turns.any(turn => turn.medals() == count) }
 
   // The tables offer no false hope: every note was credited, and every clue in a rival's field was

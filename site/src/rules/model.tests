@@ -262,12 +262,15 @@ fn Model.is_steering(self, move: Move) -> Bool {
 }
 
 // A game that goes on until no move is left. Some of its moves are chosen with care, since blind
-// play seldom gets an assistant or a rival onto the plaque, or their gadget onto the bench.
+// play seldom gets an assistant or a rival onto the plaque, or their gadget onto the bench. One
+// game in four has waits.
 pub fn random_game(invention: Invention, seed: Int) -> List<Step> {
   var model = Model(invention), rng = random.new(seed)
   care = rng.below(5)
   steers = rng.below(3) == 0
+  dawdles = seed % 4 == 1
   loop {
+    while dawdles and model.can_wait() and rng.below(3) == 0 { model.follow(:wait) }
     var choices = model.choices()
     if choices.is_empty() { return model.steps }
     if steers {

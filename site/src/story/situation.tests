@@ -36,7 +36,12 @@ fn expect_sound_advice(turn: Model, ending: Model) {
 }
 
 fn can_ever_mend(turn: Model, part: Part) -> Bool {
-  turn.credit(part) != :paradox or turn.choices().any(move => can_ever_mend(turn.after(move), part))
+  if turn.credit(part) != :paradox { return true }
+  if turn.choices().any(move => can_ever_mend(turn.after(move), part)) { return true }
+  if not turn.can_wait() { return false }
+  var later = copy turn
+  later.follow(:wait)
+  can_ever_mend(later, part)
 }
 
 test "the bench doesn't give up on a loop that a later visitor's stopwatch would mend" {

@@ -1,7 +1,7 @@
 // Plays random games on the page, and reads back every place that shows who invented what. Each is
 // compared with the plain model, so they also agree with one another.
 import test_tabs { BrowserTab, css, open_tab, wait }
-import ../driver { begin, choose, standings }
+import ../driver { begin, choose, standings, wait_weeks }
 import ../rules/cast { Person, Rival }
 import ../rules/future { Era }
 import ../rules/gadgets { Gadget }
@@ -43,6 +43,11 @@ test "they agree in a game with each gadget" {
   _ = play_and_compare(invention, first_game_where(invention, last => last.has_used(gadget)))
 }
 
+test "they agree in a game that's waited out to the deadline" {
+  set_time_limit(120s)
+  _ = play_and_compare(:breakfast, first_game_where(:breakfast, last => last.steps.last() == :wait))
+}
+
 test "they agree when an adapted part is repaired before its parent" {
   _ = play_and_compare(:whale, as_steps([
     Move { part: :hull, method: :borrow },
@@ -60,10 +65,15 @@ fn play_and_compare(invention: Invention, game: [moves.Step]) -> Era {
   var model = Model(invention)
   expect_workshop(tab, model)
   for turn in game {
-    :move(move) = turn else panic("the page can't wait yet")
-    wait(1s)  // A quicker press in the same place would be ignored as a double one.
-    choose(tab, move.part.title, label_of(move))
-    model.play(move)
+    match turn {
+      :move(move) => {
+        wait(1s)  // A quicker press in the same place would be ignored as a double one.
+        choose(tab, move.part.title, label_of(move))
+      }
+      :wait => wait_weeks(tab, 1)
+    }
+
+    model.follow(turn)
     expect_workshop(tab, model)
   }
 
@@ -79,6 +89,7 @@ fn play_and_compare(invention: Invention, game: [moves.Step]) -> Era {
 
 fn expect_workshop(tab: BrowserTab, model: Model) {
   expect standings(tab) == model.invention.parts().map(part => standing_of(model, part))
+  expect tab.count(css(".wait")) == if model.can_wait() { 1 } else { 0 }
   expect_verdicts(tab, model)
   expect_chains(tab, model)
   expect_plaque(tab, model)
@@ -283,11 +294,16 @@ fn weeks_between(first: Int, last: Int) -> Text {
 
 fn expect_bars(tab: BrowserTab, model: Model) {
   var turn = Model(model.invention), bars = List<Text>(), loops = 0, busy_until = Map<Rival, Int>()
-  for move in model.moves {
+  for taken in model.steps {
     first = turn.week + 1
-    turn.play(move)
+    turn.follow(taken)
     weeks = weeks_between(first, turn.week)
-    var label = "{move.part.title}: {label_of(move)}, {weeks}", color = ":not(.looped)"
+    :move(move) = taken else {
+      bars.push(".bar.waited[aria-label='Wait a week, {weeks}'][data-tip='Wait a week, {weeks}']")
+      continue
+    }
+
+    var label = "{move.part.title}: {label_of(move)}, {weeks}", color = ":not(.looped, .waited)"
     if turn.credit(move.part) == :paradox {
       label.add(", left a loop")
       color = ".looped"
@@ -300,7 +316,7 @@ fn expect_bars(tab: BrowserTab, model: Model) {
       begun = max(turn.week, busy_until.get(rival) else 0) + 1
       busy_until[rival] = found.week
       solving = "{move.part.title}: Solve your clue, {weeks_between(begun, found.week)}"
-      bars.push(".bar:not(.looped)[aria-label='{solving}']")
+      bars.push(".bar:not(.looped, .waited)[aria-label='{solving}']")
     }
   }
 
