@@ -94,7 +94,7 @@ spec fn is_carried_out(
   shop = replay(invention, earlier.steps)
   made = earlier.steps[..shop.steps_taken()]
   match command {
-    :play(step) if shop.can_take(step) and not earlier.is_unveiled =>
+    :play(step) if shop.allows_step(step) and not earlier.is_unveiled =>
       later.steps == made + [step] and not later.is_unveiled
     :play(_) => later.steps == earlier.steps and later.is_unveiled == earlier.is_unveiled
     :undo if earlier.is_unveiled => later.steps == earlier.steps and not later.is_unveiled

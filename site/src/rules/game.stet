@@ -24,12 +24,18 @@ spec fn has_hint_to_use(shop: Workshop) -> Bool {
     or (any part in parts { shop.hints.has(part) and not was_built(shop.diary, part) })
 }
 
+// Each visitor so far has spilled one secret, until there were none left.
+spec fn has_kept_spilling(shop: Workshop, visitors: Int) -> Bool {
+  shop.hints.size == visitors
+    or (shop.hints.size < visitors and (every part: Part { not is_news(shop, shop.hints, part) }))
+}
+
 // Stops at a step that isn't allowed, which only a damaged save can hold.
 pub fn replay(invention: Invention, steps: [Step]) -> Workshop {
   claim result.invention == invention and result.steps_taken() <= steps.size
   spec taken = steps[..result.steps_taken()]
   claim result.diary.map(entry => Step.move(entry.move)) == taken.filter(step => step != :wait)
-  claim if steps.get(taken.size) is some(next) { not result.can_take(next) }
+  claim if steps.get(taken.size) is some(next) { not result.allows_step(next) }
   spec has_waited = taken.last() == :wait
   claim has_waited or has_heard_visitor(result)
   claim has_hint_to_use(result)
@@ -45,8 +51,9 @@ pub fn replay(invention: Invention, steps: [Step]) -> Workshop {
 
   var shop = Workshop(invention)
   admit_visitor(edit shop)
-  for step in steps {
-    invariant has_hint_to_use(shop)
+  for at, step in steps {
+    invariant has_hint_to_use(shop) and has_kept_spilling(shop, shop.diary.size + 1)
+    invariant steps[..at].last() == :wait or has_heard_visitor(shop)
 
     match step {
       :move(move) => {
@@ -61,10 +68,7 @@ pub fn replay(invention: Invention, steps: [Step]) -> Workshop {
 }
 
 fn admit_visitor(edit shop: Workshop) {
-  // Each earlier visitor spilled one secret, until there were none left.
-  proved require shop.hints.size == shop.diary.size
-    or (shop.hints.size < shop.diary.size
-      and (every part: Part { not is_news(shop, shop.hints, part) }))
+  proved require has_kept_spilling(shop, shop.diary.size)
   claim shop.invention == old shop.invention and shop.diary == old shop.diary
   claim has_heard_visitor(shop)
   claim has_hint_to_use(shop)

@@ -82,7 +82,7 @@ pub fn Workshop.wait_for_exhibition(edit self) {
 }
 
 pub fn Workshop.can_wait(self) -> Bool {
-  claim result == (parts_missing(self) > 0 and @week < @invention.deadline)
+  claim result == @allows_step(:wait)
 
   not @unbuilt().is_empty() and @weeks_left() > 0
 }
@@ -175,11 +175,15 @@ pub spec fn Workshop.allows(self, move: Move) -> Bool {
     and @week + @weeks_for(move) <= @invention.deadline
 }
 
-pub fn Workshop.can_take(self, step: Step) -> Bool {
-  claim result == match step {
+pub spec fn Workshop.allows_step(self, step: Step) -> Bool {
+  match step {
     :move(move) => @allows(move)
-    :wait => @can_wait()
+    :wait => parts_missing(self) > 0 and @week < @invention.deadline
   }
+}
+
+pub fn Workshop.can_take(self, step: Step) -> Bool {
+  claim result == @allows_step(step)
 
   match step {
     :move(move) => @refusal(move) is none
