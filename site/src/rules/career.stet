@@ -176,3 +176,27 @@ fn Attempt.undo(edit self, invention: Invention) {
     _ = @steps.pop()
   }
 }
+
+// Undo takes back a wait and nothing else, whatever the save held. Only the proof calls this.
+pub fn undo_reverses_wait(career: Career, invention: Invention) -> Bool {
+  require career.current == invention
+  require not career.attempt(invention).is_unveiled
+  require career.attempt(invention).workshop(invention).can_wait()
+  claim result
+
+  before = career.attempt(invention).workshop(invention)
+  var later = copy career
+  later.obey(:play(:wait), career)
+  spec made = career.attempt(invention).steps[..before.steps_taken()]
+  prove later.attempt(invention).steps == made + [Step.wait]
+  prove (made + [Step.wait])[..made.size] == made
+  waited = later.attempt(invention).workshop(invention)
+  prove waited.steps_taken() == made.size + 1
+  prove waited.week == before.week + 1
+  later.obey(:undo, copy later)
+  prove later.attempt(invention).steps == made
+  restored = later.attempt(invention).workshop(invention)
+  prove restored.steps_taken() == made.size
+  prove restored == before
+  waited.week == before.week + 1 and restored == before
+}

@@ -30,10 +30,38 @@ spec fn has_kept_spilling(shop: Workshop, visitors: Int) -> Bool {
     or (shop.hints.size < visitors and (every part: Part { not is_news(shop, shop.hints, part) }))
 }
 
+// How things stand after these steps, or none if one of them isn't allowed.
+pub spec fn outcome(invention: Invention, steps: [Step]) -> Workshop? {
+  decreases steps.size
+  claim if result is some(shop) { has_kept_spilling(shop, shop.diary.size + 1) }
+
+  // In any game, a wait takes one week, and leaves the moves, the hints and the sources alone.
+  claim if result is some(later) and steps.last() == :wait {
+    outcome(invention, steps[..steps.size - 1]) is some(earlier)
+      and later.week == earlier.week + 1
+      and later.diary == earlier.diary
+      and later.hints == earlier.hints
+      and later.lineage == earlier.lineage
+  }
+
+  last = steps.last() else return opening(invention)
+  after_step(try outcome(invention, steps[..steps.size - 1]), last)
+}
+
+proof fn refusal_is_final(invention: Invention, steps: [Step], refused: Int, later: Int) {
+  require 0 <= refused < later <= steps.size, outcome(invention, steps[..refused + 1]) is none
+  decreases later
+  claim outcome(invention, steps[..later]) is none
+
+  if later > refused + 1 { refusal_is_final(invention, steps, refused, later - 1) }
+}
+
 // Stops at a step that isn't allowed, which only a damaged save can hold.
 pub fn replay(invention: Invention, steps: [Step]) -> Workshop {
   claim result.invention == invention and result.steps_taken() <= steps.size
   spec taken = steps[..result.steps_taken()]
+  claim outcome(invention, taken) == result
+  claim every more in taken.size + 1..=steps.size { outcome(invention, steps[..more]) is none }
   claim result.diary.map(entry => Step.move(entry.move)) == taken.filter(step => step != :wait)
   claim if steps.get(taken.size) is some(next) { not result.allows_step(next) }
   spec has_waited = taken.last() == :wait
@@ -49,22 +77,60 @@ pub fn replay(invention: Invention, steps: [Step]) -> Workshop {
   claim terminates
   claim never panics
 
-  var shop = Workshop(invention)
-  admit_visitor(edit shop)
+  var shop = opening(invention)
   for at, step in steps {
+    invariant outcome(invention, steps[..at]) == shop and shop.steps_taken() == at
     invariant has_hint_to_use(shop) and has_kept_spilling(shop, shop.diary.size + 1)
     invariant steps[..at].last() == :wait or has_heard_visitor(shop)
 
-    match step {
-      :move(move) => {
-        shop.make(move) catch _ { break }
-        admit_visitor(edit shop)
+    if not take_step(edit shop, step) {
+      prove every more in at + 1..=steps.size { outcome(invention, steps[..more]) is none } by {
+        refusal_is_final(invention, steps, at, more)
       }
-      :wait => if shop.can_wait() { shop.wait() } else { break }
+
+      break
     }
   }
 
   shop
+}
+
+fn opening(invention: Invention) -> Workshop {
+  claim result.steps_taken() == 0 and has_kept_spilling(result, 1)
+
+  var shop = Workshop(invention)
+  admit_visitor(edit shop)
+  shop
+}
+
+// Returns false if the step isn't allowed. A move brings the next visitor, and a wait doesn't.
+fn take_step(edit shop: Workshop, step: Step) -> Bool {
+  proved require has_kept_spilling(shop, shop.diary.size + 1)
+  claim has_kept_spilling(shop, shop.diary.size + 1)
+  claim result == (old shop).allows_step(step)
+  claim if result {
+    shop.steps_taken() == (old shop).steps_taken() + 1
+  } else {
+    identical(shop, old shop)
+  }
+
+  match step {
+    :move(move) => {
+      shop.make(move) catch _ { return false }
+      admit_visitor(edit shop)
+    }
+    :wait => if shop.can_wait() { shop.wait() } else { return false }
+  }
+
+  true
+}
+
+// This is take_step in a form that a claim can call.
+fn after_step(shop: Workshop, step: Step) -> Workshop? {
+  proved require has_kept_spilling(shop, shop.diary.size + 1)
+
+  var later = copy shop
+  if take_step(edit later, step) { later } else { none }
 }
 
 fn admit_visitor(edit shop: Workshop) {
