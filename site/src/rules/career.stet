@@ -185,18 +185,16 @@ pub fn undo_reverses_wait(career: Career, invention: Invention) -> Bool {
   claim result
 
   before = career.attempt(invention).workshop(invention)
+  spec made = career.attempt(invention).steps[..before.steps_taken()]
+  prove game.outcome(invention, made) == before
+
   var later = copy career
   later.obey(:play(:wait), career)
-  spec made = career.attempt(invention).steps[..before.steps_taken()]
-  prove later.attempt(invention).steps == made + [Step.wait]
-  prove (made + [Step.wait])[..made.size] == made
+  proof game.replays_wait(invention, made, before, later.attempt(invention).steps)
   waited = later.attempt(invention).workshop(invention)
-  prove waited.steps_taken() == made.size + 1
-  prove waited.week == before.week + 1
+
   later.obey(:undo, copy later)
   prove later.attempt(invention).steps == made
-  restored = later.attempt(invention).workshop(invention)
-  prove restored.steps_taken() == made.size
-  prove restored == before
-  waited.week == before.week + 1 and restored == before
+  proof game.replays_in_full(invention, later.attempt(invention).steps, before)
+  waited.week == before.week + 1 and later.attempt(invention).workshop(invention) == before
 }

@@ -95,6 +95,27 @@ pub fn replay(invention: Invention, steps: [Step]) -> Workshop {
   shop
 }
 
+// Steps that are all allowed are replayed to the end.
+pub proof fn replays_in_full(invention: Invention, steps: [Step], shop: Workshop) {
+  require outcome(invention, steps) == shop
+  claim replay(invention, steps) == shop
+
+  prove steps[..steps.size] == steps
+  prove replay(invention, steps).steps_taken() == steps.size
+}
+
+// A wait that's allowed after some steps is replayed too.
+pub proof fn replays_wait(invention: Invention, made: [Step], shop: Workshop, steps: [Step]) {
+  require outcome(invention, made) == shop, shop.allows_step(:wait), steps == made + [Step.wait]
+  claim replay(invention, steps).steps_taken() == steps.size
+  claim replay(invention, steps).week == shop.week + 1
+
+  prove steps[..made.size] == made and steps[..steps.size] == steps
+  prove replay(invention, steps).steps_taken() >= made.size
+  prove replay(invention, steps).steps_taken() == steps.size
+  prove outcome(invention, steps) == replay(invention, steps)
+}
+
 fn opening(invention: Invention) -> Workshop {
   claim result.steps_taken() == 0 and has_kept_spilling(result, 1)
 
