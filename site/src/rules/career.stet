@@ -186,7 +186,6 @@ pub fn undo_reverses_wait(career: Career, invention: Invention) -> Bool {
 
   before = career.attempt(invention).workshop(invention)
   spec made = career.attempt(invention).steps[..before.steps_taken()]
-  prove game.outcome(invention, made) == before
 
   var later = copy career
   later.obey(:play(:wait), career)
@@ -194,7 +193,6 @@ pub fn undo_reverses_wait(career: Career, invention: Invention) -> Bool {
   waited = later.attempt(invention).workshop(invention)
 
   later.obey(:undo, copy later)
-  prove later.attempt(invention).steps == made
   proof game.replays_in_full(invention, later.attempt(invention).steps, before)
   waited.week == before.week + 1 and later.attempt(invention).workshop(invention) == before
 }

@@ -5,6 +5,8 @@ import ./inventions { Invention, Part }
 import ./moves { Move, Step }
 import ./workshop { Workshop }
 
+part proofs/game
+
 // The latest visitor's hint is the one that their future would spill, after all that the earlier
 // visitors said.
 spec fn has_heard_visitor(shop: Workshop) -> Bool {
@@ -48,14 +50,6 @@ pub spec fn outcome(invention: Invention, steps: [Step]) -> Workshop? {
   after_step(try outcome(invention, steps[..steps.size - 1]), last)
 }
 
-proof fn refusal_is_final(invention: Invention, steps: [Step], refused: Int, later: Int) {
-  require 0 <= refused < later <= steps.size, outcome(invention, steps[..refused + 1]) is none
-  decreases later
-  claim outcome(invention, steps[..later]) is none
-
-  if later > refused + 1 { refusal_is_final(invention, steps, refused, later - 1) }
-}
-
 // Stops at a step that isn't allowed, which only a damaged save can hold.
 pub fn replay(invention: Invention, steps: [Step]) -> Workshop {
   claim result.invention == invention and result.steps_taken() <= steps.size
@@ -81,6 +75,8 @@ pub fn replay(invention: Invention, steps: [Step]) -> Workshop {
   for at, step in steps {
     invariant outcome(invention, steps[..at]) == shop and shop.steps_taken() == at
     invariant has_hint_to_use(shop) and has_kept_spilling(shop, shop.diary.size + 1)
+
+    // A visitor chose their secret on arriving, and a wait may have changed the future since.
     invariant steps[..at].last() == :wait or has_heard_visitor(shop)
 
     if not take_step(edit shop, step) {
@@ -93,27 +89,6 @@ pub fn replay(invention: Invention, steps: [Step]) -> Workshop {
   }
 
   shop
-}
-
-// Steps that are all allowed are replayed to the end.
-pub proof fn replays_in_full(invention: Invention, steps: [Step], shop: Workshop) {
-  require outcome(invention, steps) == shop
-  claim replay(invention, steps) == shop
-
-  prove steps[..steps.size] == steps
-  prove replay(invention, steps).steps_taken() == steps.size
-}
-
-// A wait that's allowed after some steps is replayed too.
-pub proof fn replays_wait(invention: Invention, made: [Step], shop: Workshop, steps: [Step]) {
-  require outcome(invention, made) == shop, shop.allows_step(:wait), steps == made + [Step.wait]
-  claim replay(invention, steps).steps_taken() == steps.size
-  claim replay(invention, steps).week == shop.week + 1
-
-  prove steps[..made.size] == made and steps[..steps.size] == steps
-  prove replay(invention, steps).steps_taken() >= made.size
-  prove replay(invention, steps).steps_taken() == steps.size
-  prove outcome(invention, steps) == replay(invention, steps)
 }
 
 fn opening(invention: Invention) -> Workshop {
