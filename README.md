@@ -8,7 +8,7 @@ Pick one of three inventions. Select a part, and build it: use a hint, adapt a r
 - **Credit an assistant.** That works if they scribbled the idea down before you used the hint.
 - **Mail a rival a clue.** That works if it's in their field, and they can solve it by the Exhibition.
 
-Any other credit or clue only makes the loop longer, and each part gets one of each. There's a medal for finishing, a second for leaving no loop, and a third for also keeping enough of the credit. Visitors lend gadgets, each machine has two wagers to win, and there are seven endings. Every move can be undone, and games are saved in the browser.
+Any other credit or clue only makes the loop longer, and each part gets one of each. There's a medal for finishing, a second for leaving no loop, and a third for also keeping enough of the credit. Visitors lend gadgets, each machine has two wagers to win, and there are seven endings. You can also wait a week. Every move and wait can be undone, and games are saved in the browser.
 
     stet run --watch    # serves the page, and needs Node 22.15 or later
     stet prove          # proves the claims
@@ -27,8 +27,9 @@ It's written in Stet, whose pages are experimental. It has only been tried in Ch
 - **There's one exception, since rules 3 and 4 below come first.** If a wait leaves fewer weeks than there are missing parts, the machine can't be finished, so the future becomes The Gray Footnote. The visitor then belongs to that future, and has no gadget to lend. They keep their first name and their secret. The button warns of that wait, and Undo takes it back.
 - The week counts like any other for assistants' notes, later clues, the deadline, wagers, and the bench's leads and forecasts. Clues already mailed keep their dates.
 - Each wait has its own gray bar on your line of the calendar, which reads like "Wait a week, week 3".
-- The selected part stays selected and the page stays put, so the button can be pressed again at once.
+- The selected part stays selected and the button can be pressed again at once. In a single column, the page scrolls just enough to keep it under your finger.
 - Undo takes back one wait at a time, and keeps the selected part. Starting over clears them all. Waits are saved with the game.
+- Saves from before waiting open as they did. A build from before waiting can't read a newer save.
 
 ## Gadgets
 
@@ -95,7 +96,7 @@ Where the brief is silent, these were decided. They hold except where a gadget b
 
 ## What's proved
 
-These hold for every call that returns. Replaying any list of moves, and working out its visitor, medals and wagers, is also proved to end without a crash.
+These hold for every call that returns. Replaying any list of moves and waits, and working out its visitor, medals and wagers, is also proved to end without a crash.
 
 **Loops**
 
@@ -116,12 +117,12 @@ These hold for every call that returns. Replaying any list of moves, and working
 
 - The future is the one that the decisions above describe, ties included. No rival or assistant founds one without a part to their name, and a finished machine is never a footnote.
 - The visitor comes from that future, has a double for each paradoxical part and one rosette for each person credited, and quotes the line of the part last worked on.
-- After each move, the visitor spills the secret that their future would, or none if there's no secret or no week left. The player can always use that hint at once. While a part is missing and a week is left, there's a hint for some missing part.
+- After each move, the visitor spills the secret that their future would, or none if there's no secret or no week left. The player can use that hint for as long as that visitor stays and a week is left. While a part is missing and a week is left, there's a hint for some missing part.
 
 **Gadgets**
 
 - A visitor lends their future's gadget exactly when it hasn't been used and a week is left.
-- No move with a gadget is made unless the choices before it imply that gadget's future, and no game uses one twice. That covers the moves of any save.
+- No move with a gadget is made unless the moves and waits before it imply that gadget's future, and no game uses one twice. That covers the moves of any save.
 - The stopwatch, the drill and the thermos take off the weeks that the table says, and the others none of yours. The biography borrows only a missing part that has no hint. Which kind of move each gadget fits is only tested.
 - All that's said here of loops and the plaque holds with any gadgets.
 
@@ -130,31 +131,37 @@ These hold for every call that returns. Replaying any list of moves, and working
 - A move is allowed exactly when it makes sense and there are weeks enough, as `Workshop.allows` spells out. It costs exactly its weeks, a refused move changes nothing, and the deadline is never passed.
 - A move is recorded as leaving a loop exactly when its part has no origin just afterward, and no later move changes that record. Turning the record into a bar is only tested.
 - With no gadgets, a hint and one repair take fewer weeks than working the part out.
-- A saved game's moves are made in order, stopping only at one that isn't allowed.
+- A saved game's moves and waits are taken in order, stopping only at one that isn't allowed.
+
+**Waits**
+
+- A wait is allowed exactly while a part is missing and a week is left. It costs one week, never passes the deadline, and changes no part's credit, no hint and no earlier discovery's date.
+- It leaves the visitor's future, doubles, rosettes, quote, secret and loan as they were. If it leaves too few weeks to finish the machine, only the future and the loan change, to The Gray Footnote and none.
+- A wait and then Undo leave the workshop just as it was, whatever the save held. Which part is selected is only tested.
 
 **Saved games**
 
-- A move, Undo, the unveiling and starting over each change the moves of the game on the bench as they should. None touches another game, or loses a medal, a wager or an ending, and no medal or wager is given unearned. Those that a save lists as already won are taken on trust.
+- A move, a wait, Undo, the unveiling and starting over each change the moves and waits of the game on the bench as they should. None touches another game, or loses a medal, a wager or an ending, and no medal or wager is given unearned. Those that a save lists as already won are taken on trust.
 - They change nothing if the career differs from the one that they're told the player saw. That the screens tell them the right one is only tested.
 - No screen starts a game over without a yes to a question.
 
 ## What's only tested
 
-- How many weeks each kind of move costs without a gadget, which moves a gadget fits, and how much longer a rival takes. Thousands of random games are compared, turn by turn, with a plain model (rules/model.tests) that works out its own allowed moves, discoveries, plaque, visitors, loans, medals and wagers. They include every future, every gadget, and a tie between each two people.
+- How many weeks each kind of move costs without a gadget, which moves a gadget fits, and how much longer a rival takes. Thousands of random games are compared, turn by turn, with a plain model (rules/model.tests) that works out its own allowed moves, discoveries, plaque, visitors, loans, medals and wagers. They include every future, every gadget, and a tie between each two people, and about a quarter have waits.
 - That each move changes the plaque's words, that they name each step of an adaptation, and that two visitors in a row differ.
 - That no machine can be finished without borrowing, that each can earn all three medals, that every wager can be won, and that every ending can be reached. The proofs and the model both take the tables in inventions.stet as given: each part's weeks, field, parent and note, and each machine's parts, deadline and ambition. Fixed games check those, and show that every note, and every clue in a rival's field, can work.
-- All that's shown, since the proofs stop at the values that the views are given. Random games on all three machines are played on the page. After each move the tabs, the diagram's marks, arrows and roots, the plaque's words, the visitor and their loan, the list of gadgets and the calendar's bars are compared with the model, and at the end so are the ending and the final plaque. The rest of the calendar, the forecasts, the wagers on each screen and the visitors' talk have fixed examples.
-- That a loop, its Paradox badge and its bar are pink, and that an honest chain, badge and bar are gold. test/colors.py reads them from Chromium's pixels, in one game. No test looks at any other color.
+- All that's shown, since the proofs stop at the values that the views are given. Random games on all three machines are played on the page. After each move or wait the tabs, the diagram's marks, arrows and roots, the plaque's words, the visitor and their loan, the list of gadgets and the calendar's bars are compared with the model, and at the end so are the ending and the final plaque. The rest of the calendar, the forecasts, the wagers on each screen and the visitors' talk have fixed examples.
+- That a loop, its Paradox badge and its bar are pink, that an honest chain, badge and bar are gold, and that a wait's bar is gray. test/colors.py reads them from Chromium's pixels, in one game. No test looks at any other color.
 - The bench's advice on a loop, and its leads on a missing part. Both are followed in the model, at each turn of hundreds of games.
-- Writing to the browser's storage, announcing a save that can't be read, recording a new ending, two tabs at once, repeated presses, reaching hover texts and gadgets by keyboard, the fit on a phone, and which weeks the calendar shows there.
+- Writing to the browser's storage, reading older saves, announcing a save that can't be read, recording a new ending, two tabs at once, repeated presses, reaching hover texts and gadgets by keyboard, the fit on a phone, keeping the wait button in place, and which weeks the calendar shows there.
 
 ## The code
 
-In site/src, rules/ has the game, with no vars or views. Start with lineage.stet and workshop.stet. history.stet says what a list of moves means, for the claims to use, and rules/proofs/ has its lemmas. story/ turns the game into words, art/ has the drawings, views/ has the screens, and session.stet has the state.
+In site/src, rules/ has the game, with no vars or views. Start with lineage.stet and workshop.stet. history.stet says what a list of moves means, for the claims to use, and rules/proofs/ has the lemmas. story/ turns the game into words, art/ has the drawings, views/ has the screens, and session.stet has the state.
 
 The page uses Stet's look, icons, tabs, dialog and tooltips. It leaves these parts out.
 
-- extra/undo keeps copies in memory. A game here is a saved list of moves, so Undo drops the last one, and works after a reload.
+- extra/undo keeps copies in memory. A game here is a saved list of moves and waits, so Undo drops the last one, and works after a reload.
 - extra/zoomable would pull the diagram's columns away from the tabs that head them. On a phone, the diagram slides to the selected part instead.
 - extra/tree_view can't show a loop, and extra/data_table is for rows to sort and filter, which the plaque, the calendar and the lists of gadgets and wagers aren't.
 - Toasts would only repeat what the next visitor says, and the message about a lost save has to stay on the title screen. There are too few commands for shortcuts.
