@@ -96,26 +96,29 @@ Where the brief is silent, these were decided. They hold except where a gadget b
 
 ## What's proved
 
-These hold for every call that returns. Replaying any list of moves and waits, and working out its visitor, medals and wagers, is also proved to end without a crash.
+The proofs are about the game's rules. What the page shows, and that each button asks for the right thing on the game that you saw, are only tested.
+
+Each rule below holds unless the code crashes or hangs. It's proved to do neither while it replays any list of moves and waits, or works out the visitor, medals and wagers.
 
 **Loops**
 
-- Rule 1, for any links and discoveries at all, and chains of any length. When the search finds a discovery, it has a real chain to it, with no earlier discovery on the way.
+- An idea is a paradox exactly when no chain of its sources, however long, reaches an honest discovery. Otherwise its origin is the first discovery along a real chain.
 - The links are exactly those that the moves made. A hint links you, the visitor and the plaque in a ring, an adaptation links a part to its parent, and a credit or a clue puts that helper between you and the plaque.
-- Using a hint always leaves a loop, and a credit or a clue mends it exactly when it brings a discovery. Working a part out or experimenting on it always gives it an origin. No move leaves an idea without one that had one before.
-- The diagram is given an arrow for each link and a node for each linked idea, and each is flagged as a loop exactly when its idea has no origin.
+- Using a hint always leaves a loop, and a credit or a clue mends it exactly when it brings a discovery. Working a part out or experimenting on it always gives it an origin. No move takes an idea's origin away.
+- The diagram is given an arrow for each link and a node for each linked idea, and each is flagged as a loop exactly when its idea has no origin. Which nodes an arrow joins, and which way it points, are only tested.
 
 **The plaque**
 
-- It has one line for each part, and there's just one thing that the line can say. A built part's line names its own discovery, or else, if it was adapted, the one that its parent's line names. Otherwise it admits the loop.
+- It has one line for each part. A built part is credited to its own discoverer. If it has none and was adapted, it shares its parent's credit. Otherwise its line admits the loop.
 - No part is discovered twice. A move records at most one discovery, of its own part and in the name of whoever did the work. Using a hint or adapting a part records none.
 - Credit that has been given never changes. A move leaves the credit for other parts alone, unless they grew from its own. The unveiling changes none.
-- A credit works exactly when that assistant's note is dated no later than your start on the part. A clue works exactly when it's in the rival's field or the scented envelope, and they can solve it by the Exhibition after finishing their earlier ones. A faxed one takes them a week.
-- Each medal and each wager is given exactly when it's earned. No wager is given for a machine with a missing part or a loop.
+- A credit works exactly when that assistant's note is from an earlier week than the one in which you used the hint. The same week is too late.
+- A clue works exactly when the rival takes it, and can solve it by the Exhibition after finishing their earlier ones. They take one that's in their field, or that comes in the scented envelope. They solve a faxed one in a week.
+- A game earns each medal and each wager exactly when it meets the condition. A machine with a missing part or a loop earns no wager.
 
 **Visitors**
 
-- The future is the one that the decisions above describe, ties included. No rival or assistant founds one without a part to their name, and a finished machine is never a footnote.
+- The future is the one that the decisions above describe, ties included. It never belongs to a rival or an assistant who has no part to their name, and a finished machine never brings The Gray Footnote.
 - The visitor comes from that future, has a double for each paradoxical part and one rosette for each person credited, and quotes the line of the part last worked on.
 - After each move, the visitor spills the secret that their future would, or none if there's no secret or no week left. The player can use that hint for as long as that visitor stays and a week is left. While a part is missing and a week is left, there's a hint for some missing part.
 
@@ -128,22 +131,24 @@ These hold for every call that returns. Replaying any list of moves and waits, a
 
 **Moves**
 
-- A move is allowed exactly when it makes sense and there are weeks enough, as `Workshop.allows` spells out. It costs exactly its weeks, a refused move changes nothing, and the deadline is never passed.
-- A move is recorded as leaving a loop exactly when its part has no origin just afterward, and no later move changes that record. Turning the record into a bar is only tested.
-- With no gadgets, a hint and one repair take fewer weeks than working the part out.
+- Given weeks enough, a missing part can be worked out, borrowed if it has a hint, or adapted if its parent is built. A part in a loop can be experimented on, and if it was borrowed, given one credit and one clue. No other move is allowed, except with the biography.
+- A move spends exactly its cost in weeks, a refused move changes nothing, and the deadline is never passed.
+- A move is recorded as leaving a loop exactly when its part has no origin just afterward, and no later move changes that record.
+- With no gadgets, a hint and one repair take fewer of your weeks than working the part out.
 - A saved game's moves and waits are taken in order, stopping only at one that isn't allowed.
 
 **Waits**
 
 - A wait is allowed exactly while a part is missing and a week is left. It costs one week, never passes the deadline, and changes no part's credit, no hint and no earlier discovery's date.
 - It leaves the visitor's future, doubles, rosettes, quote, secret and loan as they were. If it leaves too few weeks to finish the machine, only the future and the loan change, to The Gray Footnote and none.
-- A wait and then Undo leave the workshop just as it was, whatever the save held. Which part is selected is only tested.
+- A wait and then Undo leave the workshop just as it was, whatever the save held.
 
 **Saved games**
 
-- A move, a wait, Undo, the unveiling and starting over each change the moves and waits of the game on the bench as they should. None touches another game, or loses a medal, a wager or an ending, and no medal or wager is given unearned. Those that a save lists as already won are taken on trust.
-- They change nothing if the career differs from the one that they're told the player saw. That the screens tell them the right one is only tested.
-- No screen starts a game over without a yes to a question.
+- A move or a wait is added to the game on the bench, and the unveiling ends that game. Undo takes back the last of these, and starting over clears them all.
+- None of those touches another game, or loses a medal, a wager or an ending. Each adds just the medals and wagers that the moves now earn. Counting the ones that you already have is only tested, and a save's own list is taken on trust.
+- None of them changes anything if the career has changed since you saw it.
+- "Start over" and "Try another history" erase a game only after a yes to a question. That no other button erases one is only tested.
 
 ## What's only tested
 
@@ -153,7 +158,7 @@ These hold for every call that returns. Replaying any list of moves and waits, a
 - All that's shown, since the proofs stop at the values that the views are given. Random games on all three machines are played on the page. After each move or wait the tabs, the diagram's marks, arrows and roots, the plaque's words, the visitor and their loan, the list of gadgets and the calendar's bars are compared with the model, and at the end so are the ending and the final plaque. The rest of the calendar, the forecasts, the wagers on each screen and the visitors' talk have fixed examples.
 - That a loop, its Paradox badge and its bar are pink, that an honest chain, badge and bar are gold, and that a wait's bar is gray. test/colors.py reads them from Chromium's pixels, in one game. No test looks at any other color.
 - The bench's advice on a loop, and its leads on a missing part. Both are followed in the model, at each turn of hundreds of games.
-- Writing to the browser's storage, reading older saves, announcing a save that can't be read, recording a new ending, two tabs at once, repeated presses, reaching hover texts and gadgets by keyboard, the fit on a phone, keeping the wait button in place, and which weeks the calendar shows there.
+- Writing to the browser's storage, opening a machine, changing your name, which part is selected, reading older saves, announcing a save that can't be read, recording a new ending, two tabs at once, repeated presses, reaching hover texts and gadgets by keyboard, the fit on a phone, keeping the wait button in place in a single column, and which weeks the calendar shows on a phone.
 
 ## The code
 
