@@ -42,3 +42,39 @@ Four slips were made together in a scratch copy, and `stet prove` still proved a
 - `Career.has_won` says that Tailwind is always won.
 - The Undo button starts the game over, without asking.
 - Every arrow of the diagram is drawn backward.
+
+## 2027-01-08, a second look (9bc747c)
+
+Two small bugs were found, both in what's shown. None was found in the rules or the saves. The code hasn't changed since the review above, so its bug is still open.
+
+### What was tried
+
+This looked where the first review didn't. All of it was on the released build, in Chromium. Phones were emulated.
+
+- The drawings, in about 150 random games, or 2,200 turns. Following the arrows as drawn led to the same originator or loop as the plaque gives, and to the same marks. The machine's parts, the doubles, the rosettes and each bar's place under the weeks agreed too. After each game, a reload drew the same page.
+- 36 saves made by playing four earlier builds, back to the first finished one. Each kept its plaque, weeks, medals and endings. Three gained a medal, under the later rule that it's kept from the moment that it's earned.
+- Double presses on a title card and on "Try another history", quick presses of Undo, Enter held on "Start over", and where the focus goes after a move, the last wait and each change of screen.
+- A tab that was frozen, reached by Back, or not told of a change, while the game moved to another machine. Storage that fills up and is then freed.
+- All three screens at 14 widths from 280 to 2,560 pixels, where none overflowed. The workshop in dark mode and in high contrast.
+- Names typed through an input method, edited in the middle, or written right to left.
+
+### Bugs
+
+**1. Tab doesn't show a bar's hover text if it has to scroll to reach that bar.**
+
+- **Input.** At 1280 × 900, with nothing saved, open the Breakfast Engine and use the hint for the coil. Press Tab until the focus goes from "Wait a week" to the calendar's bar.
+- **Right answer.** "Toasting coil: Use the hint, week 1, left a loop" appears. The README lists "reaching hover texts and gadgets by keyboard" as tested, and the test "the keyboard can find out what a bar stands for" asks for that text after that move. A short bar shows only an icon.
+- **What it did.** The page scrolled to the bar, which took the focus, but no text had appeared after three seconds. Shift+Tab and then Tab brings it up. The spoken label is right.
+- **Also seen** at 1920 × 1080, 800 × 900 and 640 × 450. At 640 × 450, Shift+Tab and Tab doesn't help. At 390 × 800 it also happened to later bars, when Tab slid the weeks sideways. Where nothing had to scroll, as at 1280 × 1600, the text appeared.
+
+**2. A Hebrew or Arabic name changes places with the year on the plaque.**
+
+- **Input.** Enter the name `שרה לוי` or `ليلى حسن`, and open the Breakfast Engine. Read the first visitor's quote, or the plaque's dedication.
+- **Right answer.** From left to right, "The masterpiece of NAME, 1899.", as with any other name. The field accepts these names, and the parts' lines show them in the right place.
+- **What it did.** It drew "The masterpiece of 1899 ,NAME." The final plaque does the same. So do the dedications of Voss's, Lacroix's and Hattie's futures, as in "Screwed together by 1899 ,NAME."
+
+### For the owner to decide
+
+1. **The bench can hold out a later visitor when none can come.** Cloud Bicycle: borrow the gas and the dynamo, mail Voss a clue to the dynamo, credit Hattie with the gas, mail Voss a clue to the gas, borrow the varnish, mail Lacroix a clue to it, borrow the gearbox, credit Hattie with it, adapt it into the propeller, wait, and adapt the dynamo into the lamp. The gas reads "only Undo or a later visitor’s gadget can help now", above "There’s nothing more that you can do here." The README's rule allows that, since the unused stopwatch would mend it.
+2. **On a phone, most short bars can't be read.** Neither a tap nor a long press shows a bar's text, and only those that name a gadget are repeated under the calendar. So a bar doesn't tell which part a hint, a credit or a clue was for.
+3. **In a light high-contrast theme, the selected part's name all but vanishes from its tab.** It's cream on white. The bench still names the part, and nothing promises such themes.
