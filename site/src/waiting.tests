@@ -1,6 +1,13 @@
 // Waiting a week, as the player sees it.
-import test_tabs { BrowserTab, css, open_tab, wait }
-import ./driver { begin, choose_each, has_bar, open_workshop, pick, standings, wait_weeks }
+import json
+import test_tabs { BrowserTab, css, open_blank_tab, open_tab, wait }
+import ./driver {
+  begin, choose_each, has_bar, open_workshop, pick, saved_career, standings, wait_weeks,
+}
+import ./rules/career { Career }
+import ./rules/helpers { career_after }
+import ./rules/inventions { Invention, Part }
+import ./rules/moves { Move, Step }
 
 with test_tabs
 
@@ -214,4 +221,82 @@ test "on a phone, the button stays under the finger through every wait" {
   }
 
   expect not tab.overflows_horizontally(css("html"))
+}
+
+data Screen { width: Int, height: Int, is_touch: Bool = false }
+
+// A point of the window.
+data Spot { x: F64, y: F64 }
+
+fn open_on(screen: Screen, saved: Career) -> BrowserTab {
+  tab = open_blank_tab()
+  if screen.is_touch { tab.add_touch_screen() }
+  tab.resize(screen.width, screen.height)
+  tab.store(:local, "career", json.encode(saved))
+  tab.visit("/")
+  tab
+}
+
+// Scrolls until the button's middle is that far down the window, or the page goes no further.
+fn scroll_button_to(tab: BrowserTab, y: F64) {
+  tab.scroll_by(css(".page"), 0.0, spot_on_button(tab, 0.5).y - y)
+  wait(1s)
+}
+
+// The point that's this share of the way down the button.
+fn spot_on_button(tab: BrowserTab, share: F64) -> Spot {
+  button = tab.bounding_box(css(".wait"))
+  Spot { x: button.x + button.width / 2.0, y: button.y + button.height * share }
+}
+
+// Unlike a click or a tap, this doesn't follow the button.
+fn press_at(tab: BrowserTab, screen: Screen, spot: Spot) {
+  y = spot.y - tab.bounding_box(css(".page")).y
+  if screen.is_touch {
+    tab.finger_down(css(".page"), spot.x, y)
+    tab.finger_up()
+  } else {
+    tab.point_at(css(".page"), spot.x, y)
+    tab.pointer_down()
+    tab.pointer_up()
+  }
+
+  wait(500ms)
+}
+
+fn expect_waits_to_deadline(screen: Screen, invention: Invention, borrowed: Part?) {
+  var steps = List<Step>()
+  if borrowed is some(part) { steps.push(:move(Move { part, method: :borrow })) }
+  tab = open_on(screen, career_after(invention, steps))
+  if borrowed is not none { scroll_button_to(tab, F64(screen.height / 2)) }
+  spot = spot_on_button(tab, 0.5)
+  for _ in steps.size..invention.deadline {
+    press_at(tab, screen, spot)
+    steps.push(:wait)
+  }
+
+  expect saved_career(tab).attempt(invention).steps == steps and tab.is_visible("0 weeks left")
+}
+
+const screens: List<Screen> = [
+  Screen { width: 1280, height: 900 },
+  Screen { width: 1024, height: 768 },
+  Screen { width: 1920, height: 1080 },
+  Screen { width: 915, height: 412, is_touch: true },
+  Screen { width: 390, height: 800, is_touch: true },
+]
+
+test "fourteen presses in one place are fourteen waits, and mail no clue" {
+  set_time_limit(120s)
+  expect_waits_to_deadline(screens[each(0..screens.size)], :breakfast, :coil)
+}
+
+test "the button stays put in a tall window, where the page can't scroll up" {
+  set_time_limit(120s)
+  expect_waits_to_deadline(Screen { width: 1280, height: 1600 }, :breakfast, none)
+}
+
+test "the button stays put on a large phone held sideways" {
+  set_time_limit(120s)
+  expect_waits_to_deadline(Screen { width: 932, height: 430, is_touch: true }, :whale, :hull)
 }
