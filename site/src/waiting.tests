@@ -1,12 +1,14 @@
 // Waiting a week, as the player sees it.
 import json
-import test_tabs { BrowserTab, css, open_blank_tab, open_tab, wait }
+import random
+import test_tabs { BoundingBox, BrowserTab, css, open_blank_tab, open_tab, wait }
 import ./driver {
   begin, choose_each, has_bar, open_workshop, pick, saved_career, standings, wait_weeks,
 }
 import ./rules/career { Career }
 import ./rules/helpers { career_after }
 import ./rules/inventions { Invention, Part }
+import ./rules/model { random_turns }
 import ./rules/moves { Move, Step }
 
 with test_tabs
@@ -299,4 +301,43 @@ test "the button stays put in a tall window, where the page can't scroll up" {
 test "the button stays put on a large phone held sideways" {
   set_time_limit(120s)
   expect_waits_to_deadline(Screen { width: 932, height: 430, is_touch: true }, :whale, :hull)
+}
+
+// The press may have been anywhere on the button, so all of it has to stay.
+test "in any game, window and scroll, the next press in the same place is another wait" {
+  set_time_limit(120s)
+  seed = each(0..24)
+  var rng = random.new(seed)
+  invention = Invention.all[seed % Invention.all.size]
+  turns = random_turns(invention, seed).filter(turn => turn.can_wait())
+  var turn = copy turns[rng.below(turns.size)]
+  screen = Screen {
+    width: if seed % 4 == 0 { 280 + rng.below(620) } else { 901 + rng.below(1200) },
+    height: [350, 800, 1300, 2400][rng.below(4)] + rng.below(200),
+    is_touch: rng.below(3) == 0,
+  }
+
+  tab = open_on(screen, career_after(invention, turn.steps))
+  pick(tab, invention.parts()[rng.below(invention.parts().size)].title)
+  var spot: Spot? = none
+  while turn.can_wait() {
+    // Now and then the player scrolls, and takes aim afresh.
+    if spot is none or rng.below(8) == 0 {
+      scroll_button_to(tab, F64([60, screen.height / 2, screen.height - 60][rng.below(3)]))
+      spot = spot_on_button(tab, [0.03, 0.5, 0.97][rng.below(3)])
+    }
+
+    before = tab.bounding_box(css(".wait"))
+    press_at(tab, screen, spot else panic("it was just chosen"))
+    turn.follow(:wait)
+    expect saved_career(tab).attempt(invention).steps == turn.steps
+    if turn.can_wait() { expect covers(tab.bounding_box(css(".wait")), before) }
+  }
+}
+
+// A browser lays a page out in 64ths of a pixel.
+fn covers(now: BoundingBox, before: BoundingBox) -> Bool {
+  (now.x, now.width) == (before.x, before.width)
+    and (now.y - before.y).abs() < 0.1
+    and now.height > before.height - 0.1
 }
