@@ -27,7 +27,7 @@ It's written in Stet, whose pages are experimental. It has only been tried in Ch
 - **There's one exception, since rules 3 and 4 below come first.** If a wait leaves fewer weeks than there are missing parts, the machine can't be finished, so the future becomes The Gray Footnote. The visitor then belongs to that future, and has no gadget to lend. They keep their first name and their secret. The button warns of that wait, and Undo takes it back.
 - The week counts like any other for assistants' notes, later clues, the deadline, wagers, and the bench's leads and forecasts. Clues already mailed keep their dates.
 - Each wait has its own gray bar on your line of the calendar, which reads like "Wait a week, week 3".
-- The selected part stays selected and the button can be pressed again at once. In a single column, the page scrolls just enough to keep it under your finger.
+- The selected part stays selected, and for as long as you can wait, the button stays where you pressed it, at any window size. The page scrolls just enough to keep it there. Where it can't scroll up that far, a gap opens above the button, until you do something else.
 - Undo takes back one wait at a time, and keeps the selected part. Starting over clears them all. Waits are saved with the game.
 - Saves from before waiting open as they did. A build from before waiting can't read a newer save.
 
@@ -158,7 +158,7 @@ Each rule below holds unless the code crashes or hangs. It's proved to do neithe
 - All that's shown, since the proofs stop at the values that the views are given. Random games on all three machines are played on the page. After each move or wait the tabs, the diagram's marks, arrows and roots, the plaque's words, the visitor and their loan, the list of gadgets and the calendar's bars are compared with the model, and at the end so are the ending and the final plaque. The rest of the calendar, the forecasts, the wagers on each screen and the visitors' talk have fixed examples.
 - That a loop, its Paradox badge and its bar are pink, that an honest chain, badge and bar are gold, and that a wait's bar is gray. test/colors.py reads them from Chromium's pixels, in one game. No test looks at any other color.
 - The bench's advice on a loop, and its leads on a missing part. Both are followed in the model, at each turn of hundreds of games.
-- Writing to the browser's storage, opening a machine, changing your name, which part is selected, reading older saves, announcing a save that can't be read, recording a new ending, two tabs at once, repeated presses, reaching hover texts and gadgets by keyboard, the fit on a phone, keeping the wait button in place in a single column, and which weeks the calendar shows on a phone.
+- Writing to the browser's storage, opening a machine, changing your name, which part is selected, reading older saves, announcing a save that can't be read, recording a new ending, two tabs at once, repeated presses, reaching hover texts and gadgets by keyboard, the fit on a phone, keeping the wait button in place, in two dozen drawn games, windows and scrolls, and which weeks the calendar shows on a phone.
 
 ## The code
 

@@ -23,7 +23,8 @@
   --loan-ink: #4d3a9c;
 }
 
-html { background: var(--night) }
+/* A scroll bar that came or went would shift the wait button sideways. */
+html { background: var(--night); scrollbar-gutter: stable }
 
 .page {
   min-height: 100dvh;

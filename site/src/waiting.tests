@@ -234,6 +234,7 @@ fn open_on(screen: Screen, saved: Career) -> BrowserTab {
   tab = open_blank_tab()
   if screen.is_touch { tab.add_touch_screen() }
   tab.resize(screen.width, screen.height)
+  tab.set_frame_rate(4)
   tab.store(:local, "career", json.encode(saved))
   tab.visit("/")
   tab
@@ -251,14 +252,15 @@ fn spot_on_button(tab: BrowserTab, share: F64) -> Spot {
   Spot { x: button.x + button.width / 2.0, y: button.y + button.height * share }
 }
 
-// Unlike a click or a tap, this doesn't follow the button.
+// Unlike a click or a tap, this doesn't follow the button, and fails if something else is there.
 fn press_at(tab: BrowserTab, screen: Screen, spot: Spot) {
-  y = spot.y - tab.bounding_box(css(".page")).y
+  button = tab.bounding_box(css(".wait"))
+  (x, y) = (spot.x - button.x, spot.y - button.y)
   if screen.is_touch {
-    tab.finger_down(css(".page"), spot.x, y)
+    tab.finger_down(css(".wait"), x, y)
     tab.finger_up()
   } else {
-    tab.point_at(css(".page"), spot.x, y)
+    tab.point_at(css(".wait"), x, y)
     tab.pointer_down()
     tab.pointer_up()
   }

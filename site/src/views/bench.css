@@ -23,11 +23,18 @@ h2 { font-size: 1.35rem }
 }
 
 .with-gadget { border-color: var(--loan-ink); background: var(--loan) }
-.offer:enabled:hover, .wait:hover { translate: 0 -1px; border-color: var(--ink); box-shadow: 0 3px 8px #0003 }
+.offer:enabled:hover, .wait:hover { border-color: var(--ink); box-shadow: 0 3px 8px #0003 }
+.offer:enabled:hover { translate: 0 -1px }
 .offer:disabled { border-style: dashed; background: none; color: var(--faded-ink); opacity: 0.8 }
 .offer small, .wait small { grid-column: 2 / -1; color: var(--faded-ink); font-size: 0.88rem }
 .offer strong, .wait strong { color: var(--loop-ink) }
 .cost { font: 600 0.8rem var(--font-label) }
+
+/* The wait button neither lifts nor shrinks, since its edge would leave the pointer. */
+.wait:active { scale: none }
+
+/* However short the page is, it can be scrolled to this one's top. */
+.scroll-room { position: absolute; width: 1px; height: 100dvh; pointer-events: none }
 
 .method {
   display: grid;

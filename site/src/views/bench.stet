@@ -1,6 +1,7 @@
 // The choices for the selected part.
 import icons { Icon }
 import page
+import viewport
 import widgets/tabs
 import ../rules/moves { Move }
 import ../session
@@ -57,9 +58,37 @@ view OfferButton(offer: Offer) {
   </button>
 }
 
+// What holds the wait button in the place where it was pressed. The page is scrolled to `scroll`,
+// and `gap` pushes the button down where the page can't scroll up far enough. Both are in pixels.
+data Brace { place: page.Rect? = none, scroll: Int = 0, gap: F64 = 0.0 }
+
 // Unlike an offer, this stays the same button, so that it keeps the focus for the next press.
 view WaitButton() {
-  <button class="wait plain" on.click={wait_in_place()}>
+  var brace = Brace {}
+
+  task let_go {
+    restart on session.shop.week, session.selected, viewport.width
+
+    @brace = Brace {}
+  }
+
+  // The words above the button change with the week, and would push it from under the pointer.
+  action wait_in_place() {
+    overlap if running
+
+    place = place_to_keep(@brace)
+    session.wait()
+    await next_draw()
+    @brace = brace_at(place else return) else return
+    Window.scroll("html", 0, @brace.scroll)
+  }
+
+  <button
+    class="wait plain"
+    style.margin-top="{@brace.gap}px"
+    style.min-height="{@brace.place?.height else 0.0}px"
+    on.click={wait_in_place()}
+  >
     <span class="method"><Icon name={icons.coffee}/></span>
     <b>{wait_label}</b>
     <span class="cost">"1 week"</span>
@@ -71,27 +100,30 @@ view WaitButton() {
       }
     </small>
   </button>
+  <div class="scroll-room" style.top="{@brace.scroll}px"></div>
+}
+
+// A zoomed browser rounds each scroll, so the button would creep if every press took fresh aim.
+fn place_to_keep(brace: Brace) -> page.Rect? {
+  now = try page.rect(".wait")
+  if brace.place is some(kept) and (now.y - kept.y).abs() < 1.0 {
+    page.Rect { ..now, y: kept.y }
+  } else {
+    now
+  }
+}
+
+// What would put the unbraced button back in that part of the window, if it's still on the bench.
+fn brace_at(place: page.Rect) -> Brace? {
+  (button, whole) = (try page.rect(".wait"), try page.rect("html"))
+  excess = button.y - whole.y - place.y
+  scroll = max(excess.ceil().to_int() else panic("a height is finite"), 0)
+  Brace { place, scroll, gap: F64(scroll) - excess }
 }
 
 fn play(move: Move) {
   session.play(move)
 
   // In a single column, the next visitor would arrive out of sight.
-  if is_single_column() { Window.scroll_to("top") }
+  if Window.matches_media("(max-width: 900px)") { Window.scroll_to("top") }
 }
-
-// The words above the button change with the week, and would push it from under the finger.
-action wait_in_place() {
-  overlap if running
-
-  place = if is_single_column() { page.rect(".wait") } else { none }
-  session.wait()
-  before = place else return
-  await next_draw()
-  after = page.rect(".wait") else return
-  whole = page.rect("html") else return
-  top = after.y - whole.y - before.y
-  Window.scroll("html", 0, top.round().to_int() else panic("a height is finite"))
-}
-
-fn is_single_column() -> Bool { Window.matches_media("(max-width: 900px)") }
