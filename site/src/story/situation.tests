@@ -1,6 +1,6 @@
 import ../rules/gadgets { Gadget }
 import ../rules/game { replay }
-import ../rules/helpers { game_after }
+import ../rules/helpers { as_steps, game_after }
 import ../rules/inventions { Invention }
 import ../rules/model { Model, random_turns }
 
@@ -51,4 +51,31 @@ test "the bench doesn't give up on a loop that a later visitor's stopwatch would
 
   timed = Move { part: :coil, method: :experiment, gadget: :stopwatch }
   expect mends(shop.after(Move { part: :pump, method: :borrow }), timed, :coil)
+}
+
+const only_undo = "Nobody invented it, and only Undo can help now."
+
+test "the bench holds out no later visitor whose future can't be brought about in time" {
+  shop = game_after(:breakfast, [
+    (:discover, :pump), (:discover, :crane), (:borrow, :coil), (:borrow, :kettle),
+    (:credit(:wilf), :kettle),
+  ])
+  expect shop.weeks_left() == 3 and situation(shop, :coil, "Ada") == only_undo
+}
+
+test "the bench holds out no later visitor when there's no move left to bring one" {
+  before = as_steps([
+    Move { part: :gas, method: :borrow },
+    Move { part: :dynamo, method: :borrow },
+    Move { part: :dynamo, method: :mail(:voss) },
+    Move { part: :gas, method: :credit(:hattie) },
+    Move { part: :gas, method: :mail(:voss) },
+    Move { part: :varnish, method: :borrow },
+    Move { part: :varnish, method: :mail(:lacroix) },
+    Move { part: :gearbox, method: :borrow },
+    Move { part: :gearbox, method: :credit(:hattie) },
+    Move { part: :propeller, method: :adapt },
+  ])
+  shop = replay(:bicycle, before + [:wait, :move(Move { part: :lamp, method: :adapt })])
+  expect shop.weeks_left() == 6 and situation(shop, :gas, "Ada") == only_undo
 }

@@ -110,3 +110,22 @@ test "the envelope and the fax machine fit any clue, and are used up even if it 
   expect has_bar(tab, "Sky gearbox: Solve your clue, weeks 7 to 17")
   expect has_bar(tab, "Storm dynamo: Solve your clue, week 18")
 }
+
+test "the later visitor whom the bench holds out does come, and mends the loop" {
+  tab = open_workshop()
+  choose_each(tab, [
+    ("Toasting coil", "Work it out honestly"),
+    ("Fireless kettle", "Use the hint"),
+    ("Cockerel clock", "Work it out honestly"),
+  ])
+  pick(tab, "Fireless kettle")
+  expect tab.is_visible("3 weeks left")
+    and tab.texts(css(".situation"))
+      == ["Nobody invented it, and only Undo or a later visitor’s gadget can help now."]
+
+  choose_each(tab, [
+    ("Egg crane", "Use the hint"),
+    ("Fireless kettle", "Experiment, with the stopwatch"),
+  ])
+  expect tab.texts(css(".plaque dd"))[3] == "Discovered by Ada Quill in week 15."
+}
