@@ -1,32 +1,30 @@
+import ../rules/cast { Assistant, Person, Rival }
 import ../rules/gadgets { Gadget }
 import ../rules/game { replay }
 import ../rules/helpers { as_steps, game_after }
 import ../rules/inventions { Invention }
 import ../rules/model { Model, random_turns }
 
-test "the bench gives up on a loop exactly when no move mends it, and otherwise says where to work" {
+const only_undo = "Nobody invented it, and only Undo can help now."
+const later_gadget = "Nobody invented it, and only Undo or a later visitor’s gadget can help now."
+
+test "the bench says where to mend a loop, and gives up on it exactly when no further play would" {
   set_time_limit(120s)
   invention = Invention.all[each(0..Invention.all.size)]
   for seed in 0..300 {
-    turns = random_turns(invention, seed)
-    for turn in turns { expect_sound_advice(turn, turns[turns.size - 1]) }
+    for turn in random_turns(invention, seed) { expect_sound_advice(turn) }
   }
 }
 
-fn expect_sound_advice(turn: Model, ending: Model) {
+fn expect_sound_advice(turn: Model) {
   shop = replay(turn.invention, turn.steps)
   for part in turn.invention.parts() {
     if turn.credit(part) != :paradox { continue }
     advice = situation(shop, part, "Ada")
     mends = turn.choices().filter(move => turn.after(move).credit(part) != :paradox)
     if mends.is_empty() {
-      expect advice.contains("only Undo")
-      if advice.contains("gadget") {
-        expect not [Gadget.stopwatch, :fax, :envelope].all(gadget => turn.has_used(gadget))
-      } else {
-        expect ending.credit(part) == :paradox
-        if shop.weeks_left() <= 4 { expect not can_ever_mend(turn, part) }
-      }
+      var tried = Set<Position>()
+      expect advice == if can_ever_mend(turn, part, edit tried) { later_gadget } else { only_undo }
     } else if mends.any(move => move.part == part) {
       expect advice.ends_with("Give it an origin.")
     } else {
@@ -35,25 +33,63 @@ fn expect_sound_advice(turn: Model, ending: Model) {
   }
 }
 
-fn can_ever_mend(turn: Model, part: Part) -> Bool {
+// Tries every move and wait, in every order, up to the deadline.
+fn can_ever_mend(turn: Model, part: Part, edit tried: Set<Position>) -> Bool {
   if turn.credit(part) != :paradox { return true }
-  if turn.choices().any(move => can_ever_mend(turn.after(move), part)) { return true }
-  if not turn.can_wait() { return false }
-  var later = copy turn
-  later.follow(:wait)
-  can_ever_mend(later, part)
+  position = position_of(turn)
+  if tried.has(position) { return false }
+  tried.add(position)
+
+  var steps = as_steps(turn.choices())
+  if turn.can_wait() { steps.push(:wait) }
+  for step in steps {
+    var later = copy turn
+    later.follow(step)
+    if can_ever_mend(later, part, edit tried) { return true }
+  }
+
+  false
+}
+
+// All that the rest of a game depends on. Many orders of play come to the same one.
+data Position { week: Int, parts: List<PartState>, used: List<Gadget>, busy_until: List<Int?> }
+
+data PartState {
+  is_built: Bool,
+  originator: Person?,
+  is_heard: Bool,
+  is_adapted: Bool,
+  is_noted: Bool,
+  is_credited: Bool,
+  is_mailed: Bool,
+}
+
+fn position_of(turn: Model) -> Position {
+  Position {
+    week: turn.week,
+    parts: turn.invention.parts().map(part => PartState {
+      is_built: turn.credit(part) != :unbuilt,
+      originator: turn.credit(part).originator(),
+      is_heard: turn.heard.has(part),
+      is_adapted: turn.did(:adapt, part),
+      is_noted: part.note() is some(note)
+        and turn.started.get(part) is some(start)
+        and note.week <= start,
+      is_credited: Assistant.all.any(who => turn.did(:credit(who), part)),
+      is_mailed: Rival.all.any(who => turn.did(:mail(who), part)),
+    }),
+    used: Gadget.all.filter(gadget => turn.has_used(gadget)),
+    busy_until: Rival.all.map(who => turn.busy_until.get(who)),
+  }
 }
 
 test "the bench doesn't give up on a loop that a later visitor's stopwatch would mend" {
   shop = game_after(:breakfast, [(:borrow, :coil), (:discover, :clock), (:discover, :kettle)])
-  expect situation(shop, :coil, "Ada")
-    == "Nobody invented it, and only Undo or a later visitor’s gadget can help now."
+  expect situation(shop, :coil, "Ada") == later_gadget
 
   timed = Move { part: :coil, method: :experiment, gadget: :stopwatch }
   expect mends(shop.after(Move { part: :pump, method: :borrow }), timed, :coil)
 }
-
-const only_undo = "Nobody invented it, and only Undo can help now."
 
 test "the bench holds out no later visitor whose future can't be brought about in time" {
   shop = game_after(:breakfast, [
