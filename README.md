@@ -48,7 +48,8 @@ Each future but The Gray Footnote has a gadget, so it pays to steer history towa
 - The bench offers each move that it fits both with and without it. It's enough that the shortened move fits the deadline. Advice never rules out what the gadget on loan allows.
 - Using it uses it up, even on a clue that fails. Undo gives it back, and starting over gives back all six.
 - A gadget is a tool and never a source, and it bends no other rule. So the fax machine fits any clue, but one outside the rival's field still fails.
-- Leads on a missing part allow for the gadget on loan, but not for one that a later visitor might bring. The bench says that only Undo can mend a loop when no unused gadget could either.
+- Leads on a missing part allow for the gadget on loan, but not for one that a later visitor might bring.
+- If no move mends a loop at once, the bench speaks of a later visitor's gadget exactly when some further moves and waits would mend it, whether or not they finish the machine. Otherwise it says that only Undo can help.
 - Your bar for a move shows its gadget, and names it in its hover text. Those texts are repeated under the calendar, for a phone. A rival's bar covers the weeks that they really take.
 
 ## Wagers
@@ -75,6 +76,8 @@ A won wager is kept as a medal is. Weeks left are counted after the last move, s
 5. A wager is awarded exactly when it's earned, and is never lost.
 6. A wait costs exactly one week, never passes the deadline, and changes nobody's credit for any part.
 7. Undoing a wait leaves the game just as it was before that wait.
+8. While you can wait, pressing again where you pressed "Wait a week" is another wait, and never a move.
+9. The bench says "only Undo can help now" exactly when no further play can mend that loop.
 
 Where the brief is silent, these were decided. They hold except where a gadget bends them.
 
@@ -157,7 +160,7 @@ Each rule below holds unless the code crashes or hangs. It's proved to do neithe
 - That no machine can be finished without borrowing, that each can earn all three medals, that every wager can be won, and that every ending can be reached. The proofs and the model both take the tables in inventions.stet as given: each part's weeks, field, parent and note, and each machine's parts, deadline and ambition. Fixed games check those, and show that every note, and every clue in a rival's field, can work.
 - All that's shown, since the proofs stop at the values that the views are given. Random games on all three machines are played on the page. After each move or wait the tabs, the diagram's marks, arrows and roots, the plaque's words, the visitor and their loan, the list of gadgets and the calendar's bars are compared with the model, and at the end so are the ending and the final plaque. The rest of the calendar, the forecasts, the wagers on each screen and the visitors' talk have fixed examples.
 - That a loop, its Paradox badge and its bar are pink, that an honest chain, badge and bar are gold, and that a wait's bar is gray. test/colors.py reads them from Chromium's pixels, in one game. No test looks at any other color.
-- The bench's advice on a loop, and its leads on a missing part. Both are followed in the model, at each turn of hundreds of games.
+- The bench's advice on a loop, and its leads on a missing part. Both are followed in the model, at each turn of hundreds of games. Where no move mends a loop, the model tries every way of playing on.
 - Writing to the browser's storage, opening a machine, changing your name, which part is selected, reading older saves, announcing a save that can't be read, recording a new ending, two tabs at once, repeated presses, reaching hover texts and gadgets by keyboard, the fit on a phone, keeping the wait button in place, in two dozen drawn games, windows and scrolls, and which weeks the calendar shows on a phone.
 
 ## The code

@@ -1,10 +1,8 @@
 // What the bench says about a part, above its choices.
-import ../rules/cast { Rival }
-import ../rules/future { is_hopeless }
-import ../rules/gadgets { Gadget, is_used }
 import ../rules/inventions { Part }
 import ../rules/moves { Move }
 import ../rules/plaque { Line, credit_for }
+import ../rules/prospects { can_mend_later }
 import ../rules/workshop { Workshop }
 import ./inscriptions { inscription }
 import ./leads { leads }
@@ -29,7 +27,7 @@ fn advice_on_loop(shop: Workshop, part: Part) -> Text {
     return "It works, but nobody invented it. Give the {ancestor.noun()} an origin."
   }
 
-  if might_mend_later(shop, part) {
+  if can_mend_later(shop, part) {
     return "Nobody invented it, and only Undo or a later visitor’s gadget can help now."
   }
 
@@ -38,26 +36,4 @@ fn advice_on_loop(shop: Workshop, part: Part) -> Text {
 
 fn mends(shop: Workshop, move: Move, part: Part) -> Bool {
   credit_for(shop.after(move), part) != :paradox
-}
-
-// Whether an unused gadget would mend the loop, supposing that the next visitor brought it.
-fn might_mend_later(shop: Workshop, part: Part) -> Bool {
-  if is_hopeless(shop) or shop.weeks_left() < 2 { return false }
-
-  // A week's wait adds at most one loop, so at best the stopwatch wins that week back.
-  timed = Move { part, method: :experiment, gadget: :stopwatch }
-  if not is_used(shop, :stopwatch) and shop.weeks_for(timed) <= shop.weeks_left() { return true }
-
-  for rival in Rival.all {
-    if shop.refusal(Move { part, method: :mail(rival) }) is not none { continue }
-    for gadget in [Gadget.fax, :envelope] {
-      if not is_used(shop, gadget) and shop.would_solve(rival, part, gadget, wait: 1) {
-        return true
-      }
-    }
-  }
-
-  shop.building(part)?.move.method == :adapt
-    and part.parent() is some(parent)
-    and might_mend_later(shop, parent)
 }

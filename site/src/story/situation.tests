@@ -115,3 +115,25 @@ test "the bench holds out no later visitor when there's no move left to bring on
   shop = replay(:bicycle, before + [:wait, :move(Move { part: :lamp, method: :adapt })])
   expect shop.weeks_left() == 6 and situation(shop, :gas, "Ada") == only_undo
 }
+
+// Random games seldom come to this. The stopwatch is gone, and Voss's future is some moves away.
+test "the bench looks several moves ahead for a fax machine" {
+  var turn = Model(:whale)
+  for move in [
+    Move { part: :hull, method: :borrow },
+    Move { part: :hull, method: :experiment, gadget: :stopwatch },
+    Move { part: :battery, method: :borrow },
+    Move { part: :battery, method: :mail(:voss) },
+    Move { part: :tail, method: :borrow },
+    Move { part: :tail, method: :experiment },
+    Move { part: :gill, method: :borrow },
+  ] {
+    turn.play(move)
+  }
+
+  expect situation(replay(:whale, turn.steps), :gill, "Ada") == later_gadget
+  while turn.can_wait() {
+    expect_sound_advice(turn)
+    turn.follow(:wait)
+  }
+}
