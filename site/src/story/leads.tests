@@ -1,8 +1,8 @@
 import ../rules/game { replay }
-import ../rules/helpers { as_steps, game_after }
+import ../rules/helpers { as_steps, game_after, winning_game }
 import ../rules/inventions { Invention }
 import ../rules/model { Model, random_turns }
-import ../rules/moves { Move }
+import ../rules/moves { Move, Step }
 
 test "a rival's lead allows a week to borrow and a week to write" {
   expect leads(game_after(:breakfast, []), :coil)
@@ -26,6 +26,23 @@ test "a lead says where the gadget on loan would get a clue solved" {
   ])
   expect leads(empire, :lamp) == "Voss would need the fax machine to solve a clue to this."
   expect leads(empire, :propeller) == "Nobody else will think of this one."
+}
+
+const nobody_else = "Nobody else will think of this one."
+
+test "a lead allows for an envelope that a later visitor might bring" {
+  expect leads(game_after(:whale, []), :fin)
+    == "Voss or Lacroix would need the scented envelope to solve a clue to this."
+
+  // Voss is busy until week 13.
+  expect leads(game_after(:breakfast, [(:borrow, :coil), (:mail(:voss), :coil)]), :crane)
+    == "Lacroix would need the scented envelope to solve a clue to this."
+}
+
+test "nobody else will think of a part once the envelope is too late or used up" {
+  expect leads(replay(:breakfast, List.filled(6, Step.wait)), :crane) == nobody_else
+  expect leads(replay(:bicycle, as_steps(winning_game(:mail_order)[..5])), :propeller)
+    == nobody_else
 }
 
 test "a note becomes a lead in the week that it's written" {
