@@ -1,8 +1,9 @@
 import ../rules/game { replay }
 import ../rules/helpers { as_steps, game_after, winning_game }
 import ../rules/inventions { Invention }
-import ../rules/model { Model, random_turns }
+import ../rules/model { Model, random_game, random_turns }
 import ../rules/moves { Move, Step }
+import ../rules/wagers { wagers_on }
 
 test "a rival's lead allows a week to borrow and a week to write" {
   expect leads(game_after(:breakfast, []), :coil)
@@ -150,4 +151,56 @@ fn promises_kept(turn: Model, part: Part) -> Set<Text> {
   }
 
   promises
+}
+
+test "no rival or assistant goes on to discover a part that nobody else would think of" {
+  set_time_limit(120s)
+  invention = Invention.all[each(0..Invention.all.size)]
+  winners = wagers_on(invention).map(wager => as_steps(winning_game(wager)))
+  for game in winners + List.filled_by(600, seed => random_game(invention, seed)) {
+    discoveries =
+      replay(invention, game).lineage.discoveries.filter(found => found.person != :player)
+    for taken in 0..game.size {
+      shop = replay(invention, game[..taken])
+      for found in discoveries {
+        if not shop.is_built(found.part) { expect leads(shop, found.part) != nobody_else }
+      }
+    }
+  }
+}
+
+test "a part with no other lead names just the rivals whom the envelope could reach in time" {
+  set_time_limit(120s)
+  invention = Invention.all[each(0..Invention.all.size)]
+  for seed in 0..200 {
+    for turn in random_turns(invention, seed) {
+      shop = replay(invention, turn.steps)
+      for part in shop.unbuilt() {
+        said = leads(shop, part)
+        if part.field == :mechanics and part.note() is none and not said.contains("adapted") {
+          expect said == lead_on_envelope(turn, part)
+        } else {
+          expect said != nobody_else and (turn.loan() == :envelope or not said.contains("envelope"))
+        }
+      }
+    }
+  }
+}
+
+// Borrows the part as soon as there could be a hint, and supposes that the envelope then comes.
+fn lead_on_envelope(turn: Model, part: Part) -> Text {
+  if turn.has_used(:envelope) or turn.era() == :footnote { return nobody_else }
+  var soonest = copy turn
+  if not turn.choices().any(move => move.part == part and move.method == :borrow) {
+    soonest.follow(:wait)
+  }
+
+  soonest.play(Move { part, method: :borrow })
+  solvers = Rival.all.filter(rival => {
+    soonest.after(Move { part, method: :mail(rival), gadget: :envelope }).credit(part) != :paradox
+  })
+
+  if solvers.is_empty() { return nobody_else }
+  names = solvers.map(rival => rival.short_name).join(" or ")
+  "{names} would need the scented envelope to solve a clue to this."
 }
