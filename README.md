@@ -48,7 +48,7 @@ Each future but The Gray Footnote has a gadget, so it pays to steer history towa
 - The bench offers each move that it fits both with and without it. It's enough that the shortened move fits the deadline. Advice never rules out what the gadget on loan allows.
 - Using it uses it up, even on a clue that fails. Undo gives it back, and starting over gives back all six.
 - A gadget is a tool and never a source, and it bends no other rule. So the fax machine fits any clue, but one outside the rival's field still fails.
-- Leads on a missing part allow for the gadget on loan, but not for one that a later visitor might bring.
+- Leads on a missing part allow for the gadget on loan. A part with no other lead also allows for the scented envelope, if that's unused and the machine can still be finished. Its lead names the rivals who could then solve a clue by the Exhibition, counting a week for a hint that isn't at hand. Only if there are none does it read "Nobody else will think of this one."
 - If no move mends a loop at once, the bench speaks of a later visitor's gadget exactly when some further moves and waits would mend it, whether or not they finish the machine. Otherwise it says that only Undo can help.
 - Your bar for a move shows its gadget, and names it in its hover text. Those texts are repeated under the calendar, for a phone. A rival's bar covers the weeks that they really take.
 
@@ -78,6 +78,7 @@ A won wager is kept as a medal is. Weeks left are counted after the last move, s
 7. Undoing a wait leaves the game just as it was before that wait.
 8. While you can wait, pressing again where you pressed "Wait a week" is another wait, and never a move.
 9. The bench says "only Undo can help now" exactly when no further play can mend that loop.
+10. When the bench says that nobody else will think of a part, no further play has a rival or an assistant discover it.
 
 Where the brief is silent, these were decided. They hold except where a gadget bends them.
 

@@ -1,17 +1,25 @@
 // What's worth knowing about a part before choosing how to build it.
 import ../rules/cast { Rival }
-import ../rules/gadgets { on_loan }
+import ../rules/future { is_hopeless }
+import ../rules/gadgets { Gadget, is_used, on_loan }
 import ../rules/inventions { Part }
 import ../rules/workshop { Workshop }
 
 pub fn leads(shop: Workshop, part: Part) -> Text {
   found = [
     rival_lead(shop, part),
-    gadget_lead(shop, part),
+    gadget_lead(shop, part, on_loan(shop)),
     assistant_lead(shop, part),
     offshoot(shop, part),
   ].filter_map(lead => lead)
-  if found.is_empty() { "Nobody else will think of this one." } else { found.join(" ") }
+  if not found.is_empty() { return found.join(" ") }
+  envelope_lead(shop, part) else "Nobody else will think of this one."
+}
+
+// A part in no rival's field isn't beyond them while some visitor may yet bring the envelope.
+fn envelope_lead(shop: Workshop, part: Part) -> Text? {
+  if is_used(shop, :envelope) or is_hopeless(shop) { return none }
+  gadget_lead(shop, part, :envelope)
 }
 
 fn is_secret_at_hand(shop: Workshop, part: Part) -> Bool {
@@ -28,7 +36,7 @@ fn rival_lead(shop: Workshop, part: Part) -> Text? {
   rival = try Rival.all.first_where(expert => expert.field == part.field)
   name = rival.short_name
   week = shop.week_solved(rival, part, none, wait: weeks_until_borrowed(shop, part))
-  if needs_loan(shop, rival, part) { return none }
+  if needs_gadget(shop, rival, part, on_loan(shop)) { return none }
   if week > shop.invention.deadline { return "{name} couldn’t solve a clue to this in time." }
   if not is_secret_at_hand(shop, part) {
     return "It’s in {name}’s field, but a clue has to wait for a hint."
@@ -37,19 +45,20 @@ fn rival_lead(shop: Workshop, part: Part) -> Text? {
   "Given a clue, {name} could solve this by week {week}."
 }
 
-// Whether a clue would work with the gadget that's on loan, and fail without it.
-fn needs_loan(shop: Workshop, rival: Rival, part: Part) -> Bool {
+// Whether a clue would work with the gadget, and fail without it.
+fn needs_gadget(shop: Workshop, rival: Rival, part: Part, gadget: Gadget?) -> Bool {
   wait = weeks_until_borrowed(shop, part)
-  shop.would_solve(rival, part, on_loan(shop), wait: wait)
+  shop.would_solve(rival, part, gadget, wait: wait)
     and not shop.would_solve(rival, part, none, wait: wait)
 }
 
-// This promises nothing, since the gadget would have to come back after the part was borrowed.
-fn gadget_lead(shop: Workshop, part: Part) -> Text? {
-  gadget = try on_loan(shop)
-  names = Rival.all.filter(rival => needs_loan(shop, rival, part)).map(rival => rival.short_name)
+// This promises nothing, since the gadget would have to be on loan after the part was borrowed.
+fn gadget_lead(shop: Workshop, part: Part, gadget: Gadget?) -> Text? {
+  names = Rival.all
+    .filter(rival => needs_gadget(shop, rival, part, gadget))
+    .map(rival => rival.short_name)
   if names.is_empty() { return none }
-  "{names.join(" or ")} would need the {gadget.noun()} to solve a clue to this."
+  "{names.join(" or ")} would need the {(try gadget).noun()} to solve a clue to this."
 }
 
 fn assistant_lead(shop: Workshop, part: Part) -> Text? {

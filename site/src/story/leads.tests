@@ -5,6 +5,8 @@ import ../rules/model { Model, random_game, random_turns }
 import ../rules/moves { Move, Step }
 import ../rules/wagers { wagers_on }
 
+const nobody_else = "Nobody else will think of this one."
+
 test "a rival's lead allows a week to borrow and a week to write" {
   expect leads(game_after(:breakfast, []), :coil)
     == "Given a clue, Voss could solve this by week 13."
@@ -26,10 +28,8 @@ test "a lead says where the gadget on loan would get a clue solved" {
     (:borrow, :gas), (:borrow, :dynamo), (:mail(:voss), :dynamo), (:experiment, :gas),
   ])
   expect leads(empire, :lamp) == "Voss would need the fax machine to solve a clue to this."
-  expect leads(empire, :propeller) == "Nobody else will think of this one."
+  expect leads(empire, :propeller) == nobody_else
 }
-
-const nobody_else = "Nobody else will think of this one."
 
 test "a lead allows for an envelope that a later visitor might bring" {
   expect leads(game_after(:whale, []), :fin)
@@ -80,7 +80,7 @@ test "with the biography on loan, a lead doesn't wait for a hint" {
 test "an offshoot is mentioned until it's built" {
   expect leads(game_after(:breakfast, []), :clock) == "The egg crane can be adapted from it."
   expect leads(game_after(:breakfast, [(:discover, :crane)]), :clock)
-    == "Nobody else will think of this one."
+    == "Voss or Lacroix would need the scented envelope to solve a clue to this."
 }
 
 test "a lead makes a promise exactly when the next two moves can keep it" {
