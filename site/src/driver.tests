@@ -20,6 +20,18 @@ pub fn open_with_save(text: Str, browser: Str = "tab") -> BrowserTab {
   tab
 }
 
+pub data Screen { width: Int, height: Int, is_touch: Bool = false }
+
+pub fn open_on(screen: Screen, saved: Career) -> BrowserTab {
+  tab = open_blank_tab()
+  if screen.is_touch { tab.add_touch_screen() }
+  tab.resize(screen.width, screen.height)
+  tab.set_frame_rate(4)
+  tab.store(:local, "career", json.encode(saved))
+  tab.visit("/")
+  tab
+}
+
 pub fn saved_career(tab: BrowserTab) -> Career {
   json.decode<Career>(tab.stored(:local, "career") else panic("nothing is saved"))
 }

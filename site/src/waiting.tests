@@ -1,11 +1,10 @@
 // Waiting a week, as the player sees it.
-import json
 import random
-import test_tabs { BoundingBox, BrowserTab, css, open_blank_tab, open_tab, wait }
+import test_tabs { BoundingBox, BrowserTab, css, open_tab, wait }
 import ./driver {
-  begin, choose_each, has_bar, open_workshop, pick, saved_career, standings, wait_weeks,
+  Screen, begin, choose_each, has_bar, open_on, open_workshop, pick, saved_career, standings,
+  wait_weeks,
 }
-import ./rules/career { Career }
 import ./rules/helpers { career_after }
 import ./rules/inventions { Invention, Part }
 import ./rules/model { random_turns }
@@ -225,20 +224,8 @@ test "on a phone, the button stays under the finger through every wait" {
   expect not tab.overflows_horizontally(css("html"))
 }
 
-data Screen { width: Int, height: Int, is_touch: Bool = false }
-
 // A point of the window.
 data Spot { x: F64, y: F64 }
-
-fn open_on(screen: Screen, saved: Career) -> BrowserTab {
-  tab = open_blank_tab()
-  if screen.is_touch { tab.add_touch_screen() }
-  tab.resize(screen.width, screen.height)
-  tab.set_frame_rate(4)
-  tab.store(:local, "career", json.encode(saved))
-  tab.visit("/")
-  tab
-}
 
 // Scrolls until the button's middle is that far down the window, or the page goes no further.
 fn scroll_button_to(tab: BrowserTab, y: F64) {

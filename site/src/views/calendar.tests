@@ -1,8 +1,9 @@
-import test_tabs { BrowserTab, becomes_true, css, open_tab, wait }
-import ../driver { begin, choose, open_career, open_workshop, tips_by_keyboard }
+import test_tabs { BrowserTab, becomes_true, css, open_tab, role, wait }
+import ../driver { Screen, begin, choose, open_career, open_on, open_workshop, tips_by_keyboard }
 import ../rules/helpers { career_after }
 import ../rules/inventions { Invention }
 import ../rules/model { random_turns }
+import ../rules/moves { Move }
 
 with test_tabs
 
@@ -135,4 +136,47 @@ test "a bar that has slid under the names comes out when the keyboard reaches it
   expect not shows_week(tab, 1)
   tab.press_in(css(".bar:not(.looped)"), "shift+tab")
   expect shows_week(tab, 1)
+}
+
+// The one text that has appeared, which has to be wholly in the window.
+fn tip_in_sight(tab: BrowserTab, screen: Screen) -> Text {
+  wait(1s)
+  tips = tab.texts(role(:tooltip))
+  expect tips.size == 1
+  box = tab.bounding_box(role(:tooltip))
+  expect 0.0 <= box.x and box.x + box.width <= F64(screen.width)
+  expect 0.0 <= box.y and box.y + box.height <= F64(screen.height)
+  expect not tab.overflows_horizontally(role(:tooltip))
+  tips[0]
+}
+
+test "a bar's text appears though Tab has to scroll to reach it" {
+  set_time_limit(120s)
+  screen = each(Screen { width: 1280, height: 900 }, Screen { width: 640, height: 450 })
+  tab = open_on(screen, career_after(:breakfast, [:move(Move { part: :coil, method: :borrow })]))
+  expect tab.bounding_box(css(".bar")).y > F64(screen.height)
+  while not tab.is_focused(css(".bar")) { tab.press("tab") }
+  expect tip_in_sight(tab, screen) == "Toasting coil: Use the hint, week 1, left a loop"
+}
+
+const phone = Screen { width: 390, height: 800, is_touch: true }
+
+fn open_with_six_bars(screen: Screen) -> BrowserTab {
+  open_on(screen, career_after(:breakfast, [
+    :move(Move { part: :coil, method: :borrow }),
+    :move(Move { part: :coil, method: :mail(:voss) }),
+    :wait,
+    :move(Move { part: :pump, method: :borrow }),
+    :move(Move { part: :pump, method: :credit(:hattie) }),
+  ]))
+}
+
+test "a tap shows the text of your bar or a rival's" {
+  set_time_limit(120s)
+  tab = open_with_six_bars(phone)
+  tab.tap(css(".bar:nth-child(4)"))
+  expect tip_in_sight(tab, phone) == "Marmalade pump: Use the hint, week 4, left a loop"
+  tab.tap(css(".line:nth-child(5) .bar"))
+  expect tip_in_sight(tab, phone) == "Toasting coil: Solve your clue, weeks 3 to 13"
+  expect tab.is_visible("10 weeks left")
 }
