@@ -1,8 +1,10 @@
 import test_tabs { BrowserTab, becomes_true, css, open_tab, role, wait }
-import ../driver { Screen, begin, choose, open_career, open_on, open_workshop, tips_by_keyboard }
+import ../driver {
+  Screen, begin, choose, open_career, open_on, open_workshop, saved_career, tips_by_keyboard,
+}
 import ../rules/helpers { career_after }
 import ../rules/inventions { Invention }
-import ../rules/model { random_turns }
+import ../rules/model { first_game_where, random_turns }
 import ../rules/moves { Move }
 
 with test_tabs
@@ -179,4 +181,44 @@ test "a tap shows the text of your bar or a rival's" {
   tab.tap(css(".line:nth-child(5) .bar"))
   expect tip_in_sight(tab, phone) == "Toasting coil: Solve your clue, weeks 3 to 13"
   expect tab.is_visible("10 weeks left")
+}
+
+const screens: List<Screen> = [
+  Screen { width: 280, height: 560, is_touch: true },
+  phone,
+  Screen { width: 915, height: 412, is_touch: true },
+  Screen { width: 640, height: 450 },
+  Screen { width: 1280, height: 900 },
+  Screen { width: 1920, height: 2400 },
+]
+
+test "in any window, each bar shows its own text to Tab, Shift+Tab and a tap, and nothing changes" {
+  set_time_limit(120s)
+  at = each(0..screens.size)
+  (screen, invention) = (screens[at], Invention.all[at % Invention.all.size])
+  saved = career_after(invention, first_game_where(invention, last => {
+    last.share(:rival(:voss)) > 0 and last.share(:rival(:lacroix)) > 0 and last.steps.has(:wait)
+  }))
+
+  tab = open_on(screen, saved)
+  while tab.count(css(".bar:focus")) == 0 { tab.press("tab") }
+
+  var labels = List<Text>()
+  for _ in 0..tab.count(css(".bar")) {
+    if not labels.is_empty() { tab.press("tab") }
+    labels.push(tab.name_of(css(".bar:focus")))
+    expect labels.last() == tip_in_sight(tab, screen)
+  }
+
+  for label in reverse labels[..labels.size - 1] {
+    tab.press("shift+tab")
+    expect tip_in_sight(tab, screen) == label
+  }
+
+  for label in labels {
+    tab.tap(css(".bar[aria-label='{label}']"))
+    expect tip_in_sight(tab, screen) == label
+  }
+
+  expect saved_career(tab) == saved
 }
