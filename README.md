@@ -50,7 +50,7 @@ Each future but The Gray Footnote has a gadget, so it pays to steer history towa
 - A gadget is a tool and never a source, and it bends no other rule. So the fax machine fits any clue, but one outside the rival's field still fails.
 - Leads on a missing part allow for the gadget on loan. A part with no other lead also allows for the scented envelope, if that's unused and the machine can still be finished. Its lead names the rivals who could then solve a clue by the Exhibition, counting a week for a hint that isn't at hand. Only if there are none does it read "Nobody else will think of this one."
 - If no move mends a loop at once, the bench speaks of a later visitor's gadget exactly when some further moves and waits would mend it, whether or not they finish the machine. Otherwise it says that only Undo can help.
-- Your bar for a move shows its gadget, and names it in its hover text. Those texts are repeated under the calendar, for a phone. A rival's bar covers the weeks that they really take.
+- Your bar for a move shows its gadget, and names it in its hover text. Those texts are repeated under the calendar. A rival's bar covers the weeks that they really take.
 
 ## Wagers
 
@@ -91,6 +91,7 @@ Where the brief is silent, these were decided. They hold except where a gadget b
 - A visitor spills a secret only if there's still a week in which to use it. One who arrives with no weeks left brings news from 1999, and hints heard earlier stay. While even one is left, The Gray Footnote spills secrets too.
 - A hint, a credit or a clue costs a week, and adapting costs two. An experiment takes two weeks less than working the part out.
 - A move's bar on the calendar is pink if its part was a paradox just after that move, and gold otherwise. Later repairs don't repaint it. A pink bar's hover text and spoken label end with ", left a loop". Rivals' bars are gold.
+- Any bar's text, a rival's too, appears wholly in the window when the keyboard reaches that bar or you tap or click it. It goes with Escape, a press elsewhere or the focus, or when the mouse moves to another bar, and it's hidden while its bar is out of the window. Reading a bar changes nothing in the game.
 - Where the calendar doesn't fit, its weeks slide under the names. It brings the last week spent into sight (week 1 if none is) on opening a game, after each move, wait, Undo or start over, and when the window's width changes. That never moves the page, though in a single column a move still goes up to the new visitor.
 - A medal is kept from the moment that it's earned, through Undo and starting over. An ending counts only at the Exhibition.
 - Starting over can't be undone, so it always asks first.
@@ -162,14 +163,15 @@ Each rule below holds unless the code crashes or hangs. It's proved to do neithe
 - All that's shown, since the proofs stop at the values that the views are given. Random games on all three machines are played on the page. After each move or wait the tabs, the diagram's marks, arrows and roots, the plaque's words, the visitor and their loan, the list of gadgets and the calendar's bars are compared with the model, and at the end so are the ending and the final plaque. The rest of the calendar, the forecasts, the wagers on each screen and the visitors' talk have fixed examples.
 - That a loop, its Paradox badge and its bar are pink, that an honest chain, badge and bar are gold, and that a wait's bar is gray. test/colors.py reads them from Chromium's pixels, in one game. No test looks at any other color.
 - The bench's advice on a loop, and its leads on a missing part. Both are followed in the model, at each turn of hundreds of games. Where no move mends a loop, the model tries every way of playing on.
-- Writing to the browser's storage, opening a machine, changing your name, which part is selected, reading older saves, announcing a save that can't be read, recording a new ending, two tabs at once, repeated presses, reaching hover texts and gadgets by keyboard, the fit on a phone, keeping the wait button in place, in two dozen drawn games, windows and scrolls, and which weeks the calendar shows on a phone.
+- Writing to the browser's storage, opening a machine, changing your name, which part is selected, reading older saves, announcing a save that can't be read, recording a new ending, two tabs at once, repeated presses, reaching hover texts and gadgets by keyboard, reading every bar by Tab and by tap in six windows, the fit on a phone, keeping the wait button in place, in two dozen drawn games, windows and scrolls, and which weeks the calendar shows on a phone.
 
 ## The code
 
 In site/src, rules/ has the game, with no vars or views. Start with lineage.stet and workshop.stet. history.stet says what a list of moves means, for the claims to use, and rules/proofs/ has the lemmas. story/ turns the game into words, art/ has the drawings, views/ has the screens, and session.stet has the state.
 
-The page uses Stet's look, icons, tabs, dialog and tooltips. It leaves these parts out.
+The page uses Stet's look, icons, tabs, dialog, tooltips and floating panel. It leaves these parts out.
 
+- The tooltips and their hover card show nothing for a tap, and a tooltip hides when Tab scrolls. So a bar uses a tooltip for the mouse, and a floating panel for the keyboard and a finger.
 - extra/undo keeps copies in memory. A game here is a saved list of moves and waits, so Undo drops the last one, and works after a reload.
 - extra/zoomable would pull the diagram's columns away from the tabs that head them. On a phone, the diagram slides to the selected part instead.
 - extra/tree_view can't show a loop, and extra/data_table is for rows to sort and filter, which the plaque, the calendar and the lists of gadgets and wagers aren't.

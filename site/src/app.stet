@@ -17,7 +17,7 @@ view Page() {
     } else {
       <WorkshopScreen/>
     }
-    <tooltips.Tooltips/>
+    <tooltips.Tooltips popup_class="hover-tip"/>
     <dialog.ConfirmDialog/>
   </div>
 }

@@ -2,12 +2,16 @@
 import icons { Icon }
 import page
 import viewport
+import widgets/floating
 import ../art/cameo { Cameo }
 import ../art/gizmo { GadgetIcon }
 import ../rules/cast { Assistant, Person, Rival }
 import ../session
 import ../story/schedule { Scribble, Span, scribbles, spans }
 import ./method_icon { MethodIcon }
+
+// The text of the bar that was tapped, or that the keyboard has reached.
+var reading: Text? = none
 
 pub view Calendar() {
   task follow_present {
@@ -36,7 +40,8 @@ pub view Calendar() {
         <Lane person={:rival(rival)} role="rival in {rival.field.name}"/>
       }
     </div>
-    // A finger can't bring up a bar's hover text, so those that name a gadget are repeated here.
+    if @reading is some(text) { <BarTip key={text} text={text}/> }
+    // Those texts that name a gadget can be read here, without a hover or a tap.
     for span in spans(session.shop, :player) {
       gadget = span.work?.gadget else continue
       <p class="footnote"><GadgetIcon gadget={gadget}/>{span.description()}</p>
@@ -84,16 +89,23 @@ view Lane(person: Person, role: Str) {
 }
 
 view Bar(span: Span) {
+  live text = span.description()
+
   <span
     class="bar"
+    class.being-read={@reading == @text}
     class.looped={span.left_loop}
     class.waited={span.work is none}
     role="img"
     tabindex="0"
-    aria-label={span.description()}
-    data-tip={span.description()}
+    aria-label={@text}
+    data-tip={@text}
     style.left="{percent(span.start)}%"
     style.width="{percent(span.end - span.start)}%"
+    on.focus={@reading = @text}
+    on.pointerup={@reading = @text}
+    on.blur={@reading = none}
+    on.pointermove={if @reading != @text { @reading = none }}
   >
     if span.work is some(work) {
       <MethodIcon method={work.method} gadget={work.gadget}/>
@@ -102,6 +114,42 @@ view Bar(span: Span) {
       <Icon name={icons.coffee}/>
     }
   </span>
+}
+
+// This takes the place of the bars' hover texts while it's drawn. widgets/tooltips shows nothing
+// for a tap, and hides its text when Tab scrolls.
+view BarTip(text: Str) {
+  var bar: page.Rect? = none
+  live screen = page.Rect {
+    x: 0.0,
+    y: 0.0,
+    width: F64(viewport.width),
+    height: F64(viewport.height),
+  }
+
+  task follow_bar {
+    await page.watch_rect(".being-read", place => { @bar = place })
+  }
+
+  task close_on_press {
+    await Window.wait_for_press_outside(".being-read")
+    @reading = none
+  }
+
+  task close_on_escape {
+    await Window.wait_for_key("Escape")
+    @reading = none
+  }
+
+  if @bar is some(place) and place.overlaps(@screen) {
+    <floating.Panel
+      id="bar-tip"
+      anchor={:element(".being-read")}
+      placement={floating.Placement { align: :center }}
+    >
+      <div role="tooltip">{text}</div>
+    </floating.Panel>
+  }
 }
 
 view Flag(scribble: Scribble) {

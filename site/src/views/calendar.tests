@@ -222,3 +222,54 @@ test "in any window, each bar shows its own text to Tab, Shift+Tab and a tap, an
 
   expect saved_career(tab) == saved
 }
+
+test "a finger that starts on a bar still slides the weeks" {
+  set_time_limit(120s)
+  tab = open_with_six_bars(phone)
+  bar = css(".bar:nth-child(5)")
+  tab.tap(bar)
+  expect tip_in_sight(tab, phone) == "Marmalade pump: Credit Hattie, week 5"
+  before = tab.bounding_box(bar).x
+  tab.finger_down(bar, 20.0, 10.0)
+  tab.finger_move(bar, -60.0, 10.0)
+  tab.finger_up()
+  expect becomes_true(2s, () => tab.bounding_box(bar).x < before - 40.0)
+}
+
+test "a bar's text goes with a press elsewhere, the focus, or the bar itself" {
+  set_time_limit(120s)
+  tab = open_with_six_bars(phone)
+  for way in 0..3 {
+    tab.tap(css(".line:nth-child(5) .bar"))
+    expect tip_in_sight(tab, phone) == "Toasting coil: Solve your clue, weeks 3 to 13"
+    match way {
+      0 => tab.tap(css(".calendar h2"))
+      1 => tab.focus(css(".wait"))
+      else => tab.scroll_by(css(".calendar h2"), 0.0, -3000.0)
+    }
+
+    wait(1s)
+    expect tab.count(role(:tooltip)) == 0
+  }
+}
+
+test "Escape closes the text that the keyboard brought up" {
+  set_time_limit(120s)
+  screen = Screen { width: 1280, height: each(450, 1600) }
+  tab = open_with_six_bars(screen)
+  tab.press_in(css(".wait"), "tab")
+  expect tip_in_sight(tab, screen) == "Toasting coil: Use the hint, week 1, left a loop"
+  tab.press("escape")
+  wait(1s)
+  expect tab.texts(role(:tooltip)).is_empty()
+}
+
+test "the mouse can read another bar while one has the focus" {
+  set_time_limit(120s)
+  screen = Screen { width: 1280, height: 1600 }
+  tab = open_with_six_bars(screen)
+  tab.press_in(css(".wait"), "tab")
+  expect tip_in_sight(tab, screen) == "Toasting coil: Use the hint, week 1, left a loop"
+  tab.hover(css(".bar.waited"))
+  expect tip_in_sight(tab, screen) == "Wait a week, week 3"
+}
