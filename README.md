@@ -13,7 +13,7 @@ Any other credit or clue only makes the loop longer, and each part gets one of e
     stet run --watch    # serves the page, and needs Node 22.15 or later
     stet prove          # proves the claims
     stet test           # runs the tests, a few of them in Chromium
-    stet test --scripts # also checks the colors, and needs Python 3.10 or later
+    stet test --scripts # also checks the colors and names as drawn, and needs Python 3.10 or later
     stet release        # writes the site to site/dist
 
 It's written in Stet, whose pages are experimental. It has only been tried in Chromium.
@@ -93,6 +93,7 @@ Where the brief is silent, these were decided. They hold except where a gadget b
 - A move's bar on the calendar is pink if its part was a paradox just after that move, and gold otherwise. Later repairs don't repaint it. A pink bar's hover text and spoken label end with ", left a loop". Rivals' bars are gold.
 - Any bar's text, a rival's too, appears wholly in the window when the keyboard reaches that bar or you tap or click it. It goes with Escape, a press elsewhere or the focus, or when the mouse moves to another bar, and it's hidden while its bar is out of the window. Reading a bar changes nothing in the game.
 - Where the calendar doesn't fit, its weeks slide under the names. It brings the last week spent into sight (week 1 if none is) on opening a game, after each move, wait, Undo or start over, and when the window's width changes. That never moves the page, though in a single column a move still goes up to the new visitor.
+- Your name reads in its own direction, which is that of its first letter, and leaves the words, numbers and punctuation around it in their order. It's saved as you typed it.
 - A medal is kept from the moment that it's earned, through Undo and starting over. An ending counts only at the Exhibition.
 - Starting over can't be undone, so it always asks first.
 - If the save can't be read, the title screen says so until a new career has been saved, and the player can play at once. The old text is then kept under "career.unread". A tab that was already open still has the career, so it says nothing and saves that again at its next change.
@@ -162,6 +163,7 @@ Each rule below holds unless the code crashes or hangs. It's proved to do neithe
 - That no machine can be finished without borrowing, that each can earn all three medals, that every wager can be won, and that every ending can be reached. The proofs and the model both take the tables in inventions.stet as given: each part's weeks, field, parent and note, and each machine's parts, deadline and ambition. Fixed games check those, and show that every note, and every clue in a rival's field, can work.
 - All that's shown, since the proofs stop at the values that the views are given. Random games on all three machines are played on the page. After each move or wait the tabs, the diagram's marks, arrows and roots, the plaque's words, the visitor and their loan, the list of gadgets and the calendar's bars are compared with the model, and at the end so are the ending and the final plaque. The rest of the calendar, the forecasts, the wagers on each screen and the visitors' talk have fixed examples.
 - That a loop, its Paradox badge and its bar are pink, that an honest chain, badge and bar are gold, and that a wait's bar is gray. test/colors.py reads them from Chromium's pixels, in one game. No test looks at any other color.
+- The order in which a name and the words around it are drawn. test/names.py reads it from Chromium, for names in several scripts, in one game for each future.
 - The bench's advice on a loop, and its leads on a missing part. Both are followed in the model, at each turn of hundreds of games. Where no move mends a loop, the model tries every way of playing on.
 - Writing to the browser's storage, opening a machine, changing your name, which part is selected, reading older saves, announcing a save that can't be read, recording a new ending, two tabs at once, repeated presses, reaching hover texts and gadgets by keyboard, reading every bar by Tab and by tap in six windows, the fit on a phone, keeping the wait button in place, in two dozen drawn games, windows and scrolls, and which weeks the calendar shows on a phone.
 

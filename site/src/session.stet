@@ -5,6 +5,7 @@ import ./rules/future { visitor_to }
 import ./rules/inventions { Invention, Part }
 import ./rules/moves { Move }
 import ./rules/plaque { Plaque }
+import ./story/names { set_apart }
 
 pub const default_name = "Ada Quill"
 
@@ -21,7 +22,7 @@ task notice_new_save {
 }
 
 pub live career = @saved.value
-pub live inventor: Text = if @career.name.is_blank() { default_name } else { @career.name.trim() }
+pub live inventor: Text = if @career.name.is_blank() { default_name } else { set_apart(@career.name.trim()) }
 pub live invention = @career.current else Invention.breakfast
 pub live attempt = @career.attempt(@invention)
 pub live shop = @attempt.workshop(@invention)

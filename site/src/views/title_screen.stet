@@ -38,6 +38,7 @@ pub view TitleScreen() {
     <label class="signature">
       "Pick an invention. History will know you as"
       <input
+        dir="auto"
         maxlength="24"
         placeholder={session.default_name}
         value={session.career.name}

@@ -1,6 +1,6 @@
 import json
 import test_tabs { css, open_tab, role }
-import ../driver { begin, choose, open_career, open_with_save, open_workshop, win }
+import ../driver { begin, choose, open_career, open_with_save, open_workshop, saved_career, win }
 import ../rules/career { Career }
 import ../rules/helpers { career_after }
 import ../rules/model { random_game }
@@ -25,6 +25,16 @@ test "the plaque uses the player's name, unless it's blank" {
     expect tab.texts(css(".dedication")) == ["The masterpiece of {engraved}, 1899."]
     tab.click("All inventions")
   }
+}
+
+test "a name is saved as it was typed, whichever way it reads" {
+  typed = each("שרה לוי", " ليلى حسن ", "A\u{2069}\u{202e}da")
+  tab = open_tab("/")
+  tab.type(css(".signature input"), typed)
+  begin(tab, "The Breakfast Engine")
+  tab.click("All inventions")
+  tab.reload()
+  expect saved_career(tab).name == typed and tab.value(css(".signature input")) == typed
 }
 
 test "medals and endings are kept when a game is started again" {
