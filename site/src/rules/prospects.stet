@@ -8,14 +8,25 @@ import ./plaque { credit_for }
 import ./workshop { Workshop }
 
 // Repairs only get harder as the weeks go by, so such a loop needs a gadget. This plays on, to see
-// whether the future that lends one can be brought about in time. A wait or a repair that fails
-// changes nobody's credit, so it would spend a week and bring that future no nearer.
+// whether the future that lends one can be brought about in time.
 pub fn can_mend_later(shop: Workshop, part: Part) -> Bool {
   if credit_for(shop, part) != :paradox { return true }
-  if not would_gadget_mend(shop, part) { return false }
+  useful = Gadget.all.filter(gadget => would_mend(shop, part, gadget))
+  if useful.is_empty() { return false }
   shop.allowed_moves()
-    .filter(move => move.method.builds() or shop.discovery_from(move) is not none)
+    .filter(move => is_worth_trying(shop, move, useful))
     .any(move => can_mend_later(after_next_visit(shop, move), part))
+}
+
+// Trying everything would keep the player waiting. A repair that fails brings no future nearer, and
+// nor does a wait. Borrowing only helps the stopwatch's, since with no time for an experiment there's
+// none for a rival to win the new part at their usual pace.
+fn is_worth_trying(shop: Workshop, move: Move, useful: [Gadget]) -> Bool {
+  match move.method {
+    :borrow => useful.has(:stopwatch)
+    :credit(_) | :mail(_) => shop.discovery_from(move) is not none
+    :discover | :adapt | :experiment => true
+  }
 }
 
 // The move brings a visitor, whose hint is one more thing to borrow.
@@ -25,22 +36,20 @@ fn after_next_visit(shop: Workshop, move: Move) -> Workshop {
   later
 }
 
-// Whether an unused gadget would mend the loop, supposing that it were on loan now. If not, none
-// ever will. A week adds at most one loop, so at best the stopwatch wins that week back.
-fn would_gadget_mend(shop: Workshop, part: Part) -> Bool {
-  if is_hopeless(shop) { return false }
-
-  timed = Move { part, method: :experiment, gadget: :stopwatch }
-  if not is_used(shop, :stopwatch) and shop.weeks_for(timed) <= shop.weeks_left() { return true }
-
-  for rival in Rival.all {
-    if shop.refusal(Move { part, method: :mail(rival) }) is not none { continue }
-    for gadget in [Gadget.fax, :envelope] {
-      if not is_used(shop, gadget) and shop.would_solve(rival, part, gadget) { return true }
-    }
+// Whether the gadget could still be lent, and would mend the loop if it were on loan now. If not, it
+// never will. A week adds at most one loop, so at best the stopwatch wins that week back.
+fn would_mend(shop: Workshop, part: Part, gadget: Gadget) -> Bool {
+  if is_used(shop, gadget) or is_hopeless(shop) { return false }
+  mends_here = match gadget {
+    :stopwatch => shop.weeks_for(Move { part, method: :experiment, gadget }) <= shop.weeks_left()
+    :fax | :envelope => Rival.all.any(rival => {
+      shop.would_solve(rival, part, gadget) and shop.refusal(Move { part, method: :mail(rival) }) is none
+    })
+    :biography | :drill | :thermos => return false
   }
 
+  if mends_here { return true }
   shop.building(part)?.move.method == :adapt
     and part.parent() is some(parent)
-    and would_gadget_mend(shop, parent)
+    and would_mend(shop, parent, gadget)
 }
