@@ -91,7 +91,7 @@ Where the brief is silent, these were decided. They hold except where a gadget b
 - A visitor spills a secret only if there's still a week in which to use it. One who arrives with no weeks left brings news from 1999, and hints heard earlier stay. While even one is left, The Gray Footnote spills secrets too.
 - A hint, a credit or a clue costs a week, and adapting costs two. An experiment takes two weeks less than working the part out.
 - A move's bar on the calendar is pink if its part was a paradox just after that move, and gold otherwise. Later repairs don't repaint it. A pink bar's hover text and spoken label end with ", left a loop". Rivals' bars are gold.
-- Any bar's text, a rival's too, appears wholly in the window when the keyboard reaches that bar or you tap or click it. It goes with Escape, a press elsewhere or the focus, or when the mouse moves to another bar, and it's hidden while its bar is out of the window. Reading a bar changes nothing in the game.
+- Any bar's text, a rival's too, appears wholly in the window when the keyboard reaches that bar or you tap or click it. It goes when you press Escape, press elsewhere, move the focus, or point at another bar, and it's hidden while its bar is out of the window. Reading a bar changes nothing in the game.
 - Where the calendar doesn't fit, its weeks slide under the names. It brings the last week spent into sight (week 1 if none is) on opening a game, after each move, wait, Undo or start over, and when the window's width changes. That never moves the page, though in a single column a move still goes up to the new visitor.
 - Your name reads in its own direction, which is that of its first letter, and leaves the words, numbers and punctuation around it in their order. It's saved as you typed it.
 - A medal is kept from the moment that it's earned, through Undo and starting over. An ending counts only at the Exhibition.
@@ -165,7 +165,8 @@ Each rule below holds unless the code crashes or hangs. It's proved to do neithe
 - That a loop, its Paradox badge and its bar are pink, that an honest chain, badge and bar are gold, and that a wait's bar is gray. test/colors.py reads them from Chromium's pixels, in one game. No test looks at any other color.
 - The order in which a name and the words around it are drawn. test/names.py reads it from Chromium, for names in several scripts, in one game for each future.
 - The bench's advice on a loop, and its leads on a missing part. Both are followed in the model, at each turn of hundreds of games. Where no move mends a loop, the model tries every way of playing on.
-- Writing to the browser's storage, opening a machine, changing your name, which part is selected, reading older saves, announcing a save that can't be read, recording a new ending, two tabs at once, repeated presses, reaching hover texts and gadgets by keyboard, reading every bar by Tab and by tap in six windows, the fit on a phone, keeping the wait button in place, in two dozen drawn games, windows and scrolls, and which weeks the calendar shows on a phone.
+- That the wait button stays in place, in two dozen drawn games, windows and scrolls. That every bar shows its text to Tab and to a tap, in six windows.
+- Writing to the browser's storage, opening a machine, changing your name, which part is selected, reading older saves, announcing a save that can't be read, recording a new ending, two tabs at once, repeated presses, reaching hover texts and gadgets by keyboard, the fit on a phone, and which weeks the calendar shows on a phone.
 
 ## The code
 

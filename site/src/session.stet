@@ -22,7 +22,13 @@ task notice_new_save {
 }
 
 pub live career = @saved.value
-pub live inventor: Text = if @career.name.is_blank() { default_name } else { set_apart(@career.name.trim()) }
+
+pub live inventor: Text = if @career.name.is_blank() {
+  default_name
+} else {
+  set_apart(@career.name.trim())
+}
+
 pub live invention = @career.current else Invention.breakfast
 pub live attempt = @career.attempt(@invention)
 pub live shop = @attempt.workshop(@invention)

@@ -19,8 +19,8 @@ pub fn can_mend_later(shop: Workshop, part: Part) -> Bool {
 }
 
 // Trying everything would keep the player waiting. A repair that fails brings no future nearer, and
-// nor does a wait. Borrowing only helps the stopwatch's, since with no time for an experiment there's
-// none for a rival to win the new part at their usual pace.
+// nor does a wait. Borrowing only helps the stopwatch's, since with no time for an experiment
+// there's none for a rival to win the new part at their usual pace.
 fn is_worth_trying(shop: Workshop, move: Move, useful: [Gadget]) -> Bool {
   match move.method {
     :borrow => useful.has(:stopwatch)
@@ -36,14 +36,15 @@ fn after_next_visit(shop: Workshop, move: Move) -> Workshop {
   later
 }
 
-// Whether the gadget could still be lent, and would mend the loop if it were on loan now. If not, it
-// never will. A week adds at most one loop, so at best the stopwatch wins that week back.
+// Whether the gadget could still be lent, and would mend the loop if it were on loan now. If not,
+// it never will. A week adds at most one loop, so at best the stopwatch wins that week back.
 fn would_mend(shop: Workshop, part: Part, gadget: Gadget) -> Bool {
   if is_used(shop, gadget) or is_hopeless(shop) { return false }
   mends_here = match gadget {
     :stopwatch => shop.weeks_for(Move { part, method: :experiment, gadget }) <= shop.weeks_left()
     :fax | :envelope => Rival.all.any(rival => {
-      shop.would_solve(rival, part, gadget) and shop.refusal(Move { part, method: :mail(rival) }) is none
+      shop.would_solve(rival, part, gadget)
+        and shop.refusal(Move { part, method: :mail(rival) }) is none
     })
     :biography | :drill | :thermos => return false
   }

@@ -11,7 +11,7 @@ pub fn set_apart(name: Str) -> Text {
   for letter in name.chars {
     if can_turn_text(letter) { needs_isolate = true }
 
-    // A pasted name may have isolates or paragraph breaks, which could end ours too soon or too late.
+    // A pasted name may have isolates or paragraph breaks, which could upset ours.
     match letter {
       '\u{2066}'..='\u{2069}' => continue
       '\u{1c}'..='\u{1e}' | '\u{85}' | '\u{2029}' => inside.push(' ')
