@@ -24,11 +24,14 @@ h2 { font-size: 1.35rem }
 
 .with-gadget { border-color: var(--loan-ink); background: var(--loan) }
 .offer:enabled:hover, .wait:hover { border-color: var(--ink); box-shadow: 0 3px 8px #0003 }
-.offer:enabled:hover { translate: 0 -1px }
 .offer:disabled { border-style: dashed; background: none; color: var(--faded-ink); opacity: 0.8 }
 .offer small, .wait small { grid-column: 2 / -1; color: var(--faded-ink); font-size: 0.88rem }
 .offer strong, .wait strong { color: var(--loop-ink) }
 .cost { font: 600 0.8rem var(--font-label) }
+
+/* An offer lifts, but still covers its old place, or it would leave the pointer and drop again. */
+.offer:enabled:hover { translate: 0 -1px }
+.offer:enabled:hover::after { content: ""; position: absolute; inset: -1px -1px -2px; z-index: -1 }
 
 /* The wait button neither lifts nor shrinks, since its edge would leave the pointer. */
 .wait:active { scale: none }

@@ -129,3 +129,12 @@ test "the later visitor whom the bench holds out does come, and mends the loop" 
   ])
   expect tab.texts(css(".plaque dd"))[3] == "Discovered by Ada Quill in week 15."
 }
+
+test "an offer that lifts under the pointer doesn't flicker at its bottom edge" {
+  tab = open_workshop()
+  tab.set_reduced_motion(true)
+  offer = css(".offer:nth-of-type(1)")
+  rest = tab.bounding_box(offer)
+  tab.point_at(offer, 100.0, rest.height - 0.5)
+  expect tab.count(css(".offer:hover")) == 1
+}

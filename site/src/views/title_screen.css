@@ -34,7 +34,9 @@ header p { max-width: 46rem; margin: 8px auto 0; font-size: 1.2rem }
   transition: translate 0.15s, box-shadow 0.15s;
 }
 
+/* A card lifts, but still covers its old place, or it would leave the pointer and drop again. */
 .invention:hover { translate: 0 -3px; box-shadow: 0 0 0 3px var(--gold) }
+.invention:hover::after { content: ""; position: absolute; inset: 0 0 -4px; z-index: -1 }
 .invention:not(:hover, :focus-visible) { --motion: paused }
 .invention > svg { width: 100%; height: auto; margin-bottom: 8px; border-radius: 6px; background: #34585f }
 .invention b { font-size: 1.3rem }

@@ -156,3 +156,12 @@ test "the title screen speaks of a fresh start exactly when the player's games h
     expect tab.stored(:local, if is_full { "career" } else { "career.unread" }) == damaged
   }
 }
+
+test "a card that lifts under the pointer doesn't flicker at its bottom edge" {
+  tab = open_tab("/")
+  tab.resize(1280, 1400)
+  tab.set_reduced_motion(true)
+  card = css(".invention:nth-of-type(1)")
+  tab.point_at(card, 100.0, tab.bounding_box(card).height - 0.5)
+  expect tab.count(css(".invention:hover")) == 1
+}
