@@ -2,8 +2,11 @@ import widgets/dialog
 import widgets/tooltips
 import ./session
 import ./views/ending_screen { EndingScreen }
+import ./views/layout { BrowserLayout, Layout }
 import ./views/title_screen { TitleScreen }
 import ./views/workshop_screen { WorkshopScreen }
+
+with Layout = BrowserLayout {}
 
 // Starting over is the one thing that Undo can't take back.
 claim before session.start_over(_) { dialog.confirm returned true }

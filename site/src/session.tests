@@ -3,8 +3,9 @@ import test_tabs { BrowserTab, css }
 import ./driver { open_career, saved_career }
 import ./rules/helpers { career_after }
 import ./rules/model { random_game }
+import ./views/layout { Layout, NoLayout }
 
-with test_tabs
+with test_tabs, Layout = NoLayout {}
 
 // Gets as far as the last press of each thing that changes a game, and returns its target.
 fn each_last_press(tab: BrowserTab) -> Text {

@@ -9,6 +9,7 @@ import ../story/offers { Offer, offers_for, wait_dooms_machine, wait_label }
 import ../story/secrets { slip }
 import ../story/situation { situation }
 import ./goals { Goals }
+import ./layout { Layout }
 import ./method_icon { MethodIcon }
 
 pub view Bench() {
@@ -105,7 +106,7 @@ view WaitButton() {
 
 // A zoomed browser rounds each scroll, so the button would creep if every press took fresh aim.
 fn place_to_keep(brace: Brace) -> page.Rect? {
-  now = try page.rect(".wait")
+  now = try Layout.rect(".wait")
   if brace.place is some(kept) and (now.y - kept.y).abs() < 1.0 {
     page.Rect { ..now, y: kept.y }
   } else {
@@ -115,7 +116,7 @@ fn place_to_keep(brace: Brace) -> page.Rect? {
 
 // What would put the unbraced button back in that part of the window, if it's still on the bench.
 fn brace_at(place: page.Rect) -> Brace? {
-  (button, whole) = (try page.rect(".wait"), try page.rect("html"))
+  (button, whole) = (try Layout.rect(".wait"), try Layout.rect("html"))
   excess = button.y - whole.y - place.y
   scroll = max(excess.ceil().to_int() else panic("a height is finite"), 0)
   Brace { place, scroll, gap: F64(scroll) - excess }

@@ -11,6 +11,7 @@ import ../rules/model { Model, first_game_where, random_game }
 import ../rules/moves { Move }
 import ../story/inscriptions { dedication }
 import ../story/offers { label_of }
+import ./layout { Layout, NoLayout }
 
 with test_tabs
 
@@ -19,7 +20,7 @@ const inventor = "Ada Quill"
 test "the diagram, the tabs, the visitors and the final plaque agree in any game" (
   invention: Invention,
   seed: u32,
-) {
+) with Layout = NoLayout {} {
   set_time_limit(120s)
   _ = play_and_compare(invention, random_game(invention, seed))
 }
@@ -29,20 +30,21 @@ const endings: List<(Invention, Era)> = [
   (:whale, :siesta), (:breakfast, :golden), (:breakfast, :footnote),
 ]
 
-test "they agree on the way to each ending" {
+test "they agree on the way to each ending" with Layout = NoLayout {} {
   set_time_limit(120s)
   (invention, ending) = endings[each(0..endings.size)]
   game = first_game_where(invention, last => last.ending() == ending)
   expect play_and_compare(invention, game) == ending
 }
 
-test "they agree in a game with each gadget" {
+test "they agree in a game with each gadget" with Layout = NoLayout {} {
   set_time_limit(120s)
   gadget = Gadget.all[each(0..Gadget.all.size)]
   invention: Invention = if gadget == :drill { :bicycle } else { :whale }
   _ = play_and_compare(invention, first_game_where(invention, last => last.has_used(gadget)))
 }
 
+// This one keeps the browser's layout, so that a whole game is also read back from Chromium.
 test "they agree in a game that's waited out to the deadline" {
   set_time_limit(120s)
   _ = play_and_compare(:breakfast, first_game_where(:breakfast, last => last.steps.last() == :wait))
