@@ -8,7 +8,7 @@ import ../rules/gadgets { Gadget }
 import ../rules/helpers { as_steps }
 import ../rules/inventions { Invention, Part }
 import ../rules/model { Model, first_game_where, random_game }
-import ../rules/moves { Move }
+import ../rules/moves { Move, Step }
 import ../story/inscriptions { dedication }
 import ../story/offers { label_of }
 import ./layout { Layout, NoLayout }
@@ -61,13 +61,13 @@ test "they agree when an adapted part is repaired before its parent" {
 }
 
 // Returns the future in which the game ended.
-fn play_and_compare(invention: Invention, game: [moves.Step]) -> Era {
+fn play_and_compare(invention: Invention, game: [Step]) -> Era {
   tab = open_tab("/")
   begin(tab, invention.title)
-  var model = Model(invention)
-  expect_workshop(tab, model)
-  for turn in game {
-    match turn {
+  var model = Model(invention), transforms = Transforms()
+  expect_workshop(tab, model, edit transforms)
+  for step in game {
+    match step {
       :move(move) => {
         wait(1s)  // A quicker press in the same place would be ignored as a double one.
         choose(tab, move.part.title, label_of(move))
@@ -75,8 +75,8 @@ fn play_and_compare(invention: Invention, game: [moves.Step]) -> Era {
       :wait => wait_weeks(tab, 1)
     }
 
-    model.follow(turn)
-    expect_workshop(tab, model)
+    model.follow(step)
+    expect_workshop(tab, model, edit transforms)
   }
 
   tab.click("Go to the Exhibition")
@@ -89,11 +89,20 @@ fn play_and_compare(invention: Invention, game: [moves.Step]) -> Era {
   model.era()
 }
 
-fn expect_workshop(tab: BrowserTab, model: Model) {
+// Each of these selectors has one match, and `kind` has no others. Every question to the page takes
+// a few milliseconds, so they're asked about together.
+fn expect_just(tab: BrowserTab, kind: Str, selectors: [Text]) {
+  expect tab.count(css(kind)) == selectors.size
+  if selectors.is_empty() { return }
+  if tab.count(css("main{selectors.map(one => ":has({one})").join("")}")) == 1 { return }
+  expect selectors.filter(one => tab.count(css(one)) == 0) == []
+}
+
+fn expect_workshop(tab: BrowserTab, model: Model, edit transforms: Transforms) {
   expect standings(tab) == model.invention.parts().map(part => standing_of(model, part))
   expect tab.count(css(".wait")) == if model.can_wait() { 1 } else { 0 }
   expect_verdicts(tab, model)
-  expect_chains(tab, model)
+  expect_chains(tab, model, edit transforms)
   expect_plaque(tab, model)
   expect_visitor(tab, model)
   expect_bars(tab, model)
@@ -133,57 +142,60 @@ fn expect_verdicts(tab: BrowserTab, model: Model) {
 
   expect tab.attribute(css(".diagram"), "aria-label") == summary
 
+  var lines = List<Text>(), words = List<Text>()
   for at, part in model.invention.parts() {
     verdict = ".column:nth-of-type({at + 1}) .verdict"
     match model.credit(part) {
-      :unbuilt => expect tab.count(css("{verdict} text")) == 0
-      :paradox => expect tab.texts(css("{verdict} .looped, {verdict} .how"))
-        == ["No origin", "invented by nobody"]
+      :unbuilt => continue
+      :paradox => {
+        lines.extend(["{verdict} .looped", "{verdict} .how"])
+        words.extend(["No origin", "invented by nobody"])
+      }
       :origin(found) => {
-        how: Text = if found.part == part {
-          "honest discovery"
-        } else {
-          "via the {found.part.noun()}"
-        }
-
-        expect tab.texts(css("{verdict} .rooted, {verdict} .how"))
-          == ["{found.person.short_name()}, week {found.week}", how]
+        lines.extend(["{verdict} .rooted", "{verdict} .how"])
+        words.push("{found.person.short_name()}, week {found.week}")
+        words.push(
+          if found.part == part { "honest discovery" } else { "via the {found.part.noun()}" }
+        )
       }
     }
   }
+
+  expect_just(tab, ".verdict text", lines)
+  expect tab.texts(css(".verdict text")) == words
 }
 
 // An arrow into a part's column, between two ideas as the diagram names them.
-data Step { part: Part, from: Text, to: Text, is_gold: Bool }
+data Arrow { part: Part, from: Text, to: Text, is_gold: Bool }
 
 fn idea_name(holder: Str, part: Part) -> Text { "{holder} ({part.noun()})" }
 
-fn step(part: Part, from: Str, to: Str, is_gold: Bool) -> Step {
-  Step { part, from: idea_name(from, part), to: idea_name(to, part), is_gold }
+fn arrow_within(part: Part, from: Str, to: Str, is_gold: Bool) -> Arrow {
+  Arrow { part, from: idea_name(from, part), to: idea_name(to, part), is_gold }
 }
 
-fn steps_of(model: Model) -> List<Step> {
-  var steps = List<Step>()
+fn arrows_of(model: Model) -> List<Arrow> {
+  var arrows = List<Arrow>()
   for move in model.moves {
     part = move.part
     finder = finder_of(model, part)
     if move.method == :adapt and part.parent() is some(parent) {
-      steps.push(Step {
-        ..step(part, "You", "You", finder is none),
+      arrows.push(Arrow {
+        ..arrow_within(part, "You", "You", finder is none),
         from: idea_name("You", parent),
       })
     } else if move.method == :borrow {
       is_hearsay = finder != :player
-      steps.push(step(part, "Visitor", "You", is_hearsay))
-      steps.push(step(part, "Plaque", "Visitor", is_hearsay))
-      steps.push(step(part, "You", "Plaque", false))
+      arrows.push(arrow_within(part, "Visitor", "You", is_hearsay))
+      arrows.push(arrow_within(part, "Plaque", "Visitor", is_hearsay))
+      arrows.push(arrow_within(part, "You", "Plaque", false))
     } else if move.method.helper() is some(helper) {
-      steps.push(step(part, helper.short_name(), "Plaque", finder == helper))
-      steps.push(step(part, "You", helper.short_name(), false))
+      arrows.push(arrow_within(part, helper.short_name(), "Plaque", finder == helper))
+      arrows.push(arrow_within(part, "You", helper.short_name(), false))
     }
   }
 
-  steps
+  arrows
 }
 
 // Who discovered this very part, and not one that it grew from.
@@ -191,44 +203,58 @@ fn finder_of(model: Model, part: Part) -> Person? {
   if model.credit(part) is :origin(found) and found.part == part { found.person } else { none }
 }
 
-fn expect_chains(tab: BrowserTab, model: Model) {
-  steps = steps_of(model)
-  var ideas = Map.of(steps, arrow => (arrow.to, arrow.part)), roots = Map<Part, Text>()
+fn expect_chains(tab: BrowserTab, model: Model, edit transforms: Transforms) {
+  arrows = arrows_of(model)
+  var ideas = Map.of(arrows, arrow => (arrow.to, arrow.part)), discovered = Map<Part, Text>()
   for part in model.invention.parts() {
     finder = finder_of(model, part) else continue
-    roots[part] = idea_name(finder.short_name(), part)
-    ideas[roots[part]] = part
+    discovered[part] = idea_name(finder.short_name(), part)
+    ideas[discovered[part]] = part
   }
 
-  var places = Map<Text, (Int, Int)>()
-  expect tab.count(css(".holder")) == ideas.size
+  var places = Map<Text, (Int, Int)>(), holders = List<Text>()
   for name, part in ideas {
-    mark = if model.credit(part) == :paradox { ".looped" } else { ":not(.looped)" }
-    places[name] = place_of(tab, ".holder{mark}[data-idea='{name}']")
+    (holder, place) = find_place(tab, ".holder[data-idea='{name}']", edit transforms)
+    holders.push(holder + if model.credit(part) == :paradox { ".looped" } else { ":not(.looped)" })
+    places[name] = place
     columns = model.invention.parts()
-    expect columns[places[name].0 * columns.size / 980] == part
+    expect columns[place.0 * columns.size / 980] == part
   }
 
-  expect tab.count(css(".arrow")) == steps.size
-  for arrow in steps {
+  expect_just(tab, ".holder", holders)
+  expect_just(tab, ".arrow", arrows.map(arrow => {
     is_looped = model.credit(arrow.part) == :paradox
     strand = if is_looped { "looped" } else if arrow.is_gold { "rooted" } else { "spare" }
-    shaft = css(".arrow.{strand}[data-link='{arrow.from} → {arrow.to}'] .shaft")
-    path = tab.attribute(shaft, "d") else panic("an arrow has no path")
     (from, to) = (places[arrow.from], places[arrow.to])
-    expect path.starts_with("M{from.0} {from.1} ") and path.ends_with(" {to.0} {to.1}")
+    shaft = ".shaft[d^='M{from.0} {from.1} '][d$=' {to.0} {to.1}']"
+    ".arrow.{strand}[data-link='{arrow.from} → {arrow.to}'] {shaft}"
+  }))
+
+  var roots = List<Text>()
+  for part, name in discovered {
+    (root, place) = find_place(tab, ".root[data-part={part.name}]", edit transforms)
+    roots.push(root)
+
+    // A holder's place is rounded to a whole number, and a root's isn't.
+    expect (place.0 - places[name].0).abs() <= 1
   }
 
-  expect tab.count(css(".root")) == roots.size
-  for part, name in roots {
-    // A holder's place is rounded to a whole number, and a root's isn't.
-    expect (place_of(tab, ".root[data-part={part.name}]").0 - places[name].0).abs() <= 1
-  }
+  expect_just(tab, ".root", roots)
 }
 
-fn place_of(tab: BrowserTab, selector: Str) -> (Int, Int) {
-  transform = tab.attribute(css(selector), "transform") else panic("{selector} has no place")
-  parse_place(transform) else panic("can't read {transform}")
+// The transform that each holder and root had when it first appeared, by its selector.
+type Transforms = Map<Text, Text>
+
+// Gives a selector that matches the element only if it hasn't moved since then, and its place.
+fn find_place(tab: BrowserTab, selector: Str, edit transforms: Transforms) -> (Text, (Int, Int)) {
+  if not transforms.has(selector) {
+    transforms[selector] =
+      tab.attribute(css(selector), "transform") else panic("{selector} has no place")
+  }
+
+  transform = transforms[selector]
+  place = parse_place(transform) else panic("can't read {transform}")
+  ("{selector}[transform='{transform}']", place)
 }
 
 fn parse_place(transform: Str) -> (Int, Int)? {
@@ -261,10 +287,7 @@ fn expect_plaque(tab: BrowserTab, model: Model) {
   expect tab.texts(css(".plaque dt")) == parts.map(part => "{part.title}")
   expect tab.texts(css(".plaque dd")) == parts.map(part => engraving(model, part))
   expect tab.texts(css(".admitted dt")) == parts_in_loops(model).map(part => "{part.title}")
-  for part in parts {
-    expect (tab.count(css(".ghostly[data-part={part.name}]")) > 0)
-      == (model.credit(part) == :paradox)
-  }
+  expect_just(tab, ".ghostly", parts_in_loops(model).map(part => ".ghostly[data-part={part.name}]"))
 }
 
 fn expect_visitor(tab: BrowserTab, model: Model) {
@@ -322,8 +345,7 @@ fn expect_bars(tab: BrowserTab, model: Model) {
     }
   }
 
-  expect tab.count(css(".bar")) == bars.size
-  expect bars.is_empty() or tab.count(css(bars.join(", "))) == bars.size
+  expect_just(tab, ".bar", bars)
 
   // So no rival's bar is marked.
   expect tab.count(css(".bar.looped, .bar[aria-label$='loop']")) == loops
