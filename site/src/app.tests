@@ -2,10 +2,9 @@ import test_tabs { becomes_true, css, open_tab }
 import ./driver {
   begin, choose, open_career, open_with_save, open_workshop, pick, standings, tips_by_keyboard, win,
 }
-import ./rules/helpers { as_steps, career_after, winning_game }
+import ./rules/helpers { borrow, career_after, experiment, winning_game }
 import ./rules/inventions { Invention }
 import ./rules/model { random_turns }
-import ./rules/moves { Move }
 import ./story/offers { label_of }
 import ./story/secrets { slip }
 
@@ -211,7 +210,8 @@ test "the bench doesn't give up on a part that its parent's repair would mend" {
 
 test "a wager can be won by keyboard alone" {
   tab = open_career(career_after(:bicycle, []))
-  for move in winning_game(:mail_order) {
+  for step in winning_game(:mail_order) {
+    :move(move) = step else panic("this game has no wait")
     tab.press_in(css("[role=tab][aria-selected=true]"), "home")
     for _ in 0..(Invention.bicycle.parts().find(move.part) else panic("it's a part")) {
       tab.press("right")
@@ -228,7 +228,7 @@ test "a wager can be won by keyboard alone" {
 
 test "on a phone, gadgets and wagers fit, and the calendar names gadgets without a hover" {
   set_time_limit(120s)
-  tab = open_career(career_after(:bicycle, as_steps(winning_game(:mail_order)[..7])))
+  tab = open_career(career_after(:bicycle, winning_game(:mail_order)[..7]))
   tab.resize(300, 700)
   for box in ["html", ".loan", ".bench", ".rack", ".wagers"] {
     expect not tab.overflows_horizontally(css(box))
@@ -244,10 +244,10 @@ test "on a phone, gadgets and wagers fit, and the calendar names gadgets without
 }
 
 test "a save that uses a gadget twice opens just before the second time" {
-  tab = open_career(career_after(:breakfast, as_steps([
-    Move { part: :clock, method: :borrow, gadget: :biography },
-    Move { part: :clock, method: :experiment },
-    Move { part: :crane, method: :borrow, gadget: :biography },
-  ])))
+  tab = open_career(career_after(:breakfast, [
+    borrow(:clock, using: :biography),
+    experiment(:clock),
+    borrow(:crane, using: :biography),
+  ]))
   expect tab.is_visible("12 weeks left") and standings(tab)[..2] == ["Origin: You", "Not built"]
 }

@@ -1,9 +1,7 @@
 import ./gadgets { Gadget }
-import ./helpers { as_steps, career_after, winning_game }
+import ./helpers { adapt, borrow, career_after, game_after, winning_game }
 import ./inventions { Part }
 import ./model { random_game }
-
-fn borrow(part: Part) -> Step { :move(Move { part, method: :borrow }) }
 
 fn give(edit career: Career, command: Command) { career.obey(command, copy career) }
 
@@ -70,9 +68,9 @@ test "a wager is won by its last move, and outlasts whatever comes next" (
   commands: List<Command>,
 ) {
   var career = Career { current: wager.invention }
-  for move in winning_game(wager) {
+  for step in winning_game(wager) {
     expect won(career) == []
-    give(edit career, :play(:move(move)))
+    give(edit career, :play(step))
   }
 
   expect won(career) == [wager]
@@ -83,32 +81,29 @@ test "a wager is won by its last move, and outlasts whatever comes next" (
 }
 
 test "a machine's second wager joins its first" {
-  var career = career_after(:bicycle, as_steps(winning_game(:mail_order)))
+  var career = career_after(:bicycle, winning_game(:mail_order))
   give(edit career, :start_over)
-  for move in winning_game(:tailwind) { give(edit career, :play(:move(move))) }
+  for step in winning_game(:tailwind) { give(edit career, :play(step)) }
   give(edit career, :undo)
   expect won(career) == [:tailwind, :mail_order]
 }
 
 test "a wager for speed is missed by a single week" {
   (wager, gadget) = each((Wager.early_riser, Gadget.stopwatch), (:tailwind, :drill))
-  moves = winning_game(wager)
-  slower = as_steps(moves.map(move => if move.gadget == gadget {
-    Move { ..move, gadget: none }
-  } else {
-    move
-  }))
+  steps = winning_game(wager)
+  slower = steps.map(step => match step {
+    :move(move) if move.gadget == gadget => Step.move(Move { ..move, gadget: none })
+    else => step
+  })
 
   career = career_after(wager.invention, slower)
-  expect replay(wager.invention, slower).week == replay(wager.invention, as_steps(moves)).week + 1
+  expect game_after(wager.invention, slower).week == game_after(wager.invention, steps).week + 1
   expect career.medals_won(wager.invention) == 2 and won(career) == []
 }
 
 test "a save wins nothing with a gadget that wasn't on loan" {
-  var moves = winning_game(:tailwind)
-  moves[8] = Move { ..moves[8], gadget: :drill }
-  moves[9] = Move { ..moves[9], gadget: none }
-  career = career_after(:bicycle, as_steps(moves))
+  early_drill = [adapt(:propeller, using: :drill), adapt(:varnish)]
+  career = career_after(:bicycle, winning_game(:tailwind)[..8] + early_drill)
   expect career.medals_won(:bicycle) == 0 and won(career) == []
 }
 
@@ -126,7 +121,7 @@ test "undo takes back one wait at a time, and starting over clears them all" {
 test "a wait is ignored at the deadline, with no part missing, or after the unveiling" {
   seen = each(
     career_after(:breakfast, List.filled(15, Step.wait)),
-    career_after(:breakfast, [Part.coil, :kettle, :pump, :clock, :crane].map(borrow)),
+    career_after(:breakfast, [Part.coil, :kettle, :pump, :clock, :crane].map(part => borrow(part))),
     career_after(:breakfast, [], is_unveiled: true),
   )
   var career = copy seen

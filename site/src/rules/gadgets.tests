@@ -1,17 +1,17 @@
 import ./game { replay }
-import ./helpers { game_after, workshop_after }
+import ./helpers { adapt, borrow, game_after, workshop_after }
 import ./inventions { Invention }
 import ./model { Model, random_game }
 import ./moves { Move }
 
 test "the stopwatch takes off a week for each loop, adapted ones too, but leaves one" {
-  shop = workshop_after(:breakfast, [(:borrow, :coil), (:borrow, :clock), (:adapt, :crane)])
+  shop = workshop_after(:breakfast, [borrow(:coil), borrow(:clock), adapt(:crane)])
   expect shop.weeks_for(Move { part: :coil, method: :experiment, gadget: :stopwatch }) == 2
   expect shop.weeks_for(Move { part: :clock, method: :experiment, gadget: :stopwatch }) == 1
 }
 
 test "a gadget is refused for a move that it doesn't fit, or when it isn't on loan" {
-  shop = game_after(:breakfast, [(:borrow, :coil)])
+  shop = game_after(:breakfast, [borrow(:coil)])
   expect shop.refusal(Move { part: :pump, method: :discover, gadget: :stopwatch }) == :wrong_gadget
   expect shop.refusal(Move { part: :pump, method: :discover, gadget: :thermos }) == :not_on_loan
 }

@@ -2,7 +2,7 @@ import ./career { Attempt }
 import ./cast { Rival }
 import ./future { Era, visitor_to }
 import ./gadgets { Gadget }
-import ./helpers { as_steps, game_after, winning_game }
+import ./helpers { adapt, borrow, credit, discover, experiment, game_after, mail, winning_game }
 import ./model { Model, random_game }
 import ./plaque { Plaque, credit_for, medals }
 import ./wagers { Wager, earns }
@@ -15,37 +15,32 @@ test "no machine can be finished without a hint, even by adapting" (invention: I
 
 test "the Breakfast Engine can earn every medal" {
   shop = game_after(:breakfast, [
-    (:borrow, :coil), (:mail(:voss), :coil), (:discover, :clock), (:adapt, :crane),
-    (:borrow, :kettle), (:credit(:wilf), :kettle), (:discover, :pump),
+    borrow(:coil), mail(:voss, :coil), discover(:clock), adapt(:crane), borrow(:kettle),
+    credit(:wilf, :kettle), discover(:pump),
   ])
   expect medals(shop) == 3
 }
 
 test "the Cloud Bicycle can earn every medal" {
   shop = game_after(:bicycle, [
-    (:borrow, :gas), (:mail(:lacroix), :gas), (:borrow, :dynamo), (:mail(:voss), :dynamo),
-    (:borrow, :varnish), (:experiment, :varnish), (:borrow, :gearbox), (:experiment, :gearbox),
-    (:adapt, :propeller), (:discover, :lamp),
+    borrow(:gas), mail(:lacroix, :gas), borrow(:dynamo), mail(:voss, :dynamo), borrow(:varnish),
+    experiment(:varnish), borrow(:gearbox), experiment(:gearbox), adapt(:propeller),
+    discover(:lamp),
   ])
   expect medals(shop) == 3
 }
 
 test "the Omnibus Whale can earn every medal" {
   shop = game_after(:whale, [
-    (:discover, :fin), (:borrow, :gill), (:mail(:lacroix), :gill), (:borrow, :spout),
-    (:experiment, :spout), (:borrow, :tail), (:credit(:wilf), :tail), (:borrow, :battery),
-    (:experiment, :battery), (:borrow, :hull), (:credit(:hattie), :hull), (:adapt, :lure),
+    discover(:fin), borrow(:gill), mail(:lacroix, :gill), borrow(:spout), experiment(:spout),
+    borrow(:tail), credit(:wilf, :tail), borrow(:battery), experiment(:battery), borrow(:hull),
+    credit(:hattie, :hull), adapt(:lure),
   ])
   expect medals(shop) == 3
 }
 
 test "a replay stops at a move that isn't allowed" {
-  moves = [
-    Move { part: :clock, method: :discover },
-    Move { part: :hull, method: :borrow },
-    Move { part: :crane, method: :adapt },
-  ]
-  expect replay(:breakfast, as_steps(moves)).week == 4
+  expect replay(:breakfast, [discover(:clock), borrow(:hull), adapt(:crane)]).week == 4
 }
 
 test "in any game, there's always a hint to use, and using one leaves a loop" (
@@ -166,6 +161,6 @@ test "they also agree over games that are known to reach the rare cases" {
 
 test "they agree on the way to each wager" {
   wager = Wager.all[each(0..Wager.all.size)]
-  turns = compare_with_model(wager.invention, as_steps(winning_game(wager)))
+  turns = compare_with_model(wager.invention, winning_game(wager))
   expect turns.flat_map(turn => turn.wagers()) == [wager]
 }

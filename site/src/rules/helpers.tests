@@ -1,4 +1,10 @@
+// Every test writes a game as a list of steps, such as
+//
+//     [borrow(:coil), :wait, experiment(:coil, using: :stopwatch)]
+//
+// and gives it to one of the functions here, or plays it on the page with the driver.
 import ./career { Attempt, Career }
+import ./cast { Assistant, Rival }
 import ./gadgets { Gadget }
 import ./game { replay }
 import ./inventions { Invention, Part }
@@ -6,22 +12,44 @@ import ./moves { Method, Move, Step }
 import ./wagers { Wager }
 import ./workshop { Workshop }
 
-// A workshop that has heard every hint, after these moves.
-pub fn workshop_after(invention: Invention, steps: [(Method, Part)]) -> Workshop {
+fn move(method: Method, part: Part, gadget: Gadget?) -> Step {
+  :move(Move { part, method, gadget })
+}
+
+pub fn borrow(part: Part, using: Gadget? = none) -> Step { move(:borrow, part, using) }
+
+pub fn adapt(part: Part, using: Gadget? = none) -> Step { move(:adapt, part, using) }
+
+pub fn discover(part: Part, using: Gadget? = none) -> Step { move(:discover, part, using) }
+
+pub fn experiment(part: Part, using: Gadget? = none) -> Step { move(:experiment, part, using) }
+
+pub fn credit(assistant: Assistant, part: Part) -> Step { move(:credit(assistant), part, none) }
+
+pub fn mail(rival: Rival, part: Part, using: Gadget? = none) -> Step {
+  move(:mail(rival), part, using)
+}
+
+// A real game after these steps, in which hints come only from visitors.
+pub fn game_after(invention: Invention, steps: [Step]) -> Workshop {
+  shop = replay(invention, steps)
+  if shop.steps_taken() < steps.size { panic("step {shop.steps_taken()} was refused") }
+  shop
+}
+
+// A workshop that has heard every hint, after these steps. It fails with any move's refusal.
+pub fn workshop_after(invention: Invention, steps: [Step]) -> Workshop {
   var shop = Workshop(invention)
   for part in invention.parts() { shop.overhear(part) }
-  for (method, part) in steps { shop.make(Move { part, method }) }
+  for step in steps {
+    match step {
+      :move(made) => shop.make(made)
+      :wait => shop.wait()
+    }
+  }
+
   shop
 }
-
-// A real game after these moves, in which hints come only from visitors.
-pub fn game_after(invention: Invention, steps: [(Method, Part)]) -> Workshop {
-  shop = replay(invention, steps.map(((method, part)) => Step.move(Move { part, method })))
-  if shop.diary.size < steps.size { panic("move {shop.diary.size} was refused") }
-  shop
-}
-
-pub fn as_steps(moves: [Move]) -> List<Step> { moves.map(move => Step.move(move)) }
 
 // A career with just this game, which is on the bench.
 pub fn career_after(invention: Invention, steps: [Step], is_unveiled: Bool = false) -> Career {
@@ -30,45 +58,35 @@ pub fn career_after(invention: Invention, steps: [Step], is_unveiled: Bool = fal
   saved
 }
 
-fn plain(method: Method, part: Part) -> Move { Move { part, method } }
-
-fn aided(method: Method, part: Part, gadget: Gadget) -> Move { Move { part, method, gadget } }
-
 // A game whose last move wins the wager.
-pub fn winning_game(wager: Wager) -> List<Move> {
+pub fn winning_game(wager: Wager) -> List<Step> {
   match wager {
     :own_work => [
-      plain(:borrow, :coil), plain(:discover, :pump), plain(:borrow, :clock), plain(:adapt, :crane),
-      plain(:borrow, :kettle), aided(:experiment, :coil, :stopwatch), plain(:experiment, :clock),
-      plain(:credit(:wilf), :kettle),
+      borrow(:coil), discover(:pump), borrow(:clock), adapt(:crane), borrow(:kettle),
+      experiment(:coil, using: :stopwatch), experiment(:clock), credit(:wilf, :kettle),
     ]
     :early_riser => [
-      plain(:borrow, :coil), plain(:mail(:voss), :coil), plain(:borrow, :kettle),
-      plain(:borrow, :clock), plain(:mail(:lacroix), :kettle),
-      aided(:experiment, :clock, :stopwatch), plain(:adapt, :crane), plain(:borrow, :pump),
-      plain(:credit(:hattie), :pump),
+      borrow(:coil), mail(:voss, :coil), borrow(:kettle), borrow(:clock), mail(:lacroix, :kettle),
+      experiment(:clock, using: :stopwatch), adapt(:crane), borrow(:pump), credit(:hattie, :pump),
     ]
     :tailwind => [
-      plain(:borrow, :gas), plain(:mail(:lacroix), :gas), plain(:borrow, :dynamo),
-      plain(:mail(:voss), :dynamo), plain(:borrow, :lamp), aided(:experiment, :lamp, :stopwatch),
-      plain(:borrow, :gearbox), plain(:credit(:hattie), :gearbox), plain(:adapt, :propeller),
-      aided(:adapt, :varnish, :drill),
+      borrow(:gas), mail(:lacroix, :gas), borrow(:dynamo), mail(:voss, :dynamo), borrow(:lamp),
+      experiment(:lamp, using: :stopwatch), borrow(:gearbox), credit(:hattie, :gearbox),
+      adapt(:propeller), adapt(:varnish, using: :drill),
     ]
     :mail_order => [
-      plain(:borrow, :gas), plain(:mail(:lacroix), :gas), plain(:adapt, :varnish),
-      plain(:borrow, :gearbox), aided(:mail(:voss), :gearbox, :envelope), plain(:adapt, :propeller),
-      plain(:borrow, :dynamo), aided(:mail(:voss), :dynamo, :fax), plain(:adapt, :lamp),
+      borrow(:gas), mail(:lacroix, :gas), adapt(:varnish), borrow(:gearbox),
+      mail(:voss, :gearbox, using: :envelope), adapt(:propeller), borrow(:dynamo),
+      mail(:voss, :dynamo, using: :fax), adapt(:lamp),
     ]
     :family_business => [
-      plain(:discover, :battery), plain(:adapt, :lure), plain(:borrow, :tail),
-      plain(:credit(:wilf), :tail), plain(:adapt, :fin), aided(:discover, :gill, :thermos),
-      plain(:borrow, :hull), plain(:credit(:hattie), :hull), plain(:adapt, :spout),
+      discover(:battery), adapt(:lure), borrow(:tail), credit(:wilf, :tail), adapt(:fin),
+      discover(:gill, using: :thermos), borrow(:hull), credit(:hattie, :hull), adapt(:spout),
     ]
     :fin_de_siecle => [
-      aided(:borrow, :fin, :biography), plain(:borrow, :gill), plain(:mail(:lacroix), :gill),
-      plain(:adapt, :spout), aided(:mail(:lacroix), :fin, :envelope), plain(:borrow, :battery),
-      plain(:mail(:voss), :battery), plain(:discover, :hull), plain(:adapt, :tail),
-      plain(:adapt, :lure),
+      borrow(:fin, using: :biography), borrow(:gill), mail(:lacroix, :gill), adapt(:spout),
+      mail(:lacroix, :fin, using: :envelope), borrow(:battery), mail(:voss, :battery),
+      discover(:hull), adapt(:tail), adapt(:lure),
     ]
   }
 }

@@ -1,12 +1,11 @@
-import ./helpers { workshop_after }
+import ./helpers { adapt, borrow, credit, discover, experiment, mail, workshop_after }
 import ./inventions { Invention }
 import ./model { Model }
-import ./moves { Move }
+import ./moves { Step }
 
 test "an adapted part is credited to whoever discovered what it grew from" {
-  shop = workshop_after(:bicycle, [
-    (:borrow, :gas), (:adapt, :varnish), (:mail(:lacroix), :gas), (:borrow, :lamp),
-  ])
+  shop =
+    workshop_after(:bicycle, [borrow(:gas), adapt(:varnish), mail(:lacroix, :gas), borrow(:lamp)])
   by_lacroix = Credit.origin(Discovery { person: :rival(:lacroix), part: :gas, week: 17 })
   expect Plaque(shop).lines.map(line => line.credit)
     == [by_lacroix, by_lacroix, :unbuilt, :unbuilt, :unbuilt, :paradox]
@@ -14,26 +13,23 @@ test "an adapted part is credited to whoever discovered what it grew from" {
 
 test "an adapted part that was experimented on keeps its own discovery" {
   shop = workshop_after(:breakfast, [
-    (:borrow, :clock), (:adapt, :crane), (:experiment, :crane), (:experiment, :clock),
+    borrow(:clock), adapt(:crane), experiment(:crane), experiment(:clock),
   ])
   expect credit_for(shop, :crane) == :origin(Discovery { person: :player, part: :crane, week: 5 })
   expect credit_for(shop, :clock) == :origin(Discovery { person: :player, part: :clock, week: 7 })
 }
 
-test "medals are earned in order" {
-  var shop = workshop_after(:breakfast, [
-    (:borrow, :coil), (:mail(:voss), :coil), (:borrow, :kettle), (:mail(:lacroix), :kettle),
-    (:discover, :clock), (:adapt, :crane),
-  ])
-  expect medals(shop) == 0
-  shop.make(Move { part: :pump, method: :borrow })
-  expect medals(shop) == 1
+fn medals_after(steps: [Step]) -> Medals { medals(workshop_after(:breakfast, steps)) }
 
-  var generous = copy shop
-  generous.make(Move { part: :pump, method: :credit(:hattie) })
-  expect medals(generous) == 2
-  shop.make(Move { part: :pump, method: :experiment })
-  expect medals(shop) == 3
+test "medals are earned in order" {
+  but_pump: List<Step> = [
+    borrow(:coil), mail(:voss, :coil), borrow(:kettle), mail(:lacroix, :kettle), discover(:clock),
+    adapt(:crane),
+  ]
+  expect medals_after(but_pump) == 0
+  expect medals_after(but_pump + [borrow(:pump)]) == 1
+  expect medals_after(but_pump + [borrow(:pump), credit(:hattie, :pump)]) == 2
+  expect medals_after(but_pump + [borrow(:pump), experiment(:pump)]) == 3
 }
 
 // Every hint is heard at the start, which allows orders of moves that visitors wouldn't.

@@ -1,5 +1,5 @@
 import ../rules/game { replay }
-import ../rules/helpers { workshop_after }
+import ../rules/helpers { adapt, borrow, credit, discover, mail, workshop_after }
 import ../rules/inventions { Invention }
 import ../rules/model { random_turns }
 import ../rules/plaque { Plaque }
@@ -10,8 +10,7 @@ fn engraved(shop: Workshop) -> List<Text> {
 
 test "a loop is admitted, with everyone who is caught in it" {
   shop = workshop_after(:breakfast, [
-    (:borrow, :clock), (:credit(:wilf), :clock), (:mail(:voss), :clock), (:adapt, :crane),
-    (:borrow, :coil),
+    borrow(:clock), credit(:wilf, :clock), mail(:voss, :clock), adapt(:crane), borrow(:coil),
   ])
   expect engraved(shop)[..4] == [
     "Invented by nobody. Ada had it from a visitor, who read it on this plaque, which had it from Wilf Pocket and Baron Voss, who had it from Ada.",
@@ -22,7 +21,7 @@ test "a loop is admitted, with everyone who is caught in it" {
 }
 
 test "credit passes down through two adaptations" {
-  lines = engraved(workshop_after(:whale, [(:discover, :hull), (:adapt, :tail), (:adapt, :fin)]))
+  lines = engraved(workshop_after(:whale, [discover(:hull), adapt(:tail), adapt(:fin)]))
   expect lines[0] == "Discovered by Ada in week 12."
   expect lines[2]
     == "Adapted, by way of the tail drive, from the ribbed hull, which Ada discovered in week 12."

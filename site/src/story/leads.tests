@@ -1,5 +1,5 @@
 import ../rules/game { replay }
-import ../rules/helpers { as_steps, game_after, winning_game }
+import ../rules/helpers { adapt, borrow, discover, experiment, game_after, mail, winning_game }
 import ../rules/inventions { Invention }
 import ../rules/model { Model, random_game, random_turns }
 import ../rules/moves { Move, Step }
@@ -13,20 +13,19 @@ test "a rival's lead allows a week to borrow and a week to write" {
 }
 
 test "a rival who is too busy is no lead" {
-  shop = game_after(:bicycle, [(:borrow, :gas), (:mail(:lacroix), :gas)])
+  shop = game_after(:bicycle, [borrow(:gas), mail(:lacroix, :gas)])
   expect rival_lead(shop, :varnish) == "Lacroix couldn’t solve a clue to this in time."
 }
 
 test "a lead says where the gadget on loan would get a clue solved" {
-  republic = game_after(:bicycle, [(:borrow, :gas), (:mail(:lacroix), :gas)])
+  republic = game_after(:bicycle, [borrow(:gas), mail(:lacroix, :gas)])
   expect leads(republic, :varnish)
     == "Lacroix couldn’t solve a clue to this in time. Voss would need the scented envelope to solve a clue to this."
   expect leads(republic, :propeller)
     == "Voss would need the scented envelope to solve a clue to this."
 
-  empire = game_after(:bicycle, [
-    (:borrow, :gas), (:borrow, :dynamo), (:mail(:voss), :dynamo), (:experiment, :gas),
-  ])
+  empire =
+    game_after(:bicycle, [borrow(:gas), borrow(:dynamo), mail(:voss, :dynamo), experiment(:gas)])
   expect leads(empire, :lamp) == "Voss would need the fax machine to solve a clue to this."
   expect leads(empire, :propeller) == nobody_else
 }
@@ -36,50 +35,45 @@ test "a lead allows for an envelope that a later visitor might bring" {
     == "Voss or Lacroix would need the scented envelope to solve a clue to this."
 
   // Voss is busy until week 13.
-  expect leads(game_after(:breakfast, [(:borrow, :coil), (:mail(:voss), :coil)]), :crane)
+  expect leads(game_after(:breakfast, [borrow(:coil), mail(:voss, :coil)]), :crane)
     == "Lacroix would need the scented envelope to solve a clue to this."
 }
 
 test "nobody else will think of a part once the envelope is too late or used up" {
-  expect leads(replay(:breakfast, List.filled(6, Step.wait)), :crane) == nobody_else
-  expect leads(replay(:bicycle, as_steps(winning_game(:mail_order)[..5])), :propeller)
-    == nobody_else
+  expect leads(game_after(:breakfast, List.filled(6, Step.wait)), :crane) == nobody_else
+  expect leads(game_after(:bicycle, winning_game(:mail_order)[..5]), :propeller) == nobody_else
 }
 
 test "a note becomes a lead in the week that it's written" {
-  expect assistant_lead(game_after(:breakfast, [(:discover, :coil)]), :kettle)
+  expect assistant_lead(game_after(:breakfast, [discover(:coil)]), :kettle)
     == "Wilf will scribble this down in week 8, unless you start on it sooner."
-  expect assistant_lead(game_after(:breakfast, [(:discover, :clock), (:discover, :crane)]), :kettle)
+  expect assistant_lead(game_after(:breakfast, [discover(:clock), discover(:crane)]), :kettle)
     == "Wilf has scribbled something like this, and could be credited."
 }
 
 test "a lead promises nothing that there's no hint or no time for" {
   // Waiting even a week for the hint would take Voss past the Exhibition.
-  twelfth_week = replay(:whale, as_steps([
-    Move { part: :fin, method: :borrow, gadget: :biography },
-    Move { part: :gill, method: :discover },
-    Move { part: :spout, method: :adapt },
-  ]))
+  twelfth_week =
+    game_after(:whale, [borrow(:fin, using: :biography), discover(:gill), adapt(:spout)])
   expect leads(twelfth_week, :lure) == "Voss couldn’t solve a clue to this in time."
-  expect rival_lead(game_after(:bicycle, [(:borrow, :gas)]), :varnish)
+  expect rival_lead(game_after(:bicycle, [borrow(:gas)]), :varnish)
     == "It’s in Lacroix’s field, but a clue has to wait for a hint."
 
-  last_week = game_after(:breakfast, [
-    (:discover, :coil), (:borrow, :kettle), (:discover, :clock), (:adapt, :crane),
-  ])
+  last_week =
+    game_after(:breakfast, [discover(:coil), borrow(:kettle), discover(:clock), adapt(:crane)])
   expect leads(last_week, :pump)
     == "Hattie has scribbled something like this, but there’s no time left to give the credit."
 }
 
 test "with the biography on loan, a lead doesn't wait for a hint" {
-  expect leads(game_after(:whale, [(:discover, :hull)]), :lure)
+  expect leads(game_after(:whale, [discover(:hull)]), :lure)
     == "Given a clue, Voss could solve this by week 24."
-  expect leads(game_after(:bicycle, [(:discover, :dynamo)]), :gearbox).contains("could be credited")
+  expect leads(game_after(:bicycle, [discover(:dynamo)]), :gearbox).contains("could be credited")
 }
 
 test "an offshoot is mentioned until it's built" {
   expect leads(game_after(:breakfast, []), :clock) == "The egg crane can be adapted from it."
-  expect leads(game_after(:breakfast, [(:discover, :crane)]), :clock)
+  expect leads(game_after(:breakfast, [discover(:crane)]), :clock)
     == "Voss or Lacroix would need the scented envelope to solve a clue to this."
 }
 
@@ -156,7 +150,7 @@ fn promises_kept(turn: Model, part: Part) -> Set<Text> {
 test "no rival or assistant goes on to discover a part that nobody else would think of" {
   set_time_limit(120s)
   invention = Invention.all[each(0..Invention.all.size)]
-  winners = wagers_on(invention).map(wager => as_steps(winning_game(wager)))
+  winners = wagers_on(invention).map(wager => winning_game(wager))
   for game in winners + List.filled_by(600, seed => random_game(invention, seed)) {
     discoveries =
       replay(invention, game).lineage.discoveries.filter(found => found.person != :player)

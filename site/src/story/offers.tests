@@ -1,4 +1,4 @@
-import ../rules/helpers { game_after, workshop_after }
+import ../rules/helpers { borrow, discover, game_after, workshop_after }
 
 fn listed(shop: Workshop, part: Part) -> List<Text> {
   offers_for(shop, part).map(offer => "{offer.label}: {offer.forecast}")
@@ -14,7 +14,7 @@ test "an unbuilt part says what stands in the way of each shortcut" {
 }
 
 test "each repair says whether it will work, and why" {
-  expect listed(workshop_after(:breakfast, [(:discover, :clock), (:borrow, :kettle)]), :kettle) == [
+  expect listed(workshop_after(:breakfast, [discover(:clock), borrow(:kettle)]), :kettle) == [
     "Experiment: The credit is yours.",
     "Experiment, with the stopwatch: The credit is yours.",
     "Credit Hattie: It isn’t in Hattie’s notebook. The loop only grows.",
@@ -25,11 +25,11 @@ test "each repair says whether it will work, and why" {
 }
 
 test "a settled part has no offers" {
-  expect listed(game_after(:breakfast, [(:discover, :coil)]), :coil) == []
+  expect listed(game_after(:breakfast, [discover(:coil)]), :coil) == []
 }
 
 test "only a move that leaves too few weeks to finish is flagged" {
-  shop = game_after(:breakfast, [(:discover, :coil)])
+  shop = game_after(:breakfast, [discover(:coil)])
   expect offers_for(shop, :kettle).map(offer => offer.dooms_machine) == [false, true]
   expect offers_for(shop, :pump).map(offer => offer.dooms_machine) == [false, false, false]
 }

@@ -1,9 +1,10 @@
 import ../rules/cast { Assistant, Person, Rival }
 import ../rules/gadgets { Gadget }
 import ../rules/game { replay }
-import ../rules/helpers { as_steps, game_after }
+import ../rules/helpers { adapt, borrow, credit, discover, experiment, game_after, mail }
 import ../rules/inventions { Invention }
 import ../rules/model { Model, random_turns }
+import ../rules/moves { Step }
 
 const only_undo = "Nobody invented it, and only Undo can help now."
 const later_gadget = "Nobody invented it, and only Undo or a later visitor’s gadget can help now."
@@ -40,7 +41,7 @@ fn can_ever_mend(turn: Model, part: Part, edit tried: Set<Position>) -> Bool {
   if tried.has(position) { return false }
   tried.add(position)
 
-  var steps = as_steps(turn.choices())
+  var steps = turn.choices().map(move => Step.move(move))
   if turn.can_wait() { steps.push(:wait) }
   for step in steps {
     var later = copy turn
@@ -84,51 +85,37 @@ fn position_of(turn: Model) -> Position {
 }
 
 test "the bench doesn't give up on a loop that a later visitor's stopwatch would mend" {
-  shop = game_after(:breakfast, [(:borrow, :coil), (:discover, :clock), (:discover, :kettle)])
-  expect situation(shop, :coil, "Ada") == later_gadget
+  stuck: List<Step> = [borrow(:coil), discover(:clock), discover(:kettle)]
+  expect situation(game_after(:breakfast, stuck), :coil, "Ada") == later_gadget
 
-  timed = Move { part: :coil, method: :experiment, gadget: :stopwatch }
-  expect mends(shop.after(Move { part: :pump, method: :borrow }), timed, :coil)
+  mended = game_after(:breakfast, stuck + [borrow(:pump), experiment(:coil, using: :stopwatch)])
+  expect credit_for(mended, :coil) is :origin(_)
 }
 
 test "the bench holds out no later visitor whose future can't be brought about in time" {
   shop = game_after(:breakfast, [
-    (:discover, :pump), (:discover, :crane), (:borrow, :coil), (:borrow, :kettle),
-    (:credit(:wilf), :kettle),
+    discover(:pump), discover(:crane), borrow(:coil), borrow(:kettle), credit(:wilf, :kettle),
   ])
   expect shop.weeks_left() == 3 and situation(shop, :coil, "Ada") == only_undo
 }
 
 test "the bench holds out no later visitor when there's no move left to bring one" {
-  before = as_steps([
-    Move { part: :gas, method: :borrow },
-    Move { part: :dynamo, method: :borrow },
-    Move { part: :dynamo, method: :mail(:voss) },
-    Move { part: :gas, method: :credit(:hattie) },
-    Move { part: :gas, method: :mail(:voss) },
-    Move { part: :varnish, method: :borrow },
-    Move { part: :varnish, method: :mail(:lacroix) },
-    Move { part: :gearbox, method: :borrow },
-    Move { part: :gearbox, method: :credit(:hattie) },
-    Move { part: :propeller, method: :adapt },
+  shop = game_after(:bicycle, [
+    borrow(:gas), borrow(:dynamo), mail(:voss, :dynamo), credit(:hattie, :gas), mail(:voss, :gas),
+    borrow(:varnish), mail(:lacroix, :varnish), borrow(:gearbox), credit(:hattie, :gearbox),
+    adapt(:propeller), :wait, adapt(:lamp),
   ])
-  shop = replay(:bicycle, before + [:wait, :move(Move { part: :lamp, method: :adapt })])
   expect shop.weeks_left() == 6 and situation(shop, :gas, "Ada") == only_undo
 }
 
 // Random games seldom come to this. The stopwatch is gone, and Voss's future is some moves away.
 test "the bench looks several moves ahead for a fax machine" {
   var turn = Model(:whale)
-  for move in [
-    Move { part: :hull, method: :borrow },
-    Move { part: :hull, method: :experiment, gadget: :stopwatch },
-    Move { part: :battery, method: :borrow },
-    Move { part: :battery, method: :mail(:voss) },
-    Move { part: :tail, method: :borrow },
-    Move { part: :tail, method: :experiment },
-    Move { part: :gill, method: :borrow },
+  for step in [
+    borrow(:hull), experiment(:hull, using: :stopwatch), borrow(:battery), mail(:voss, :battery),
+    borrow(:tail), experiment(:tail), borrow(:gill),
   ] {
-    turn.play(move)
+    turn.follow(step)
   }
 
   expect situation(replay(:whale, turn.steps), :gill, "Ada") == later_gadget

@@ -1,5 +1,5 @@
 import test_tabs { BrowserTab, css, open_tab }
-import ../driver { begin, choose_each, has_bar, standings, open_workshop, pick }
+import ../driver { begin, choose_each, has_bar, open_workshop, pick, standings }
 
 with test_tabs
 

@@ -2,10 +2,9 @@ import test_tabs { BrowserTab, becomes_true, css, open_tab, role, wait }
 import ../driver {
   Screen, begin, choose, open_career, open_on, open_workshop, saved_career, tips_by_keyboard,
 }
-import ../rules/helpers { career_after }
+import ../rules/helpers { borrow, career_after, credit, mail }
 import ../rules/inventions { Invention }
 import ../rules/model { first_game_where, random_turns }
-import ../rules/moves { Move }
 
 with test_tabs
 
@@ -155,7 +154,7 @@ fn tip_in_sight(tab: BrowserTab, screen: Screen) -> Text {
 test "a bar's text appears though Tab has to scroll to reach it" {
   set_time_limit(120s)
   screen = each(Screen { width: 1280, height: 900 }, Screen { width: 640, height: 450 })
-  tab = open_on(screen, career_after(:breakfast, [:move(Move { part: :coil, method: :borrow })]))
+  tab = open_on(screen, career_after(:breakfast, [borrow(:coil)]))
   expect tab.bounding_box(css(".bar")).y > F64(screen.height)
   while not tab.is_focused(css(".bar")) { tab.press("tab") }
   expect tip_in_sight(tab, screen) == "Toasting coil: Use the hint, week 1, left a loop"
@@ -165,11 +164,7 @@ const phone = Screen { width: 390, height: 800, is_touch: true }
 
 fn open_with_six_bars(screen: Screen) -> BrowserTab {
   open_on(screen, career_after(:breakfast, [
-    :move(Move { part: :coil, method: :borrow }),
-    :move(Move { part: :coil, method: :mail(:voss) }),
-    :wait,
-    :move(Move { part: :pump, method: :borrow }),
-    :move(Move { part: :pump, method: :credit(:hattie) }),
+    borrow(:coil), mail(:voss, :coil), :wait, borrow(:pump), credit(:hattie, :pump),
   ]))
 }
 

@@ -2,10 +2,10 @@
 import random
 import test_tabs { BoundingBox, BrowserTab, css, wait }
 import ../driver { Screen, open_on, open_workshop, pick, saved_career }
-import ../rules/helpers { career_after }
+import ../rules/helpers { borrow, career_after }
 import ../rules/inventions { Invention, Part }
 import ../rules/model { random_turns }
-import ../rules/moves { Move, Step }
+import ../rules/moves { Step }
 
 with test_tabs
 
@@ -75,7 +75,7 @@ fn press_at(tab: BrowserTab, screen: Screen, spot: Spot) {
 
 fn expect_waits_to_deadline(screen: Screen, invention: Invention, borrowed: Part?) {
   var steps = List<Step>()
-  if borrowed is some(part) { steps.push(:move(Move { part, method: :borrow })) }
+  if borrowed is some(part) { steps.push(borrow(part)) }
   tab = open_on(screen, career_after(invention, steps))
   if borrowed is not none { scroll_button_to(tab, F64(screen.height / 2)) }
   spot = spot_on_button(tab, 0.5)

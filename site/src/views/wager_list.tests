@@ -1,15 +1,18 @@
 import test_tabs { BrowserTab, css, open_tab }
 import ../driver { begin, choose_each, open_career }
-import ../rules/helpers { as_steps, career_after, winning_game }
+import ../rules/helpers { career_after, winning_game }
 import ../rules/inventions { Invention }
-import ../rules/moves { Move }
+import ../rules/moves { Step }
 import ../story/offers { label_of }
 
 with test_tabs
 
 fn won(tab: BrowserTab) -> List<Text> { tab.texts(css(".wager.won")) }
 
-fn make(tab: BrowserTab, move: Move) { choose_each(tab, [(move.part.title, label_of(move))]) }
+fn make(tab: BrowserTab, step: Step) {
+  :move(move) = step else panic("a winning game has no wait")
+  choose_each(tab, [(move.part.title, label_of(move))])
+}
 
 test "the workshop and the ending give each machine's wagers and their conditions" {
   listed: List<List<Text>> = [
@@ -117,7 +120,7 @@ test "a wager is won by the last move, and shows on every screen from then on" {
 
 test "a tie that goes to Voss brings no drill" {
   moves = winning_game(:tailwind)
-  tab = open_career(career_after(:bicycle, as_steps(moves[..8])))
+  tab = open_career(career_after(:bicycle, moves[..8]))
   expect tab.texts(css(".rack .on-loan h3")) == ["Fax machine"]
   make(tab, moves[8])
   expect tab.texts(css(".from b, .rack .on-loan h3"))

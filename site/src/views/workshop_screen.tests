@@ -5,10 +5,10 @@ import ../driver { begin, choose, standings, wait_weeks }
 import ../rules/cast { Person, Rival }
 import ../rules/future { Era }
 import ../rules/gadgets { Gadget }
-import ../rules/helpers { as_steps }
+import ../rules/helpers { adapt, borrow, experiment }
 import ../rules/inventions { Invention, Part }
 import ../rules/model { Model, first_game_where, random_game }
-import ../rules/moves { Move, Step }
+import ../rules/moves { Step }
 import ../story/inscriptions { dedication }
 import ../story/offers { label_of }
 import ./layout { Layout, NoLayout }
@@ -51,13 +51,9 @@ test "they agree in a game that's waited out to the deadline" {
 }
 
 test "they agree when an adapted part is repaired before its parent" {
-  _ = play_and_compare(:whale, as_steps([
-    Move { part: :hull, method: :borrow },
-    Move { part: :tail, method: :adapt },
-    Move { part: :fin, method: :adapt },
-    Move { part: :tail, method: :experiment },
-    Move { part: :hull, method: :experiment },
-  ]))
+  _ = play_and_compare(:whale, [
+    borrow(:hull), adapt(:tail), adapt(:fin), experiment(:tail), experiment(:hull),
+  ])
 }
 
 // Returns the future in which the game ended.
