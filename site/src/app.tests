@@ -1,52 +1,54 @@
 import test_tabs { becomes_true, css, open_tab }
 import ./driver {
-  begin, choose, open_career, open_with_save, open_workshop, pick, standings, tips_by_keyboard, win,
+  begin, button_for, choose, move_of, open_career, open_with_save, open_workshop, pick, plaque_line,
+  standing, standings, tips_by_keyboard, win, words_for,
 }
-import ./rules/helpers { borrow, career_after, experiment, winning_game }
+import ./rules/helpers {
+  adapt, borrow, career_after, credit, discover, experiment, mail, winning_game,
+}
 import ./rules/inventions { Invention }
 import ./rules/model { random_turns }
-import ./story/offers { label_of }
 import ./story/secrets { slip }
 
 with test_tabs
 
 test "a hint costs a week and leaves a paradox, which a clue repairs" {
-  tab = open_workshop()
+  tab = open_workshop(:breakfast)
   expect standings(tab) == ["Not built", "Not built", "Hint ready", "Not built", "Not built"]
   expect tab.texts(css(".offer .cost")) == ["1 week", "7 weeks"]
   expect tab.is_visible("Saves 6 weeks, but nobody will have invented it.")
 
-  choose(tab, "Toasting coil", "Use the hint")
+  choose(tab, [borrow(:coil)])
   expect standings(tab) == ["Not built", "Not built", "Paradox", "Hint ready", "Not built"]
   expect tab.texts(css(".offer .cost"))
     == ["5 weeks", "4 weeks", "1 week", "1 week", "1 week", "1 week"]
   expect tab.texts(css(".outlook-has_origin b"))
     == ["Experiment", "Experiment, with the stopwatch", "Mail Voss a clue"]
 
-  choose(tab, "Toasting coil", "Mail Voss a clue")
-  expect standings(tab)[2] == "Origin: Voss"
+  choose(tab, [mail(:voss, :coil)])
+  expect standing(tab, :coil) == "Origin: Voss"
   expect tab.texts(css(".countdown > *")) == ["13 weeks left", "2 of 15 spent"]
-  expect tab.texts(css(".plaque dd"))[2] == "Discovered by Baron Voss in week 13."
+  expect plaque_line(tab, :coil) == "Discovered by Baron Voss in week 13."
 }
 
 test "a double click makes only one move" {
-  tab = open_workshop()
-  tab.double_click(css(".offer b", text: "Work it out honestly"))
+  tab = open_workshop(:breakfast)
+  tab.double_click(button_for(discover(:coil)))
   expect tab.is_visible("8 weeks left")
 }
 
 test "a choice that there's no time for can't be made" {
-  tab = open_workshop()
-  choose(tab, "Toasting coil", "Work it out honestly")
+  tab = open_workshop(:breakfast)
+  choose(tab, [discover(:coil)])
   expect tab.has_text(css(".bench"), "You won’t have time to finish the machine.")
-  choose(tab, "Fireless kettle", "Work it out honestly")
-  pick(tab, "Marmalade pump")
+  choose(tab, [discover(:kettle)])
+  pick(tab, :pump)
   expect tab.texts(css(".offer:disabled small")) == ["There aren’t enough weeks left."]
 }
 
 test "a game survives a reload, and can still be undone" {
-  tab = open_workshop()
-  choose(tab, "Toasting coil", "Use the hint")
+  tab = open_workshop(:breakfast)
+  choose(tab, [borrow(:coil)])
   tab.reload()
   expect tab.is_visible("14 weeks left")
   tab.click("Undo")
@@ -68,11 +70,12 @@ test "an older career opens with its moves, medals and endings" {
   tab = open_with_save(older_save)
   expect tab.count(css(".medal.earned")) == 4
   expect tab.texts(css(".reached b")) == ["The Age of Genius", "The Gray Footnote"]
-  begin(tab, "The Breakfast Engine")
-  expect tab.texts(css(".ending .plaque dd"))[4] == "Discovered by Zoë in week 15."
+  begin(tab, :breakfast)
+  expect tab.is_visible(css(".ending"))
+    and plaque_line(tab, :pump) == "Discovered by Zoë in week 15."
   tab.click("All inventions")
-  begin(tab, "The Omnibus Whale")
-  expect tab.is_visible("0 weeks left") and standings(tab)[6] == "Paradox"
+  begin(tab, :whale)
+  expect tab.is_visible("0 weeks left") and standing(tab, :lure) == "Paradox"
 }
 
 // The last version without waits saved this.
@@ -96,17 +99,17 @@ test "a career from before waits keeps its gadgets, medals and wagers once it's 
 }
 
 test "two tabs play the same game" {
-  first = open_workshop()
+  first = open_workshop(:breakfast)
   second = open_tab("/")
-  choose(first, "Toasting coil", "Use the hint")
-  choose(second, "Toasting coil", "Experiment")
-  expect standings(first)[2] == "Origin: You" and first.is_visible("9 weeks left")
+  choose(first, [borrow(:coil)])
+  choose(second, [experiment(:coil)])
+  expect standing(first, :coil) == "Origin: You" and first.is_visible("9 weeks left")
 }
 
 test "on a phone, nothing sticks out and each new visitor is brought into view" {
-  tab = open_workshop()
+  tab = open_workshop(:breakfast)
   tab.resize(360, 740)
-  choose(tab, "Toasting coil", "Use the hint")
+  choose(tab, [borrow(:coil)])
   expect not tab.overflows_horizontally(css("html"))
   expect becomes_true(2s, () => tab.bounding_box(css(".scene")).y >= 0.0)
 
@@ -119,7 +122,7 @@ test "on a phone, nothing sticks out and each new visitor is brought into view" 
 }
 
 test "pressing Enter again doesn't spend weeks on the next part" {
-  tab = open_workshop()
+  tab = open_workshop(:breakfast)
   tab.focus(css(".offer.outlook-has_origin"))
   tab.press("enter")
   tab.press("enter")
@@ -146,29 +149,29 @@ test "whatever hovering reveals, the keyboard can find out too" {
 }
 
 test "starting over spares an invention that another tab opened during the question" {
-  first = open_workshop()
-  choose(first, "Toasting coil", "Use the hint")
+  first = open_workshop(:breakfast)
+  choose(first, [borrow(:coil)])
   first.click("Start over")
   second = open_tab("/")
   second.click("All inventions")
-  begin(second, "The Cloud Bicycle")
-  choose(second, "Lifting gas", "Use the hint")
+  begin(second, :bicycle)
+  choose(second, [borrow(:gas)])
   first.click("Start again")
   expect second.is_visible("19 weeks left")
 }
 
 test "starting over spares the moves that another tab made during the question" {
-  first = open_workshop()
-  choose(first, "Toasting coil", "Use the hint")
+  first = open_workshop(:breakfast)
+  choose(first, [borrow(:coil)])
   first.click("Start over")
   second = open_tab("/")
-  choose(second, "Toasting coil", "Experiment")
+  choose(second, [experiment(:coil)])
   first.click("Start again")
   expect second.texts(css(".countdown strong")) == ["9 weeks left"]
 }
 
 test "a save that can't be read gives a new game" {
-  tab = open_workshop()
+  tab = open_workshop(:breakfast)
   tab.store(:local, "career", `{"current": "perpetual_motion"}`)
   tab.reload()
   expect tab.texts(css("h1")) == ["Admirers From Next Century"]
@@ -176,48 +179,43 @@ test "a save that can't be read gives a new game" {
 
 test "random play never breaks the page" {
   set_time_limit(120s)
-  open_workshop().run_random_steps(120)
+  open_workshop(:breakfast).run_random_steps(120)
 }
 
 test "the bench says when a loop is past repair" {
-  tab = open_workshop()
-  choose(tab, "Toasting coil", "Use the hint")
-  choose(tab, "Fireless kettle", "Work it out honestly")
-  pick(tab, "Toasting coil")
+  tab = open_workshop(:breakfast)
+  choose(tab, [borrow(:coil), discover(:kettle)])
+  pick(tab, :coil)
   expect tab.has_text(css(".situation"), "Give it an origin.")
 
   // Now there's no time to experiment, and a clue can be mailed but can't be solved.
-  choose(tab, "Marmalade pump", "Work it out honestly")
-  choose(tab, "Toasting coil", "Credit Wilf")
+  choose(tab, [discover(:pump), credit(:wilf, :coil)])
   expect tab.has_text(css(".situation"), "only Undo can help")
-  choose(tab, "Toasting coil", "Mail Voss a clue")
+  choose(tab, [mail(:voss, :coil)])
   expect tab.has_text(css(".situation"), "only Undo can help")
 }
 
 test "the bench doesn't give up on a part that its parent's repair would mend" {
-  tab = open_tab("/")
-  begin(tab, "The Cloud Bicycle")
-  choose(tab, "Lifting gas", "Work it out honestly")
-  choose(tab, "Wing varnish", "Adapt the lifting gas")
-  choose(tab, "Fog lamp", "Work it out honestly")
-  choose(tab, "Sky gearbox", "Use the hint")
-  choose(tab, "Propeller", "Adapt the sky gearbox")
+  tab = open_workshop(:bicycle)
+  choose(tab, [
+    discover(:gas), adapt(:varnish), discover(:lamp), borrow(:gearbox), adapt(:propeller),
+  ])
   expect tab.texts(css(".situation"))
     == ["It works, but nobody invented it. Give the sky gearbox an origin."]
-  choose(tab, "Sky gearbox", "Credit Hattie")
-  expect standings(tab)[3] == "Origin: Hattie"
+  choose(tab, [credit(:hattie, :gearbox)])
+  expect standing(tab, :propeller) == "Origin: Hattie"
 }
 
 test "a wager can be won by keyboard alone" {
   tab = open_career(career_after(:bicycle, []))
   for step in winning_game(:mail_order) {
-    :move(move) = step else panic("this game has no wait")
+    move = move_of(step)
     tab.press_in(css("[role=tab][aria-selected=true]"), "home")
     for _ in 0..(Invention.bicycle.parts().find(move.part) else panic("it's a part")) {
       tab.press("right")
     }
 
-    at = tab.texts(css(".offer:enabled b")).find(label_of(move)) else panic("it's offered")
+    at = tab.texts(css(".offer:enabled b")).find(words_for(move)) else panic("it's offered")
     tab.press("tab")  // The bench itself comes first.
     for _ in 0..=at { tab.press("tab") }
     tab.press("enter")
@@ -234,7 +232,7 @@ test "on a phone, gadgets and wagers fit, and the calendar names gadgets without
     expect not tab.overflows_horizontally(css(box))
   }
 
-  tab.tap(css(".offer b", text: "Mail Voss a clue, with the fax machine"))
+  tab.tap(button_for(mail(:voss, :dynamo, using: :fax)))
   expect tab.count(css(".bar [data-gadget=fax]")) == 1
   expect tab.texts(css(".calendar .footnote")) == [
     "Sky gearbox: Mail Voss a clue, with the scented envelope, week 6",
@@ -249,5 +247,6 @@ test "a save that uses a gadget twice opens just before the second time" {
     experiment(:clock),
     borrow(:crane, using: :biography),
   ]))
-  expect tab.is_visible("12 weeks left") and standings(tab)[..2] == ["Origin: You", "Not built"]
+  expect tab.is_visible("12 weeks left")
+  expect standing(tab, :clock) == "Origin: You" and standing(tab, :crane) == "Not built"
 }

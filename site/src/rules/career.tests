@@ -1,5 +1,5 @@
 import ./gadgets { Gadget }
-import ./helpers { adapt, borrow, career_after, game_after, winning_game }
+import ./helpers { adapt, borrow, career_after, game_after, waits, winning_game }
 import ./inventions { Part }
 import ./model { random_game }
 
@@ -120,7 +120,7 @@ test "undo takes back one wait at a time, and starting over clears them all" {
 
 test "a wait is ignored at the deadline, with no part missing, or after the unveiling" {
   seen = each(
-    career_after(:breakfast, List.filled(15, Step.wait)),
+    career_after(:breakfast, waits(15)),
     career_after(:breakfast, [Part.coil, :kettle, :pump, :clock, :crane].map(part => borrow(part))),
     career_after(:breakfast, [], is_unveiled: true),
   )
@@ -130,8 +130,8 @@ test "a wait is ignored at the deadline, with no part missing, or after the unve
 }
 
 test "a damaged save's waits stop at the deadline, and undo takes back the last good one" {
-  var career = career_after(:breakfast, List.filled(40, Step.wait))
+  var career = career_after(:breakfast, waits(40))
   expect career.attempt(:breakfast).workshop(:breakfast).week == 15
   give(edit career, :undo)
-  expect career.attempt(:breakfast).steps == List.filled(14, Step.wait)
+  expect career.attempt(:breakfast).steps == waits(14)
 }

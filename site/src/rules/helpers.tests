@@ -2,7 +2,7 @@
 //
 //     [borrow(:coil), :wait, experiment(:coil, using: :stopwatch)]
 //
-// and gives it to one of the functions here, or plays it on the page with the driver.
+// and gives it to one of the functions here, or plays it on the page with driver.choose.
 import ./career { Attempt, Career }
 import ./cast { Assistant, Rival }
 import ./gadgets { Gadget }
@@ -29,6 +29,8 @@ pub fn credit(assistant: Assistant, part: Part) -> Step { move(:credit(assistant
 pub fn mail(rival: Rival, part: Part, using: Gadget? = none) -> Step {
   move(:mail(rival), part, using)
 }
+
+pub fn waits(weeks: Int) -> List<Step> { List.filled(weeks, Step.wait) }
 
 // A real game after these steps, in which hints come only from visitors.
 pub fn game_after(invention: Invention, steps: [Step]) -> Workshop {

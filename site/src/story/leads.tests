@@ -1,5 +1,7 @@
 import ../rules/game { replay }
-import ../rules/helpers { adapt, borrow, discover, experiment, game_after, mail, winning_game }
+import ../rules/helpers {
+  adapt, borrow, discover, experiment, game_after, mail, waits, winning_game,
+}
 import ../rules/inventions { Invention }
 import ../rules/model { Model, random_game, random_turns }
 import ../rules/moves { Move, Step }
@@ -40,7 +42,7 @@ test "a lead allows for an envelope that a later visitor might bring" {
 }
 
 test "nobody else will think of a part once the envelope is too late or used up" {
-  expect leads(game_after(:breakfast, List.filled(6, Step.wait)), :crane) == nobody_else
+  expect leads(game_after(:breakfast, waits(6)), :crane) == nobody_else
   expect leads(game_after(:bicycle, winning_game(:mail_order)[..5]), :propeller) == nobody_else
 }
 

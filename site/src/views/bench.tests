@@ -1,5 +1,7 @@
-import test_tabs { BrowserTab, css, open_tab }
-import ../driver { begin, choose_each, has_bar, open_workshop, pick, standings }
+import test_tabs { BrowserTab, css }
+import ../driver { choose, has_bar, open_workshop, pick, plaque_line, standing }
+import ../rules/helpers { adapt, borrow, credit, discover, experiment, mail }
+import ../rules/inventions { Invention }
 
 with test_tabs
 
@@ -9,16 +11,12 @@ fn offers(tab: BrowserTab) -> List<Text> {
 }
 
 test "it's enough that the shortened move fits the deadline" {
-  tab = open_workshop()
-  choose_each(tab, [
-    ("Toasting coil", "Use the hint"),
-    ("Toasting coil", "Credit Wilf"),
-    ("Toasting coil", "Mail Lacroix a clue"),
-    ("Fireless kettle", "Work it out honestly"),
-    ("Cockerel clock", "Use the hint"),
-    ("Egg crane", "Use the hint"),
+  tab = open_workshop(:breakfast)
+  choose(tab, [
+    borrow(:coil), credit(:wilf, :coil), mail(:lacroix, :coil), discover(:kettle), borrow(:clock),
+    borrow(:crane),
   ])
-  pick(tab, "Toasting coil")
+  pick(tab, :coil)
   expect tab.is_visible("4 weeks left") and tab.is_disabled(css(".offer:nth-of-type(1)"))
   expect offers(tab)[..2] == [
     "Experiment | 5 weeks | There aren’t enough weeks left.",
@@ -27,9 +25,9 @@ test "it's enough that the shortened move fits the deadline" {
   expect tab.texts(css(".situation")) == ["It works, but nobody invented it. Give it an origin."]
   expect tab.count(css(".last-call")) == 0
 
-  choose_each(tab, [("Toasting coil", "Experiment, with the stopwatch")])
-  expect tab.texts(css(".plaque dd"))[2] == "Discovered by Ada Quill in week 13."
-  expect has_bar(tab, "Toasting coil: Experiment, with the stopwatch, weeks 12 to 13")
+  choose(tab, [experiment(:coil, using: :stopwatch)])
+  expect plaque_line(tab, :coil) == "Discovered by Ada Quill in week 13."
+  expect has_bar(tab, :gold, "Toasting coil: Experiment, with the stopwatch, weeks 12 to 13")
   expect tab.has_text(css(".from"), "The Perpetual Tuesday") and tab.count(css(".loan")) == 0
 }
 
@@ -38,47 +36,36 @@ fn loan(tab: BrowserTab) -> Text? {
 }
 
 test "a gadget is lent until it's used, through a reload, and Undo gives it back" {
-  tab = open_workshop()
+  tab = open_workshop(:breakfast)
   expect tab.has_text(css(".slip"), "Toasting coil") and loan(tab) == "Biography"
-  for part in [
-    "Cockerel clock", "Egg crane", "Toasting coil", "Fireless kettle", "Marmalade pump",
-  ] {
+  for part in Invention.breakfast.parts() {
     pick(tab, part)
-    expect tab.is_visible("Use the hint, with the biography") == (part != "Toasting coil")
+    expect tab.is_visible("Use the hint, with the biography") == (part != :coil)
   }
 
-  choose_each(tab, [("Cockerel clock", "Use the hint, with the biography")])
-  expect standings(tab)[0] == "Paradox"
-  expect tab.texts(css(".plaque dd"))[0]
+  choose(tab, [borrow(:clock, using: :biography)])
+  expect standing(tab, :clock) == "Paradox"
+  expect plaque_line(tab, :clock)
     == "Invented by nobody. Ada Quill had it from a visitor, who read it on this plaque, which had it from Ada Quill."
   expect tab.has_text(css(".slip"), "Fireless kettle") and loan(tab) == "Stopwatch"
 
-  choose_each(tab, [("Cockerel clock", "Experiment")])
-  expect has_bar(tab, "Cockerel clock: Experiment, weeks 2 to 3")
+  choose(tab, [experiment(:clock)])
+  expect has_bar(tab, :gold, "Cockerel clock: Experiment, weeks 2 to 3")
   expect tab.has_text(css(".from"), "The Age of Genius") and loan(tab) is none
-  choose_each(tab, [("Toasting coil", "Use the hint")])
+  choose(tab, [borrow(:coil)])
   expect loan(tab) == "Stopwatch"
   tab.reload()
   expect loan(tab) == "Stopwatch"
 
   for _ in 0..3 { tab.click("Undo") }
   expect loan(tab) == "Biography"
-  choose_each(tab, [
-    ("Toasting coil", "Work it out honestly"),
-    ("Fireless kettle", "Work it out honestly"),
-  ])
+  choose(tab, [discover(:coil), discover(:kettle)])
   expect tab.has_text(css(".from"), "The Gray Footnote") and loan(tab) is none
 }
 
 test "the envelope and the fax machine fit any clue, and are used up even if it fails" {
-  tab = open_tab("/")
-  begin(tab, "The Cloud Bicycle")
-  choose_each(tab, [
-    ("Lifting gas", "Use the hint"),
-    ("Lifting gas", "Mail Lacroix a clue"),
-    ("Wing varnish", "Adapt the lifting gas"),
-    ("Sky gearbox", "Use the hint"),
-  ])
+  tab = open_workshop(:bicycle)
+  choose(tab, [borrow(:gas), mail(:lacroix, :gas), adapt(:varnish), borrow(:gearbox)])
   expect offers(tab)[3..] == [
     "Mail Voss a clue | 1 week | Voss knows no mechanics. The loop only grows.",
     "Mail Voss a clue, with the scented envelope | 1 week | Voss solves it in week 17, and takes the credit.",
@@ -86,17 +73,13 @@ test "the envelope and the fax machine fit any clue, and are used up even if it 
     "Mail Lacroix a clue, with the scented envelope | 1 week | Lacroix would need until week 26. The loop only grows.",
   ]
 
-  choose_each(tab, [("Sky gearbox", "Mail Lacroix a clue, with the scented envelope")])
+  choose(tab, [mail(:lacroix, :gearbox, using: :envelope)])
   failure = "Sky gearbox: Mail Lacroix a clue, with the scented envelope, week 6, left a loop"
-  expect has_bar(tab, failure, is_pink: true)
+  expect has_bar(tab, :pink, failure)
   expect tab.has_text(css(".from"), "The Perfumed Republic") and loan(tab) is none
 
   tab.click("Undo")
-  choose_each(tab, [
-    ("Sky gearbox", "Mail Voss a clue, with the scented envelope"),
-    ("Propeller", "Adapt the sky gearbox"),
-    ("Storm dynamo", "Use the hint"),
-  ])
+  choose(tab, [mail(:voss, :gearbox, using: :envelope), adapt(:propeller), borrow(:dynamo)])
   expect offers(tab)[3..] == [
     "Mail Voss a clue | 1 week | Voss would need until week 29. The loop only grows.",
     "Mail Voss a clue, with the fax machine | 1 week | Voss solves it in week 18, and takes the credit.",
@@ -104,34 +87,27 @@ test "the envelope and the fax machine fit any clue, and are used up even if it 
     "Mail Lacroix a clue, with the fax machine | 1 week | Lacroix knows no electricity. The loop only grows.",
   ]
 
-  choose_each(tab, [("Storm dynamo", "Mail Voss a clue, with the fax machine")])
-  expect tab.texts(css(".plaque dd"))[2] == "Discovered by Baron Voss in week 17."
-  expect tab.texts(css(".plaque dd"))[4] == "Discovered by Baron Voss in week 18."
-  expect has_bar(tab, "Sky gearbox: Solve your clue, weeks 7 to 17")
-  expect has_bar(tab, "Storm dynamo: Solve your clue, week 18")
+  choose(tab, [mail(:voss, :dynamo, using: :fax)])
+  expect plaque_line(tab, :gearbox) == "Discovered by Baron Voss in week 17."
+  expect plaque_line(tab, :dynamo) == "Discovered by Baron Voss in week 18."
+  expect has_bar(tab, :gold, "Sky gearbox: Solve your clue, weeks 7 to 17")
+  expect has_bar(tab, :gold, "Storm dynamo: Solve your clue, week 18")
 }
 
 test "the later visitor whom the bench holds out does come, and mends the loop" {
-  tab = open_workshop()
-  choose_each(tab, [
-    ("Toasting coil", "Work it out honestly"),
-    ("Fireless kettle", "Use the hint"),
-    ("Cockerel clock", "Work it out honestly"),
-  ])
-  pick(tab, "Fireless kettle")
+  tab = open_workshop(:breakfast)
+  choose(tab, [discover(:coil), borrow(:kettle), discover(:clock)])
+  pick(tab, :kettle)
   expect tab.is_visible("3 weeks left")
     and tab.texts(css(".situation"))
       == ["Nobody invented it, and only Undo or a later visitor’s gadget can help now."]
 
-  choose_each(tab, [
-    ("Egg crane", "Use the hint"),
-    ("Fireless kettle", "Experiment, with the stopwatch"),
-  ])
-  expect tab.texts(css(".plaque dd"))[3] == "Discovered by Ada Quill in week 15."
+  choose(tab, [borrow(:crane), experiment(:kettle, using: :stopwatch)])
+  expect plaque_line(tab, :kettle) == "Discovered by Ada Quill in week 15."
 }
 
 test "an offer that lifts under the pointer doesn't flicker at its bottom edge" {
-  tab = open_workshop()
+  tab = open_workshop(:breakfast)
   tab.set_reduced_motion(true)
   offer = css(".offer:nth-of-type(1)")
   rest = tab.bounding_box(offer)

@@ -1,20 +1,19 @@
 import test_tabs { BrowserTab, becomes_true, css, open_tab, role, wait }
 import ../driver {
-  Screen, begin, choose, open_career, open_on, open_workshop, saved_career, tips_by_keyboard,
+  Screen, begin, choose, has_bar, open_career, open_workshop, saved_career, tips_by_keyboard,
 }
-import ../rules/helpers { borrow, career_after, credit, mail }
+import ../rules/helpers { adapt, borrow, career_after, credit, discover, experiment, mail }
 import ../rules/inventions { Invention }
 import ../rules/model { first_game_where, random_turns }
+import ../rules/moves { Step }
 
 with test_tabs
 
 test "each bar covers the weeks that its work takes" {
-  tab = open_workshop()
-  choose(tab, "Toasting coil", "Use the hint")
-  choose(tab, "Fireless kettle", "Use the hint")
-  choose(tab, "Toasting coil", "Mail Voss a clue")
-  choose(tab, "Marmalade pump", "Use the hint")
-  choose(tab, "Marmalade pump", "Experiment")
+  tab = open_workshop(:breakfast)
+  choose(tab, [
+    borrow(:coil), borrow(:kettle), mail(:voss, :coil), borrow(:pump), experiment(:pump),
+  ])
   expect tab.count(css(".bar")) == 6 and tab.count(css(".bar.looped")) == 3
 
   rivals = css(".bar[aria-label='Toasting coil: Solve your clue, weeks 4 to 14']")
@@ -24,54 +23,41 @@ test "each bar covers the weeks that its work takes" {
 }
 
 test "a scribble is written in its week, unless the player gets there first" {
-  tab = open_workshop()
+  tab = open_workshop(:breakfast)
   expect tab.texts(css(".stage-coming")) == ["Marmalade pump, week 3", "Fireless kettle, week 8"]
-  choose(tab, "Toasting coil", "Use the hint")
-  choose(tab, "Fireless kettle", "Use the hint")
+  choose(tab, [borrow(:coil), borrow(:kettle)])
   expect tab.texts(css(".stage-spoiled")) == ["Fireless kettle, too late"]
   expect tab.count(css(".stage-written")) == 0
-  choose(tab, "Toasting coil", "Mail Voss a clue")
+  choose(tab, [mail(:voss, :coil)])
   expect tab.texts(css(".stage-written")) == ["Marmalade pump, week 3"]
-  choose(tab, "Marmalade pump", "Use the hint")
+  choose(tab, [borrow(:pump)])
   expect tab.texts(css(".stage-written")) == ["Marmalade pump, week 3"]
 }
 
 test "the keyboard can find out what a bar stands for" {
-  tab = open_workshop()
-  choose(tab, "Toasting coil", "Use the hint")
+  tab = open_workshop(:breakfast)
+  choose(tab, [borrow(:coil)])
   expect tips_by_keyboard(tab).has("Toasting coil: Use the hint, week 1, left a loop")
 }
 
 // These take eleven weeks of the Omnibus Whale, and only the clue to Lacroix mends anything.
-const nine_moves: List<(Text, Text)> = [
-  ("Ribbed hull", "Use the hint"), ("Tail drive", "Adapt the ribbed hull"),
-  ("Steering fin", "Adapt the tail drive"), ("Ribbed hull", "Credit Wilf"),
-  ("Ribbed hull", "Mail Voss a clue"), ("Brass gill", "Use the hint"),
-  ("Brass gill", "Credit Hattie"), ("Brass gill", "Mail Lacroix a clue"),
-  ("Eel battery", "Use the hint"),
+const nine_moves: List<Step> = [
+  borrow(:hull), adapt(:tail), adapt(:fin), credit(:wilf, :hull), mail(:voss, :hull), borrow(:gill),
+  credit(:hattie, :gill), mail(:lacroix, :gill), borrow(:battery),
 ]
-
-fn expect_bar(tab: BrowserTab, selector: Str, label: Str) {
-  expect tab.attribute(css("{selector}[aria-label='{label}']"), "data-tip") == label
-}
 
 test "a bar is pink if its move left a loop, even after a later repair" {
   (pink, gold) = (".bar.looped", ".bar:not(.looped)")
-  tab = open_tab("/")
-  begin(tab, "The Omnibus Whale")
-  for (part, offer) in nine_moves {
-    choose(tab, part, offer)
-    wait(1s)
-  }
-
+  tab = open_workshop(:whale)
+  choose(tab, nine_moves)
   expect tab.count(css(pink)) == 8 and tab.count(css(gold)) == 2
-  expect_bar(tab, pink, "Ribbed hull: Credit Wilf, week 6, left a loop")
-  expect_bar(tab, gold, "Brass gill: Mail Lacroix a clue, week 10")
-  expect_bar(tab, gold, "Brass gill: Solve your clue, weeks 11 to 23")
+  expect has_bar(tab, :pink, "Ribbed hull: Credit Wilf, week 6, left a loop")
+  expect has_bar(tab, :gold, "Brass gill: Mail Lacroix a clue, week 10")
+  expect has_bar(tab, :gold, "Brass gill: Solve your clue, weeks 11 to 23")
 
-  choose(tab, "Ribbed hull", "Experiment")
+  choose(tab, [experiment(:hull)])
   expect tab.count(css(pink)) == 8 and tab.count(css(gold)) == 3
-  expect_bar(tab, gold, "Ribbed hull: Experiment, weeks 12 to 21")
+  expect has_bar(tab, :gold, "Ribbed hull: Experiment, weeks 12 to 21")
 }
 
 // Whether all five names are in sight, and the whole of the week is beside them.
@@ -89,16 +75,13 @@ test "on a phone, the calendar follows the last week spent" {
   set_time_limit(120s)
   tab = open_tab("/")
   tab.resize(390, 800)
-  begin(tab, "The Omnibus Whale")
-  for (part, offer) in nine_moves {
-    choose(tab, part, offer)
-    wait(1s)
-  }
-
+  begin(tab, :whale)
+  choose(tab, nine_moves)
+  wait(1s)
   expect shows_week(tab, 11)
   tab.reload()
   expect shows_week(tab, 11)
-  choose(tab, "Ribbed hull", "Experiment")
+  choose(tab, [experiment(:hull)])
   expect shows_week(tab, 21)
   tab.click("Undo")
   expect shows_week(tab, 11)
@@ -130,10 +113,9 @@ test "at any width, each turn brings its week into sight, and leaves the page wh
 }
 
 test "a bar that has slid under the names comes out when the keyboard reaches it" {
-  tab = open_workshop()
+  tab = open_workshop(:breakfast)
   tab.resize(390, 800)
-  choose(tab, "Toasting coil", "Use the hint")
-  choose(tab, "Cockerel clock", "Work it out honestly")
+  choose(tab, [borrow(:coil), discover(:clock)])
   expect not shows_week(tab, 1)
   tab.press_in(css(".bar:not(.looped)"), "shift+tab")
   expect shows_week(tab, 1)
@@ -154,7 +136,7 @@ fn tip_in_sight(tab: BrowserTab, screen: Screen) -> Text {
 test "a bar's text appears though Tab has to scroll to reach it" {
   set_time_limit(120s)
   screen = each(Screen { width: 1280, height: 900 }, Screen { width: 640, height: 450 })
-  tab = open_on(screen, career_after(:breakfast, [borrow(:coil)]))
+  tab = open_career(career_after(:breakfast, [borrow(:coil)]), screen: screen)
   expect tab.bounding_box(css(".bar")).y > F64(screen.height)
   while not tab.is_focused(css(".bar")) { tab.press("tab") }
   expect tip_in_sight(tab, screen) == "Toasting coil: Use the hint, week 1, left a loop"
@@ -163,9 +145,8 @@ test "a bar's text appears though Tab has to scroll to reach it" {
 const phone = Screen { width: 390, height: 800, is_touch: true }
 
 fn open_with_six_bars(screen: Screen) -> BrowserTab {
-  open_on(screen, career_after(:breakfast, [
-    borrow(:coil), mail(:voss, :coil), :wait, borrow(:pump), credit(:hattie, :pump),
-  ]))
+  steps = [borrow(:coil), mail(:voss, :coil), :wait, borrow(:pump), credit(:hattie, :pump)]
+  open_career(career_after(:breakfast, steps), screen: screen)
 }
 
 test "a tap shows the text of your bar or a rival's" {
@@ -195,7 +176,7 @@ test "in any window, each bar shows its own text to Tab, Shift+Tab and a tap, an
     last.share(:rival(:voss)) > 0 and last.share(:rival(:lacroix)) > 0 and last.steps.has(:wait)
   }))
 
-  tab = open_on(screen, saved)
+  tab = open_career(saved, screen: screen)
   while tab.count(css(".bar:focus")) == 0 { tab.press("tab") }
 
   var labels = List<Text>()
@@ -221,14 +202,14 @@ test "in any window, each bar shows its own text to Tab, Shift+Tab and a tap, an
 test "a finger that starts on a bar still slides the weeks" {
   set_time_limit(120s)
   tab = open_with_six_bars(phone)
-  bar = css(".bar:nth-child(5)")
-  tab.tap(bar)
+  fifth = css(".bar:nth-child(5)")
+  tab.tap(fifth)
   expect tip_in_sight(tab, phone) == "Marmalade pump: Credit Hattie, week 5"
-  before = tab.bounding_box(bar).x
-  tab.finger_down(bar, 20.0, 10.0)
-  tab.finger_move(bar, -60.0, 10.0)
+  before = tab.bounding_box(fifth).x
+  tab.finger_down(fifth, 20.0, 10.0)
+  tab.finger_move(fifth, -60.0, 10.0)
   tab.finger_up()
-  expect becomes_true(2s, () => tab.bounding_box(bar).x < before - 40.0)
+  expect becomes_true(2s, () => tab.bounding_box(fifth).x < before - 40.0)
 }
 
 test "a bar's text goes with a press elsewhere, the focus, or the bar itself" {

@@ -1,5 +1,6 @@
 import test_tabs { css }
 import ../driver { choose, open_workshop }
+import ../rules/helpers { adapt, borrow, credit, experiment, mail }
 
 with test_tabs
 
@@ -8,9 +9,9 @@ fn arrow(strand: Str, from: Str, to: Str) -> Text {
 }
 
 test "a borrowed idea is drawn as a loop that touches no ground" {
-  tab = open_workshop()
+  tab = open_workshop(:breakfast)
   expect tab.attribute(css(".diagram"), "aria-label") == "No idea lacks an origin"
-  choose(tab, "Toasting coil", "Use the hint")
+  choose(tab, [borrow(:coil)])
   expect tab.attribute(css(".diagram"), "aria-label") == "Still lacking an origin: toasting coil"
   expect tab.texts(css(".holder.looped text")) == ["You", "Visitor", "Plaque"]
   expect tab.count(css(".arrow.looped")) == 3 and tab.count(css(".root")) == 0
@@ -23,12 +24,11 @@ test "a borrowed idea is drawn as a loop that touches no ground" {
 }
 
 test "a repair draws a gold chain from the discovery to the player" {
-  tab = open_workshop()
-  choose(tab, "Toasting coil", "Use the hint")
-  choose(tab, "Toasting coil", "Credit Wilf")
+  tab = open_workshop(:breakfast)
+  choose(tab, [borrow(:coil), credit(:wilf, :coil)])
   expect tab.texts(css(".holder.looped text")) == ["You", "Visitor", "Plaque", "Wilf"]
 
-  choose(tab, "Toasting coil", "Mail Voss a clue")
+  choose(tab, [mail(:voss, :coil)])
   expect tab.count(css(".diagram .looped")) == 0 and tab.count(css(".arrow.rooted")) == 3
   for (from, to) in [("Voss", "Plaque"), ("Plaque", "Visitor"), ("Visitor", "You")] {
     expect tab.count(arrow("rooted", from, to)) == 1
@@ -39,20 +39,16 @@ test "a repair draws a gold chain from the discovery to the player" {
 }
 
 test "a paradox spreads to an adapted part, and one experiment clears both" {
-  tab = open_workshop()
-  for part in ["Toasting coil", "Fireless kettle", "Marmalade pump", "Cockerel clock"] {
-    choose(tab, part, "Use the hint")
-  }
-
-  choose(tab, "Egg crane", "Adapt the cockerel clock")
+  tab = open_workshop(:breakfast)
+  choose(tab, [borrow(:coil), borrow(:kettle), borrow(:pump), borrow(:clock), adapt(:crane)])
   expect tab.count(css(".verdict .looped")) == 5
-  choose(tab, "Cockerel clock", "Experiment")
+  choose(tab, [experiment(:clock)])
   expect tab.texts(css(".verdict text"))[..5]
     == ["You, week 8", "honest discovery", "You, week 8", "via the cockerel clock", "No origin"]
 }
 
 test "clicking a column puts its part on the bench" {
-  tab = open_workshop()
+  tab = open_workshop(:breakfast)
   tab.click(css(".vacancy text", text: "5 weeks’ work"))
   expect tab.texts(css(".bench h2")) == ["Marmalade pump"]
 }

@@ -1,10 +1,11 @@
 import test_tabs { css }
 import ../driver { choose, open_workshop, win }
+import ../rules/helpers { borrow, mail }
 
 with test_tabs
 
 test "the final plaque credits each part to its originator" {
-  tab = open_workshop()
+  tab = open_workshop(:breakfast)
   win(tab)
   expect tab.texts(css("h1")) == ["The Age of Genius"]
   expect tab.texts(css(".plaque dt, .plaque dd")) == [
@@ -23,10 +24,8 @@ test "the final plaque credits each part to its originator" {
 }
 
 test "an early unveiling asks first, and the plaque admits what's wrong" {
-  tab = open_workshop()
-  choose(tab, "Toasting coil", "Use the hint")
-  choose(tab, "Fireless kettle", "Use the hint")
-  choose(tab, "Fireless kettle", "Mail Lacroix a clue")
+  tab = open_workshop(:breakfast)
+  choose(tab, [borrow(:coil), borrow(:kettle), mail(:lacroix, :kettle)])
   tab.click("Go to the Exhibition")
   expect tab.has_text(css("dialog"), "admit to 3 missing parts and 1 paradox,")
   tab.click("Cancel")
@@ -47,8 +46,8 @@ test "an early unveiling asks first, and the plaque admits what's wrong" {
 }
 
 test "starting over asks first" {
-  tab = open_workshop()
-  choose(tab, "Toasting coil", "Use the hint")
+  tab = open_workshop(:breakfast)
+  choose(tab, [borrow(:coil)])
   tab.click("Start over")
   tab.press("escape")
   expect tab.is_visible("14 weeks left")
@@ -58,7 +57,7 @@ test "starting over asks first" {
 }
 
 test "trying another history asks before it erases this one" {
-  tab = open_workshop()
+  tab = open_workshop(:breakfast)
   win(tab)
   tab.click("Try another history")
   tab.press("escape")
@@ -66,13 +65,8 @@ test "trying another history asks before it erases this one" {
 }
 
 test "a machine made of nothing but hints earns one medal" {
-  tab = open_workshop()
-  for part in [
-    "Toasting coil", "Fireless kettle", "Marmalade pump", "Cockerel clock", "Egg crane",
-  ] {
-    choose(tab, part, "Use the hint")
-  }
-
+  tab = open_workshop(:breakfast)
+  choose(tab, [borrow(:coil), borrow(:kettle), borrow(:pump), borrow(:clock), borrow(:crane)])
   tab.click("Go to the Exhibition")
   tab.click("Unveil it")
   expect tab.texts(css("h1")) == ["The Perpetual Tuesday"]

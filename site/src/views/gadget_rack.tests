@@ -1,10 +1,11 @@
 import test_tabs { css }
-import ../driver { choose_each, open_workshop }
+import ../driver { choose, open_workshop }
+import ../rules/helpers { borrow, experiment }
 
 with test_tabs
 
 test "the rack lists each gadget with its future and its effect" {
-  tab = open_workshop()
+  tab = open_workshop(:breakfast)
   expect tab.texts(css(".rack :is(h3, .home b)")) == [
     "Biography", "The Age of Genius.", "Stopwatch", "The Perpetual Tuesday.", "Fax machine",
     "The Voss Electric Empire.", "Scented envelope", "The Perfumed Republic.", "Power drill",
@@ -20,11 +21,11 @@ test "the rack lists each gadget with its future and its effect" {
 
 test "a used gadget stays marked after a reload, and starting over gives back all six" {
   marked = css(".rack li:is(.on-loan, .used) :is(h3, .mark)")
-  tab = open_workshop()
-  choose_each(tab, [("Cockerel clock", "Use the hint, with the biography")])
+  tab = open_workshop(:breakfast)
+  choose(tab, [borrow(:clock, using: :biography)])
   tab.reload()
   expect tab.texts(marked) == ["Biography", "Used", "Stopwatch", "On loan"]
-  choose_each(tab, [("Cockerel clock", "Experiment, with the stopwatch")])
+  choose(tab, [experiment(:clock, using: :stopwatch)])
   expect tab.texts(marked) == ["Biography", "Used", "Stopwatch", "Used"]
   tab.click("Start over")
   tab.click("Start again")

@@ -1,34 +1,33 @@
 import test_tabs { css, open_tab }
 import ../driver { begin, choose, open_workshop }
+import ../rules/helpers { borrow, discover, experiment, mail }
 import ../rules/inventions { Invention }
 
 with test_tabs
 
 test "each part is drawn chalked, ghostly or solid, as the plaque has it" {
-  tab = open_workshop()
+  tab = open_workshop(:breakfast)
   expect tab.count(css(".fitting.chalked")) == 5
-  choose(tab, "Toasting coil", "Use the hint")
+  choose(tab, [borrow(:coil)])
   expect tab.attribute(css(".fitting.ghostly"), "data-part") == "coil"
-  choose(tab, "Toasting coil", "Experiment")
+  choose(tab, [experiment(:coil)])
   expect tab.count(css(".fitting.ghostly")) == 0 and tab.count(css(".fitting.chalked")) == 4
 }
 
 test "a visitor has a double for each paradox, and a rosette for each originator" {
-  tab = open_workshop()
-  choose(tab, "Toasting coil", "Use the hint")
-  choose(tab, "Fireless kettle", "Use the hint")
+  tab = open_workshop(:breakfast)
+  choose(tab, [borrow(:coil), borrow(:kettle)])
   expect tab.count(css(".scene .era-tuesday .echo")) == 2 and tab.count(css(".rosette")) == 0
   expect tab.count(css(".shelved")) == 2
 
-  choose(tab, "Toasting coil", "Mail Voss a clue")
-  choose(tab, "Fireless kettle", "Experiment")
+  choose(tab, [mail(:voss, :coil), experiment(:kettle)])
   expect tab.count(css(".echo")) == 0 and tab.count(css(".scene .era-empire .rosette")) == 2
 }
 
 test "every part of every machine has a drawing" {
   tab = open_tab("/")
   for invention in Invention.all {
-    begin(tab, invention.title)
+    begin(tab, invention)
     for part in invention.parts() {
       expect tab.count(css(".chalked[data-part={part.name}]")) == 1
     }
@@ -38,8 +37,8 @@ test "every part of every machine has a drawing" {
 }
 
 test "the keyboard can reread the hint that a shelved souvenir came with" {
-  tab = open_workshop()
-  choose(tab, "Cockerel clock", "Work it out honestly")
+  tab = open_workshop(:breakfast)
+  choose(tab, [discover(:clock)])
   expect tab.count(css(".shelved")) == 1
   tab.press_in(css("[role=tab][aria-selected=true]"), "left")
   expect tab.texts(css(".bench h2")) == ["Toasting coil"]

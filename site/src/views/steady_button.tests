@@ -1,28 +1,30 @@
 // "Wait a week" stays where it was pressed. These tests measure it, so they run in Chromium.
 import random
 import test_tabs { BoundingBox, BrowserTab, css, wait }
-import ../driver { Screen, open_on, open_workshop, pick, saved_career }
-import ../rules/helpers { borrow, career_after }
+import ../driver { Screen, button_for, open_career, open_workshop, pick, saved_career }
+import ../rules/helpers { borrow, career_after, waits }
 import ../rules/inventions { Invention, Part }
 import ../rules/model { random_turns }
 import ../rules/moves { Step }
 
 with test_tabs
 
-test "the keyboard can press the button again at once" {
-  tab = open_workshop()
+test "the keyboard or the mouse can press the button again at once" {
+  tab = open_workshop(:breakfast)
   tab.focus(css(".wait"))
   for key in ["enter", "enter", "space"] { tab.press(key) }
-  expect saved_career(tab).attempt(:breakfast).steps == [:wait, :wait, :wait]
+  expect saved_career(tab).attempt(:breakfast).steps == waits(3)
   expect tab.count(css(".bar.waited")) == 3 and tab.is_focused(css(".wait"))
+  for _ in 0..4 { tab.click(button_for(:wait)) }
+  expect saved_career(tab).attempt(:breakfast).steps == waits(7)
 }
 
 // Leads and forecasts change their length with the week, and week 11 takes the loan away.
 test "on a phone, the button stays under the finger through every wait" {
   set_time_limit(120s)
-  tab = open_workshop()
+  tab = open_workshop(:breakfast)
   tab.resize(each(300, 390), 700)
-  pick(tab, "Fireless kettle")
+  pick(tab, :kettle)
   wait(1s)
   tab.tap(css(".wait"))
 
@@ -76,7 +78,7 @@ fn press_at(tab: BrowserTab, screen: Screen, spot: Spot) {
 fn expect_waits_to_deadline(screen: Screen, invention: Invention, borrowed: Part?) {
   var steps = List<Step>()
   if borrowed is some(part) { steps.push(borrow(part)) }
-  tab = open_on(screen, career_after(invention, steps))
+  tab = open_career(career_after(invention, steps), screen: screen)
   if borrowed is not none { scroll_button_to(tab, F64(screen.height / 2)) }
   spot = spot_on_button(tab, 0.5)
   for _ in steps.size..invention.deadline {
@@ -124,8 +126,8 @@ test "in any game, window and scroll, the next press in the same place is anothe
     is_touch: rng.below(3) == 0,
   }
 
-  tab = open_on(screen, career_after(invention, turn.steps))
-  pick(tab, invention.parts()[rng.below(invention.parts().size)].title)
+  tab = open_career(career_after(invention, turn.steps), screen: screen)
+  pick(tab, invention.parts()[rng.below(invention.parts().size)])
   var spot: Spot? = none
   while turn.can_wait() {
     // Now and then the player scrolls, and takes aim afresh.

@@ -2,7 +2,7 @@ import json
 import test_tabs { css, open_tab, role }
 import ../driver { begin, choose, open_career, open_with_save, open_workshop, saved_career, win }
 import ../rules/career { Career }
-import ../rules/helpers { career_after }
+import ../rules/helpers { borrow, career_after, discover }
 import ../rules/model { random_game }
 
 with test_tabs
@@ -21,7 +21,7 @@ test "the plaque uses the player's name, unless it's blank" {
   tab = open_tab("/")
   for (typed, engraved) in [(" Zoë <b> ", "Zoë <b>"), ("  ", "Ada Quill")] {
     tab.type(css(".signature input"), typed)
-    begin(tab, "The Cloud Bicycle")
+    begin(tab, :bicycle)
     expect tab.texts(css(".dedication")) == ["The masterpiece of {engraved}, 1899."]
     tab.click("All inventions")
   }
@@ -31,14 +31,14 @@ test "a name is saved as it was typed, whichever way it reads" {
   typed = each("שרה לוי", " ليلى حسن ", "A\u{2069}\u{202e}da")
   tab = open_tab("/")
   tab.type(css(".signature input"), typed)
-  begin(tab, "The Breakfast Engine")
+  begin(tab, :breakfast)
   tab.click("All inventions")
   tab.reload()
   expect saved_career(tab).name == typed and tab.value(css(".signature input")) == typed
 }
 
 test "medals and endings are kept when a game is started again" {
-  tab = open_workshop()
+  tab = open_workshop(:breakfast)
   win(tab)
   tab.click("Try another history")
   tab.click("Start again")
@@ -50,18 +50,13 @@ test "medals and endings are kept when a game is started again" {
 }
 
 test "a medal that was earned on the bench is kept when the game is started again" {
-  tab = open_workshop()
-  for part in [
-    "Toasting coil", "Fireless kettle", "Marmalade pump", "Cockerel clock", "Egg crane",
-  ] {
-    choose(tab, part, "Use the hint")
-  }
-
+  tab = open_workshop(:breakfast)
+  choose(tab, [borrow(:coil), borrow(:kettle), borrow(:pump), borrow(:clock), borrow(:crane)])
   expect tab.count(css(".medal.earned")) == 1
   tab.click("All inventions")
   expect tab.count(css(".medal.earned")) == 1
 
-  begin(tab, "The Breakfast Engine")
+  begin(tab, :breakfast)
   tab.click("Start over")
   expect tab.has_text(css("dialog"), "You keep any medals")
   tab.click("Start again")
@@ -70,18 +65,18 @@ test "a medal that was earned on the bench is kept when the game is started agai
 }
 
 test "each invention keeps its own progress" {
-  tab = open_workshop()
-  choose(tab, "Toasting coil", "Work it out honestly")
+  tab = open_workshop(:breakfast)
+  choose(tab, [discover(:coil)])
   tab.click("All inventions")
-  begin(tab, "The Omnibus Whale")
+  begin(tab, :whale)
   expect tab.is_visible("24 weeks left") and tab.texts(css(".bench h2")) == ["Ribbed hull"]
   tab.click("All inventions")
-  begin(tab, "The Breakfast Engine")
+  begin(tab, :breakfast)
   expect tab.is_visible("8 weeks left")
 }
 
 test "a machine that was unveiled with nothing built isn't offered as a new game" {
-  tab = open_workshop()
+  tab = open_workshop(:breakfast)
   tab.click("Go to the Exhibition")
   tab.click("Unveil it")
   tab.click("All inventions")
@@ -96,7 +91,7 @@ test "a card says Begin exactly when it opens an untouched workshop" {
   saved = career_after(invention, steps[..each(0, 1)], is_unveiled: each(false, true))
   tab = open_career(Career { ..saved, current: none })
   says_begin = tab.texts(css(".record"))[Int(invention)] == "Begin →"
-  begin(tab, invention.title)
+  begin(tab, invention)
   expect says_begin == tab.is_visible("0 of {invention.deadline} spent")
 }
 
@@ -106,8 +101,8 @@ test "a save that can't be read is announced until a new one is made, and its te
   expect tab.is_focused(css("h1"))
   expect tab.texts(css("#{tab.attribute(css("h1"), "aria-describedby") else "none"}"))
     == [lost_save]
-  begin(tab, "The Breakfast Engine")
-  choose(tab, "Toasting coil", "Use the hint")
+  begin(tab, :breakfast)
+  choose(tab, [borrow(:coil)])
   tab.reload()
   expect tab.is_visible("14 weeks left")
   tab.click("All inventions")
@@ -150,7 +145,7 @@ test "the title screen speaks of a fresh start exactly when the player's games h
   // Only a new career that's really saved takes the message away.
   for is_full in [true, false] {
     tab.set_storage_full(is_full)
-    begin(tab, "The Cloud Bicycle")
+    begin(tab, :bicycle)
     tab.click("All inventions")
     expect tab.is_visible(lost_save) == is_full
     expect tab.stored(:local, if is_full { "career" } else { "career.unread" }) == damaged

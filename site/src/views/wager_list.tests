@@ -1,18 +1,11 @@
-import test_tabs { BrowserTab, css, open_tab }
-import ../driver { begin, choose_each, open_career }
+import test_tabs { BrowserTab, css }
+import ../driver { begin, choose, open_career, open_workshop, plaque_line }
 import ../rules/helpers { career_after, winning_game }
-import ../rules/inventions { Invention }
-import ../rules/moves { Step }
-import ../story/offers { label_of }
+import ../rules/inventions { Invention, Part }
 
 with test_tabs
 
 fn won(tab: BrowserTab) -> List<Text> { tab.texts(css(".wager.won")) }
-
-fn make(tab: BrowserTab, step: Step) {
-  :move(move) = step else panic("a winning game has no wait")
-  choose_each(tab, [(move.part.title, label_of(move))])
-}
 
 test "the workshop and the ending give each machine's wagers and their conditions" {
   listed: List<List<Text>> = [
@@ -39,49 +32,49 @@ test "the workshop and the ending give each machine's wagers and their condition
 }
 
 // How each winning game ends, with the line of the plaque that its last gadget led to.
-data Finish { wager: Wager, medals: Int, left: Text, line: Int, words: Text }
+data Finish { wager: Wager, medals: Int, left: Text, part: Part, words: Text }
 
 const finishes: List<Finish> = [
   Finish {
     wager: :own_work,
     medals: 3,
     left: "1 week left",
-    line: 2,
+    part: :coil,
     words: "Discovered by Ada Quill in week 11.",
   },
   Finish {
     wager: :early_riser,
     medals: 2,
     left: "5 weeks left",
-    line: 0,
+    part: :clock,
     words: "Discovered by Ada Quill in week 6.",
   },
   Finish {
     wager: :tailwind,
     medals: 2,
     left: "9 weeks left",
-    line: 1,
+    part: :varnish,
     words: "Adapted from the lifting gas, which Madame Lacroix discovered in week 15.",
   },
   Finish {
     wager: :mail_order,
     medals: 2,
     left: "8 weeks left",
-    line: 4,
+    part: :dynamo,
     words: "Discovered by Baron Voss in week 18.",
   },
   Finish {
     wager: :family_business,
     medals: 3,
     left: "1 week left",
-    line: 3,
+    part: :gill,
     words: "Discovered by Ada Quill in week 19.",
   },
   Finish {
     wager: :fin_de_siecle,
     medals: 2,
     left: "0 weeks left",
-    line: 2,
+    part: :fin,
     words: "Discovered by Madame Lacroix in week 24.",
   },
 ]
@@ -89,18 +82,17 @@ const finishes: List<Finish> = [
 test "a wager is won by the last move, and shows on every screen from then on" {
   set_time_limit(120s)
   finish = finishes[each(0..finishes.size)]
-  (wager, moves) = (finish.wager, winning_game(finish.wager))
+  wager = finish.wager
   badges: List<Text> = ["{wager.title}: won"]
-  tab = open_tab("/")
-  begin(tab, wager.invention.title)
-  for move in moves {
+  tab = open_workshop(wager.invention)
+  for step in winning_game(wager) {
     expect won(tab) == []
-    make(tab, move)
+    choose(tab, [step])
   }
 
   expect won(tab) == badges and tab.count(css(".medal.earned")) == finish.medals
   expect tab.texts(css(".countdown strong")) == [finish.left]
-  expect tab.texts(css(".plaque dd"))[finish.line] == finish.words
+  expect plaque_line(tab, finish.part) == finish.words
 
   tab.click("Go to the Exhibition")
   expect tab.count(css(".ending")) == 1 and won(tab) == badges
@@ -108,7 +100,7 @@ test "a wager is won by the last move, and shows on every screen from then on" {
   expect won(tab) == badges
   expect tab.texts(css(".invention:nth-child({Int(wager.invention) + 1}) .won")) == badges
 
-  begin(tab, wager.invention.title)
+  begin(tab, wager.invention)
   tab.click("Back to 1899")
   tab.click("Undo")
   expect won(tab) == badges
@@ -119,10 +111,10 @@ test "a wager is won by the last move, and shows on every screen from then on" {
 }
 
 test "a tie that goes to Voss brings no drill" {
-  moves = winning_game(:tailwind)
-  tab = open_career(career_after(:bicycle, moves[..8]))
+  steps = winning_game(:tailwind)
+  tab = open_career(career_after(:bicycle, steps[..8]))
   expect tab.texts(css(".rack .on-loan h3")) == ["Fax machine"]
-  make(tab, moves[8])
+  choose(tab, [steps[8]])
   expect tab.texts(css(".from b, .rack .on-loan h3"))
     == ["The United Workshops, 1999.", "Power drill"]
 }

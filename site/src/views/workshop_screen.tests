@@ -1,7 +1,7 @@
 // Plays random games on the page, and reads back every place that shows who invented what. Each is
 // compared with the plain model, so they also agree with one another.
-import test_tabs { BrowserTab, css, open_tab, wait }
-import ../driver { begin, choose, standings, wait_weeks }
+import test_tabs { BrowserTab, css }
+import ../driver { bar, choose, open_workshop, standings, words_for }
 import ../rules/cast { Person, Rival }
 import ../rules/future { Era }
 import ../rules/gadgets { Gadget }
@@ -10,7 +10,6 @@ import ../rules/inventions { Invention, Part }
 import ../rules/model { Model, first_game_where, random_game }
 import ../rules/moves { Step }
 import ../story/inscriptions { dedication }
-import ../story/offers { label_of }
 import ./layout { Layout, NoLayout }
 
 with test_tabs
@@ -58,19 +57,11 @@ test "they agree when an adapted part is repaired before its parent" {
 
 // Returns the future in which the game ended.
 fn play_and_compare(invention: Invention, game: [Step]) -> Era {
-  tab = open_tab("/")
-  begin(tab, invention.title)
+  tab = open_workshop(invention)
   var model = Model(invention), transforms = Transforms()
   expect_workshop(tab, model, edit transforms)
   for step in game {
-    match step {
-      :move(move) => {
-        wait(1s)  // A quicker press in the same place would be ignored as a double one.
-        choose(tab, move.part.title, label_of(move))
-      }
-      :wait => wait_weeks(tab, 1)
-    }
-
+    choose(tab, [step])
     model.follow(step)
     expect_workshop(tab, model, edit transforms)
   }
@@ -320,24 +311,23 @@ fn expect_bars(tab: BrowserTab, model: Model) {
     turn.follow(taken)
     weeks = weeks_between(first, turn.week)
     :move(move) = taken else {
-      bars.push(".bar.waited[aria-label='Wait a week, {weeks}'][data-tip='Wait a week, {weeks}']")
+      bars.push(bar(:gray, "Wait a week, {weeks}"))
       continue
     }
 
-    var label = "{move.part.title}: {label_of(move)}, {weeks}", color = ":not(.looped, .waited)"
+    label = "{move.part.title}: {words_for(move)}, {weeks}"
     if turn.credit(move.part) == :paradox {
-      label.add(", left a loop")
-      color = ".looped"
+      bars.push(bar(:pink, "{label}, left a loop"))
       loops += 1
+    } else {
+      bars.push(bar(:gold, label))
     }
-
-    bars.push(".bar{color}[aria-label='{label}'][data-tip='{label}']")
 
     if move.method is :mail(rival) and turn.credit(move.part) is :origin(found) {
       begun = max(turn.week, busy_until.get(rival) else 0) + 1
       busy_until[rival] = found.week
       solving = "{move.part.title}: Solve your clue, {weeks_between(begun, found.week)}"
-      bars.push(".bar:not(.looped, .waited)[aria-label='{solving}']")
+      bars.push(bar(:gold, solving))
     }
   }
 
