@@ -1,11 +1,41 @@
 import json
-import test_tabs { BrowserTab, css }
-import ./driver { open_career, saved_career }
-import ./rules/helpers { career_after }
+import test_tabs { BrowserTab, css, open_tab }
+import ./driver { begin, choose, open_career, open_workshop, saved_career, standing }
+import ./rules/helpers { borrow, career_after, experiment }
 import ./rules/model { random_game }
 import ./views/layout { Layout, NoLayout }
 
 with test_tabs, Layout = NoLayout {}
+
+test "two tabs play the same game" {
+  first = open_workshop(:breakfast)
+  second = open_tab("/")
+  choose(first, [borrow(:coil)])
+  choose(second, [experiment(:coil)])
+  expect standing(first, :coil) == "Origin: You" and first.is_visible("9 weeks left")
+}
+
+test "starting over spares an invention that another tab opened during the question" {
+  first = open_workshop(:breakfast)
+  choose(first, [borrow(:coil)])
+  first.click("Start over")
+  second = open_tab("/")
+  second.click("All inventions")
+  begin(second, :bicycle)
+  choose(second, [borrow(:gas)])
+  first.click("Start again")
+  expect second.is_visible("19 weeks left")
+}
+
+test "starting over spares the moves that another tab made during the question" {
+  first = open_workshop(:breakfast)
+  choose(first, [borrow(:coil)])
+  first.click("Start over")
+  second = open_tab("/")
+  choose(second, [experiment(:coil)])
+  first.click("Start again")
+  expect second.texts(css(".countdown strong")) == ["9 weeks left"]
+}
 
 // Gets as far as the last press of each thing that changes a game, and returns its target.
 fn each_last_press(tab: BrowserTab) -> Text {

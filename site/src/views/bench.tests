@@ -1,5 +1,5 @@
 import test_tabs { BrowserTab, css }
-import ../driver { choose, has_bar, open_workshop, pick, plaque_line, standing }
+import ../driver { button_for, choose, has_bar, open_workshop, pick, plaque_line, standing }
 import ../rules/helpers { adapt, borrow, credit, discover, experiment, mail }
 import ../rules/inventions { Invention }
 
@@ -8,6 +8,21 @@ with test_tabs
 // Each offer's label, weeks and forecast.
 fn offers(tab: BrowserTab) -> List<Text> {
   tab.texts(css(".offer :is(b, .cost, small)")).chunks(3).map(words => words.join(" | "))
+}
+
+test "a double click makes only one move" {
+  tab = open_workshop(:breakfast)
+  tab.double_click(button_for(discover(:coil)))
+  expect tab.is_visible("8 weeks left")
+}
+
+test "a choice that there's no time for can't be made" {
+  tab = open_workshop(:breakfast)
+  choose(tab, [discover(:coil)])
+  expect tab.has_text(css(".bench"), "You won’t have time to finish the machine.")
+  choose(tab, [discover(:kettle)])
+  pick(tab, :pump)
+  expect tab.texts(css(".offer:disabled small")) == ["There aren’t enough weeks left."]
 }
 
 test "it's enough that the shortened move fits the deadline" {
@@ -92,6 +107,30 @@ test "the envelope and the fax machine fit any clue, and are used up even if it 
   expect plaque_line(tab, :dynamo) == "Discovered by Baron Voss in week 18."
   expect has_bar(tab, :gold, "Sky gearbox: Solve your clue, weeks 7 to 17")
   expect has_bar(tab, :gold, "Storm dynamo: Solve your clue, week 18")
+}
+
+test "the bench says when a loop is past repair" {
+  tab = open_workshop(:breakfast)
+  choose(tab, [borrow(:coil), discover(:kettle)])
+  pick(tab, :coil)
+  expect tab.has_text(css(".situation"), "Give it an origin.")
+
+  // Now there's no time to experiment, and a clue can be mailed but can't be solved.
+  choose(tab, [discover(:pump), credit(:wilf, :coil)])
+  expect tab.has_text(css(".situation"), "only Undo can help")
+  choose(tab, [mail(:voss, :coil)])
+  expect tab.has_text(css(".situation"), "only Undo can help")
+}
+
+test "the bench doesn't give up on a part that its parent's repair would mend" {
+  tab = open_workshop(:bicycle)
+  choose(tab, [
+    discover(:gas), adapt(:varnish), discover(:lamp), borrow(:gearbox), adapt(:propeller),
+  ])
+  expect tab.texts(css(".situation"))
+    == ["It works, but nobody invented it. Give the sky gearbox an origin."]
+  choose(tab, [credit(:hattie, :gearbox)])
+  expect standing(tab, :propeller) == "Origin: Hattie"
 }
 
 test "the later visitor whom the bench holds out does come, and mends the loop" {
