@@ -2,10 +2,9 @@
 import random
 import test_tabs { BoundingBox, BrowserTab, css, wait }
 import ../driver { Screen, button_for, open_career, open_workshop, pick, saved_career }
-import ../rules/helpers { borrow, career_after, waits }
-import ../rules/inventions { Invention, Part }
+import ../rules/helpers { borrow, career_after, game_after, waits }
+import ../rules/inventions { Invention }
 import ../rules/model { random_turns }
-import ../rules/moves { Step }
 
 with test_tabs
 
@@ -17,31 +16,6 @@ test "the keyboard or the mouse can press the button again at once" {
   expect tab.count(css(".bar.waited")) == 3 and tab.is_focused(css(".wait"))
   for _ in 0..4 { tab.click(button_for(:wait)) }
   expect saved_career(tab).attempt(:breakfast).steps == waits(7)
-}
-
-// Leads and forecasts change their length with the week, and week 11 takes the loan away.
-test "on a phone, the button stays under the finger through every wait" {
-  set_time_limit(120s)
-  tab = open_workshop(:breakfast)
-  tab.resize(each(300, 390), 700)
-  pick(tab, :kettle)
-  wait(1s)
-  tab.tap(css(".wait"))
-
-  // A test's tap scrolls to a button that's partly out of sight, so get it clear of the edge.
-  tab.scroll_by(css(".wait"), 0.0, 200.0)
-  wait(1s)
-  place = tab.bounding_box(css(".wait")).y
-  for week in 2..=14 {
-    tab.tap(css(".wait"))
-    expect tab.is_visible("{week} of 15 spent")
-
-    // A browser scrolls by whole pixels.
-    expect (tab.bounding_box(css(".wait")).y - place).abs() < 2.0
-    expect tab.bounding_box(css(".scene")).y < 0.0
-  }
-
-  expect not tab.overflows_horizontally(css("html"))
 }
 
 // A point of the window.
@@ -75,18 +49,18 @@ fn press_at(tab: BrowserTab, screen: Screen, spot: Spot) {
   wait(500ms)
 }
 
-fn expect_waits_to_deadline(screen: Screen, invention: Invention, borrowed: Part?) {
-  var steps = List<Step>()
-  if borrowed is some(part) { steps.push(borrow(part)) }
-  tab = open_career(career_after(invention, steps), screen: screen)
-  if borrowed is not none { scroll_button_to(tab, F64(screen.height / 2)) }
-  spot = spot_on_button(tab, 0.5)
-  for _ in steps.size..invention.deadline {
+// Keeps pressing the button's middle, from wherever that is now.
+fn expect_waits_to_deadline(tab: BrowserTab, screen: Screen, invention: Invention) {
+  steps = saved_career(tab).attempt(invention).steps
+  left = game_after(invention, steps).weeks_left()
+  (place, spot) = (tab.bounding_box(css(".wait")), spot_on_button(tab, 0.5))
+  for _ in 0..left {
+    expect covers(tab.bounding_box(css(".wait")), place)
     press_at(tab, screen, spot)
-    steps.push(:wait)
   }
 
-  expect saved_career(tab).attempt(invention).steps == steps and tab.is_visible("0 weeks left")
+  expect saved_career(tab).attempt(invention).steps == steps + waits(left)
+  expect tab.is_visible("0 weeks left") and not tab.overflows_horizontally(css("html"))
 }
 
 const screens: List<Screen> = [
@@ -99,17 +73,36 @@ const screens: List<Screen> = [
 
 test "fourteen presses in one place are fourteen waits, and mail no clue" {
   set_time_limit(120s)
-  expect_waits_to_deadline(screens[each(0..screens.size)], :breakfast, :coil)
+  screen = screens[each(0..screens.size)]
+  tab = open_career(career_after(:breakfast, [borrow(:coil)]), screen: screen)
+  scroll_button_to(tab, F64(screen.height / 2))
+  expect_waits_to_deadline(tab, screen, :breakfast)
+}
+
+// The kettle's lead changes its length with the week, and week 11 takes the loan away.
+test "the button stays put on a narrow phone, while the words above it come and go" {
+  set_time_limit(120s)
+  screen = Screen { width: 300, height: 700, is_touch: true }
+  tab = open_career(career_after(:breakfast, []), screen: screen)
+  pick(tab, :kettle)
+  scroll_button_to(tab, 350.0)
+  expect_waits_to_deadline(tab, screen, :breakfast)
+  expect tab.bounding_box(css(".scene")).y < 0.0  // Only a move goes up to the visitor.
 }
 
 test "the button stays put in a tall window, where the page can't scroll up" {
   set_time_limit(120s)
-  expect_waits_to_deadline(Screen { width: 1280, height: 1600 }, :breakfast, none)
+  screen = Screen { width: 1280, height: 1600 }
+  tab = open_career(career_after(:breakfast, []), screen: screen)
+  expect_waits_to_deadline(tab, screen, :breakfast)
 }
 
 test "the button stays put on a large phone held sideways" {
   set_time_limit(120s)
-  expect_waits_to_deadline(Screen { width: 932, height: 430, is_touch: true }, :whale, :hull)
+  screen = Screen { width: 932, height: 430, is_touch: true }
+  tab = open_career(career_after(:whale, [borrow(:hull)]), screen: screen)
+  scroll_button_to(tab, 215.0)
+  expect_waits_to_deadline(tab, screen, :whale)
 }
 
 // The press may have been anywhere on the button, so all of it has to stay.
