@@ -1,11 +1,40 @@
 import json
 import test_tabs { BrowserTab, css, open_tab }
-import ./driver { begin, choose, open_career, open_workshop, saved_career, standing }
-import ./rules/helpers { borrow, career_after, experiment }
+import ./driver { begin, choose, open_career, open_workshop, pick, saved_career, standing }
+import ./rules/helpers { borrow, career_after, discover, experiment, waits }
 import ./rules/model { random_game }
 import ./views/layout { Layout, NoLayout }
 
 with test_tabs, Layout = NoLayout {}
+
+fn on_bench(tab: BrowserTab) -> Text { tab.texts(css(".bench h2"))[0] }
+
+test "the bench holds the new hint, then a souvenir's part, and then the move that was undone" {
+  tab = open_workshop(:breakfast)
+  choose(tab, [discover(:clock)])
+  expect on_bench(tab) == "Fireless kettle"
+  tab.click(css(".shelved"))
+  expect on_bench(tab) == "Toasting coil"
+  tab.click("Undo")
+  expect on_bench(tab) == "Cockerel clock"
+}
+
+test "undoing a damaged save's last good wait keeps the selected part" {
+  tab = open_career(career_after(:breakfast, [borrow(:coil), :wait, borrow(:hull)]))
+  pick(tab, :crane)
+  tab.click("Undo")
+  expect on_bench(tab) == "Egg crane" and tab.is_visible("14 weeks left")
+}
+
+test "going back to 1899 selects the last move's part, unless the last week was waited out" {
+  (weeks, held) = each((1, "Toasting coil"), (14, "Egg crane"))
+  tab = open_career(career_after(:breakfast, [borrow(:coil)] + waits(weeks)))
+  pick(tab, :crane)
+  tab.click("Go to the Exhibition")
+  if weeks < 14 { tab.click("Unveil it") }
+  tab.click("Back to 1899")
+  expect on_bench(tab) == held
+}
 
 test "two tabs play the same game" {
   first = open_workshop(:breakfast)

@@ -116,6 +116,30 @@ test "a lead goes by the new week, and a wait can help to win a wager" {
   expect tab.count(css(".medal.earned")) == 3
 }
 
+test "a note that's written during a wait can be credited once there's a hint" {
+  tab = open_workshop(:breakfast)
+  choose(tab, [borrow(:coil), :wait, :wait])
+  pick(tab, :pump)
+  expect tab.texts(css(".situation"))
+    == ["Hattie has scribbled something like this, but a credit has to wait for a hint."]
+
+  tab.click("Start over")
+  tab.click("Start again")
+  choose(tab, [borrow(:coil), mail(:voss, :coil), :wait, borrow(:pump)])
+  expect forecast(tab, credit(:hattie, :pump))
+    == "It’s there in the notebook! The credit goes to Hattie."
+}
+
+test "before any move, the wait that dooms the machine changes the quoted dedication" {
+  tab = open_workshop(:breakfast)
+  dedications = css("blockquote, .dedication")
+  choose(tab, waits(10))
+  expect tab.texts(dedications) == List.filled<Text>(2, "The masterpiece of Ada Quill, 1899.")
+  choose(tab, [:wait])
+  expect tab.texts(dedications)
+    == List.filled<Text>(2, "Unfinished object, 1899. Found in the shed of one Ada Quill.")
+}
+
 test "undoing a wait leaves the page as it was, with the same part selected" {
   tab = open_workshop(:breakfast)
   choose(tab, [borrow(:coil), mail(:voss, :coil)])

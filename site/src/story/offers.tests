@@ -1,4 +1,4 @@
-import ../rules/helpers { borrow, discover, game_after, workshop_after }
+import ../rules/helpers { adapt, borrow, discover, game_after, mail, waits, workshop_after }
 
 fn listed(shop: Workshop, part: Part) -> List<Text> {
   offers_for(shop, part).map(offer => "{offer.label}: {offer.forecast}")
@@ -21,6 +21,26 @@ test "each repair says whether it will work, and why" {
     "Credit Wilf: You built it before Wilf’s note. The loop only grows.",
     "Mail Voss a clue: Voss knows no chemistry. The loop only grows.",
     "Mail Lacroix a clue: Lacroix would need until week 16. The loop only grows.",
+  ]
+}
+
+test "a move that's refused isn't listed again with the gadget, unless it only lacks weeks" {
+  // The coil's hint is known, so the biography has nothing to add.
+  expect listed(game_after(:breakfast, []), :coil).size == 2
+
+  faxing = game_after(:bicycle, [
+    borrow(:gas), mail(:voss, :gas), borrow(:dynamo), mail(:voss, :dynamo), adapt(:lamp),
+  ])
+  expect on_loan(faxing) == :fax
+  expect listed(faxing, :gas)[3..] == [
+    "Mail Voss a clue: You’ve already mailed this clue.",
+    "Mail Lacroix a clue: You’ve already mailed this clue.",
+  ]
+
+  late = game_after(:whale, [borrow(:hull)] + waits(15))
+  expect listed(late, :hull)[..2] == [
+    "Experiment: There aren’t enough weeks left.",
+    "Experiment, with the stopwatch: There aren’t enough weeks left.",
   ]
 }
 

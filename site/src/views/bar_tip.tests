@@ -126,6 +126,20 @@ test "Escape closes the text that the keyboard brought up" {
   expect tab.texts(role(:tooltip)).is_empty()
 }
 
+test "after a tap or a click, it takes Escape two presses to close the text" {
+  set_time_limit(120s)
+  screen = Screen { width: 1280, height: 1600, is_touch: each(false, true) }
+  tab = open_with_six_bars(screen)
+  if screen.is_touch { tab.tap(css(".bar.waited")) } else { tab.click(css(".bar.waited")) }
+  for _ in 0..2 {
+    expect tip_in_sight(tab, screen) == "Wait a week, week 3"
+    tab.press("escape")
+  }
+
+  wait(1s)
+  expect tab.texts(role(:tooltip)).is_empty()
+}
+
 test "the mouse can read another bar while one has the focus" {
   set_time_limit(120s)
   screen = Screen { width: 1280, height: 1600 }

@@ -1,5 +1,7 @@
 import test_tabs { BrowserTab, css }
-import ../driver { button_for, choose, has_bar, open_workshop, pick, plaque_line, standing }
+import ../driver {
+  button_for, choose, forecast, has_bar, open_workshop, pick, plaque_line, standing,
+}
 import ../rules/helpers { adapt, borrow, credit, discover, experiment, mail }
 import ../rules/inventions { Invention }
 
@@ -23,6 +25,34 @@ test "a choice that there's no time for can't be made" {
   choose(tab, [discover(:kettle)])
   pick(tab, :pump)
   expect tab.texts(css(".offer:disabled small")) == ["There aren’t enough weeks left."]
+}
+
+test "an adaptation's forecast follows its parent's credit" {
+  tab = open_workshop(:bicycle)
+  choose(tab, [borrow(:gas)])
+  pick(tab, :varnish)
+  expect forecast(tab, adapt(:varnish)) == "That has no origin, so this won’t either."
+  choose(tab, [mail(:lacroix, :gas)])
+  pick(tab, :varnish)
+  expect forecast(tab, adapt(:varnish)) == "The credit follows it to Lacroix."
+}
+
+test "a credit or a clue that's been tried is disabled, and an adapted part lists neither" {
+  tab = open_workshop(:breakfast)
+  choose(tab, [borrow(:coil), credit(:wilf, :coil), mail(:lacroix, :coil)])
+  expect tab.texts(css(".offer:disabled :is(b, small)")).chunks(2).map(words => words.join(" | "))
+    == [
+      "Credit Hattie | You’ve already credited an assistant with this.",
+      "Credit Wilf | You’ve already credited an assistant with this.",
+      "Mail Voss a clue | You’ve already mailed this clue.",
+      "Mail Lacroix a clue | You’ve already mailed this clue.",
+    ]
+
+  tab.click("Start over")
+  tab.click("Start again")
+  choose(tab, [borrow(:clock, using: :biography), adapt(:crane)])
+  expect tab.texts(css(".bench h2, .offer b"))
+    == ["Egg crane", "Experiment", "Experiment, with the stopwatch"]
 }
 
 test "it's enough that the shortened move fits the deadline" {

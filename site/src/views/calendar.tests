@@ -1,6 +1,8 @@
 import test_tabs { BrowserTab, becomes_true, css, open_tab, wait }
-import ../driver { begin, choose, has_bar, open_career, open_workshop }
-import ../rules/helpers { adapt, borrow, career_after, credit, discover, experiment, mail }
+import ../driver { bar, begin, choose, has_bar, open_career, open_workshop }
+import ../rules/helpers {
+  adapt, borrow, career_after, credit, discover, experiment, mail, winning_game,
+}
 import ../rules/inventions { Invention }
 import ../rules/model { random_turns }
 import ../rules/moves { Step }
@@ -18,6 +20,24 @@ test "each bar covers the weeks that its work takes" {
   mine = css(".bar[aria-label='Marmalade pump: Experiment, weeks 5 to 7']")
   expect tab.attribute(rivals, "style")?.contains("left: 20%") == true
   expect tab.attribute(mine, "style")?.contains("width: 20%") == true
+}
+
+test "a rival's bar shows a flask and no gadget, and its part's name if there's room" {
+  tab = open_workshop(:bicycle)
+  choose(tab, winning_game(:mail_order)[..7])
+  flask = tab.attribute(css(".offer:nth-of-type(1) path:first-child"), "d")
+  expect tab.texts(css(".offer:nth-of-type(1) b")) == ["Experiment"] and flask is not none
+
+  choose(tab, [mail(:voss, :dynamo, using: :fax)])
+  expect tab.count(css(".line:nth-child(5) .bar")) == 2
+  for (text, words) in [
+    ("Sky gearbox: Solve your clue, weeks 7 to 17", "Sky gearbox"),
+    ("Storm dynamo: Solve your clue, week 18", ""),
+  ] {
+    his = ".line:nth-child(5) {bar(:gold, text)}"
+    expect tab.attribute(css("{his} path:first-child"), "d") == flask
+    expect tab.count(css("{his} [data-gadget]")) == 0 and tab.texts(css(his)) == [words]
+  }
 }
 
 test "a scribble is written in its week, unless the player gets there first" {

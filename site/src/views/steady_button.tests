@@ -97,6 +97,24 @@ test "the button stays put in a tall window, where the page can't scroll up" {
   expect_waits_to_deadline(tab, screen, :breakfast)
 }
 
+fn gap_above_button(tab: BrowserTab) -> F64 {
+  offer = tab.bounding_boxes(css(".offer")).last() else panic("nothing is offered")
+  tab.bounding_box(css(".wait")).y - (offer.y + offer.height)
+}
+
+test "a gap holds the button where the page can't scroll up, and closes for another part" {
+  set_time_limit(120s)
+  screen = Screen { width: 1280, height: 1600 }
+  tab = open_career(career_after(:breakfast, []), screen: screen)
+  (place, gap) = (tab.bounding_box(css(".wait")), gap_above_button(tab))
+  spot = spot_on_button(tab, 0.5)
+  for _ in 0..11 { press_at(tab, screen, spot) }
+  expect tab.is_visible("4 weeks left") and covers(tab.bounding_box(css(".wait")), place)
+  expect gap_above_button(tab) > gap + 1.0
+  pick(tab, :crane)
+  expect gap_above_button(tab) == gap
+}
+
 test "the button stays put on a large phone held sideways" {
   set_time_limit(120s)
   screen = Screen { width: 932, height: 430, is_touch: true }
