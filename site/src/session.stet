@@ -58,9 +58,15 @@ pub fn play(move: Move) {
 pub fn wait() { give(:play(:wait), @career) }
 
 pub fn undo() {
-  has_just_waited = @shop.waits.last() == @shop.week
-  if not has_just_waited { @picked = @visitor.quote?.part }
+  if not undo_keeps_selection() { @picked = @visitor.quote?.part }
   give(:undo, @career)
+}
+
+// Undo selects the last move's part, but a wait has no part. Coming back from the Exhibition counts
+// as undoing a wait only if that wait had used up the last week.
+fn undo_keeps_selection() -> Bool {
+  taken = @attempt.steps[..@shop.steps_taken()]  // A damaged save may hold more.
+  taken.last() == :wait and (not @attempt.is_unveiled or @shop.waits.has(@invention.deadline))
 }
 
 // These two may follow a question, so they're given the career that it was about.

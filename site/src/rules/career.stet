@@ -66,7 +66,7 @@ pub fn Attempt.workshop(self, invention: Invention) -> Workshop {
   claim result.week == if @is_unveiled { invention.deadline } else { played.week }
 
   var shop = replay(invention, @steps)
-  if @is_unveiled { shop.wait_for_exhibition() }
+  if @is_unveiled { shop.unveil() }
   shop
 }
 

@@ -51,7 +51,7 @@ test "the future decides which secret is spilled" {
 
 fn bicycle_ending(steps: [Step]) -> Era {
   var shop = game_after(:bicycle, steps)
-  shop.wait_for_exhibition()
+  shop.unveil()
   implied_era(shop)
 }
 

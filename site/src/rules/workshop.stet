@@ -74,7 +74,8 @@ pub fn Workshop.helpers(self, part: Part) -> List<Person> {
   @diary.filter(entry => entry.move.part == part).filter_map(entry => entry.move.method.helper())
 }
 
-pub fn Workshop.wait_for_exhibition(edit self) {
+// Goes to the Exhibition, which uses up any weeks that are left.
+pub fn Workshop.unveil(edit self) {
   // The final plaque is the one that the last move left.
   claim identical(self, Workshop { ..old self, week: @invention.deadline })
 
@@ -305,20 +306,27 @@ pub fn weeks_for_rival(part: Part, gadget: Gadget?) -> Int {
   if gadget == :fax { 1 } else { part.weeks + rival_delay }
 }
 
-pub fn Workshop.would_solve(self, rival: Rival, part: Part, gadget: Gadget?, wait: u8 = 0) -> Bool {
+pub fn Workshop.would_solve(
+  self,
+  rival: Rival,
+  part: Part,
+  gadget: Gadget?,
+  delay: u8 = 0,
+) -> Bool {
   takes_clue(rival, part, gadget)
-    and @week_solved(rival, part, gadget, wait: wait) <= @invention.deadline
+    and @week_solved(rival, part, gadget, delay: delay) <= @invention.deadline
 }
 
-// When a rival would solve a clue if you wrote it after `wait` weeks. They work on one at a time.
-pub fn Workshop.week_solved(self, rival: Rival, part: Part, gadget: Gadget?, wait: u8 = 0) -> Int {
+// When a rival would solve a clue if you wrote it `delay` weeks from now. They work on one at a
+// time.
+pub fn Workshop.week_solved(self, rival: Rival, part: Part, gadget: Gadget?, delay: u8 = 0) -> Int {
   // They start as soon as they have both the letter and no earlier clue to finish.
   spec start = if gadget == :fax { result - 1 } else { result - part.weeks - rival_delay }
   spec solved = @lineage.discoveries.filter(found => found.person == :rival(rival))
-  claim start > @week + wait and (every found in solved { found.week <= start })
-  claim start == @week + wait + 1 or (any found in solved { found.week == start })
+  claim start > @week + delay and (every found in solved { found.week <= start })
+  claim start == @week + delay + 1 or (any found in solved { found.week == start })
 
-  mailed = @week + wait + Move { part, method: :mail(rival) }.usual_weeks()
+  mailed = @week + delay + Move { part, method: :mail(rival) }.usual_weeks()
   theirs = @lineage.discoveries.filter(discovery => discovery.person == :rival(rival))
   max(mailed, theirs.map(discovery => discovery.week).max() else 0) + weeks_for_rival(part, gadget)
 }

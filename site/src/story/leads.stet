@@ -35,7 +35,7 @@ fn weeks_until_borrowed(shop: Workshop, part: Part) -> u8 {
 fn rival_lead(shop: Workshop, part: Part) -> Text? {
   rival = try Rival.all.first_where(expert => expert.field == part.field)
   name = rival.short_name
-  week = shop.week_solved(rival, part, none, wait: weeks_until_borrowed(shop, part))
+  week = shop.week_solved(rival, part, none, delay: weeks_until_borrowed(shop, part))
   if needs_gadget(shop, rival, part, on_loan(shop)) { return none }
   if week > shop.invention.deadline { return "{name} couldn’t solve a clue to this in time." }
   if not is_secret_at_hand(shop, part) {
@@ -47,9 +47,9 @@ fn rival_lead(shop: Workshop, part: Part) -> Text? {
 
 // Whether a clue would work with the gadget, and fail without it.
 fn needs_gadget(shop: Workshop, rival: Rival, part: Part, gadget: Gadget?) -> Bool {
-  wait = weeks_until_borrowed(shop, part)
-  shop.would_solve(rival, part, gadget, wait: wait)
-    and not shop.would_solve(rival, part, none, wait: wait)
+  delay = weeks_until_borrowed(shop, part)
+  shop.would_solve(rival, part, gadget, delay: delay)
+    and not shop.would_solve(rival, part, none, delay: delay)
 }
 
 // This promises nothing, since the gadget would have to be on loan after the part was borrowed.

@@ -5,14 +5,10 @@ import ../rules/moves { Move }
 import ../rules/workshop { Workshop, weeks_for_rival }
 import ./offers { label_of, wait_label }
 
-pub data Span {
-  // This is none for a wait.
-  work: Move?,
-  label: Text,
-  key start: Int,
-  end: Int,
-  left_loop: Bool,
-}
+// The player makes moves and waits, and a rival solves the clue to a part.
+pub type Activity = move(Move) | wait | solve(Part)
+
+pub data Span { activity: Activity, key start: Int, end: Int, left_loop: Bool = false }
 
 pub fn spans(shop: Workshop, person: Person) -> List<Span> {
   match person {
@@ -21,13 +17,7 @@ pub fn spans(shop: Workshop, person: Person) -> List<Span> {
       (part, end) = (found.part, found.week)
       letter =
         shop.diary.first_where(entry => entry.move.part == part and entry.move.method is :mail(_))
-      Span {
-        work: Move { part, method: :experiment },
-        label: "Solve your clue",
-        start: end - weeks_for_rival(part, letter?.move.gadget),
-        end,
-        left_loop: false,
-      }
+      Span { activity: :solve(part), start: end - weeks_for_rival(part, letter?.move.gadget), end }
     })
     :assistant(_) => []
   }
@@ -35,29 +25,26 @@ pub fn spans(shop: Workshop, person: Person) -> List<Span> {
 
 fn own_spans(shop: Workshop) -> List<Span> {
   worked = shop.diary.map(entry => Span {
-    work: entry.move,
-    label: label_of(entry.move),
+    activity: :move(entry.move),
     start: entry.start,
     end: entry.end,
     left_loop: entry.left_loop,
   })
 
-  waited = shop.waits.map(week => Span {
-    work: none,
-    label: wait_label,
-    start: week - 1,
-    end: week,
-    left_loop: false,
-  })
-
+  waited = shop.waits.map(week => Span { activity: :wait, start: week - 1, end: week })
   (worked + waited).sorted_by(span => span.start)
 }
 
 pub fn Span.description(self) -> Text {
   weeks = if @end == @start + 1 { "week {@end}" } else { "weeks {@start + 1} to {@end}" }
   outcome = if @left_loop { ", left a loop" } else { "" }
-  subject: Text = if @work is some(work) { "{work.part.title}: " } else { "" }
-  "{subject}{@label}, {weeks}{outcome}"
+  deed: Text = match @activity {
+    :move(move) => "{move.part.title}: {label_of(move)}"
+    :wait => wait_label
+    :solve(part) => "{part.title}: Solve your clue"
+  }
+
+  "{deed}, {weeks}{outcome}"
 }
 
 // A scribble is spoiled if the player starts on its part before it's written.

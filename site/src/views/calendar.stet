@@ -43,7 +43,8 @@ pub view Calendar() {
     if @reading is some(text) { <BarTip key={text} text={text}/> }
     // Those texts that name a gadget can be read here, without a hover or a tap.
     for span in spans(session.shop, :player) {
-      gadget = span.work?.gadget else continue
+      :move(move) = span.activity else continue
+      gadget = move.gadget else continue
       <p class="footnote"><GadgetIcon gadget={gadget}/>{span.description()}</p>
     }
     <div class="advice">
@@ -90,12 +91,13 @@ view Lane(person: Person, role: Str) {
 
 view Bar(span: Span) {
   live text = span.description()
+  live has_room = span.end - span.start >= 4
 
   <span
     class="bar"
     class.being-read={@reading == @text}
     class.looped={span.left_loop}
-    class.waited={span.work is none}
+    class.waited={span.activity == :wait}
     role="img"
     tabindex="0"
     aria-label={@text}
@@ -107,11 +109,16 @@ view Bar(span: Span) {
     on.blur={@reading = none}
     on.pointermove={if @reading != @text { @reading = none }}
   >
-    if span.work is some(work) {
-      <MethodIcon method={work.method} gadget={work.gadget}/>
-      if span.end - span.start >= 4 { {work.part.title} }
-    } else {
-      <Icon name={icons.coffee}/>
+    match span.activity {
+      :move(move) => {
+        <MethodIcon method={move.method} gadget={move.gadget}/>
+        if @has_room { {move.part.title} }
+      }
+      :wait => <Icon name={icons.coffee}/>
+      :solve(part) => {
+        <Icon name={icons.flask_conical}/>
+        if @has_room { {part.title} }
+      }
     }
   </span>
 }
