@@ -1,4 +1,5 @@
 // A game is only a list of moves and waits. Everything else comes from playing them in order.
+// To see what would happen next, use after_step or before_next_visitor.
 import ./future { Era, is_implied, is_news, is_next_secret, next_hint }
 import ./history { was_built }
 import ./inventions { Invention, Part }
@@ -101,8 +102,10 @@ fn opening(invention: Invention) -> Workshop {
 
 // Returns false if the step isn't allowed. A move brings the next visitor, and a wait doesn't.
 fn take_step(edit shop: Workshop, step: Step) -> Bool {
-  proved require has_kept_spilling(shop, shop.diary.size + 1)
-  claim has_kept_spilling(shop, shop.diary.size + 1)
+  claim if has_kept_spilling(old shop, (old shop).diary.size + 1) {
+    has_kept_spilling(shop, shop.diary.size + 1)
+  }
+
   claim result == (old shop).allows_step(step)
   claim if result {
     shop.steps_taken() == (old shop).steps_taken() + 1
@@ -121,19 +124,26 @@ fn take_step(edit shop: Workshop, step: Step) -> Bool {
   true
 }
 
-// This is take_step in a form that a claim can call.
-fn after_step(shop: Workshop, step: Step) -> Workshop? {
-  proved require has_kept_spilling(shop, shop.diary.size + 1)
-
+// How things would stand once the step is taken and any new visitor has spoken. It's none if the
+// step isn't allowed.
+pub fn after_step(shop: Workshop, step: Step) -> Workshop? {
   var later = copy shop
   if take_step(edit later, step) { later } else { none }
 }
 
+// How things would stand after a move that's allowed, but without the next visitor's hint. That's
+// quicker than after_step, and will do for a forecast that borrows nothing more.
+pub fn before_next_visitor(shop: Workshop, move: Move) -> Workshop {
+  var later = copy shop
+  later.make(move) catch _ { panic("the move is allowed") }
+  later
+}
+
 fn admit_visitor(edit shop: Workshop) {
-  proved require has_kept_spilling(shop, shop.diary.size)
   claim shop.invention == old shop.invention and shop.diary == old shop.diary
-  claim has_heard_visitor(shop)
-  claim has_hint_to_use(shop)
+  spec is_due = has_kept_spilling(old shop, (old shop).diary.size)
+  claim if is_due { has_heard_visitor(shop) }
+  claim if is_due { has_hint_to_use(shop) }
 
   if next_hint(shop) is some(part) { shop.overhear(part) }
 }

@@ -54,8 +54,7 @@ test "in any game, there's always a hint to use, and using one leaves a loop" (
     expect shop.unbuilt().is_empty() or allowed.any(move => move.method == :borrow)
 
     move = allowed[Int(pick) % allowed.size]
-    shop.make(move)
-    admit_visitor(edit shop)
+    expect take_step(edit shop, :move(move))
     if move.method == :borrow { expect credit_for(shop, move.part) == :paradox }
     if visitor_to(shop).hint is some(part) { expect not shop.is_built(part) }
   }

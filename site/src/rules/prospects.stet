@@ -1,7 +1,8 @@
 // Whether a loop that no move mends at once could still be mended.
 import ./cast { Rival }
-import ./future { is_hopeless, next_hint }
+import ./future { is_hopeless }
 import ./gadgets { Gadget, is_used }
+import ./game { after_step }
 import ./inventions { Part }
 import ./moves { Move }
 import ./plaque { credit_for }
@@ -15,7 +16,7 @@ pub fn can_mend_later(shop: Workshop, part: Part) -> Bool {
   if useful.is_empty() { return false }
   shop.allowed_moves()
     .filter(move => is_worth_trying(shop, move, useful))
-    .any(move => can_mend_later(after_next_visit(shop, move), part))
+    .any(move => can_mend_later(after_step(shop, :move(move)) else panic("it's allowed"), part))
 }
 
 // Trying everything would keep the player waiting. A repair that fails brings no future nearer, and
@@ -27,13 +28,6 @@ fn is_worth_trying(shop: Workshop, move: Move, useful: [Gadget]) -> Bool {
     :credit(_) | :mail(_) => shop.discovery_from(move) is not none
     :discover | :adapt | :experiment => true
   }
-}
-
-// The move brings a visitor, whose hint is one more thing to borrow.
-fn after_next_visit(shop: Workshop, move: Move) -> Workshop {
-  var later = shop.after(move)
-  if next_hint(later) is some(part) { later.overhear(part) }
-  later
 }
 
 // Whether the gadget could still be lent, and would mend the loop if it were on loan now. If not,

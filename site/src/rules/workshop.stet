@@ -134,20 +134,11 @@ pub fn Workshop.weeks_for(self, move: Move) -> Int {
   }
 }
 
-pub fn Workshop.allowed_moves(self) -> List<Move> {
+pub fn Workshop.allowed_moves(self) -> List<Move> { @allowed_moves_for(@invention.parts()) }
+
+pub fn Workshop.allowed_moves_for(self, parts: [Part]) -> List<Move> {
   loan = on_loan(self)
-  @invention.parts().flat_map(part => moves_for(part, loan)).filter(move => @refusal(move) is none)
-}
-
-pub fn Workshop.allowed_moves_for(self, part: Part) -> List<Move> {
-  moves_for(part, on_loan(self)).filter(move => @refusal(move) is none)
-}
-
-// How things would stand after a move that's allowed.
-pub fn Workshop.after(self, move: Move) -> Workshop {
-  var later = copy self
-  later.make(move) catch _ { panic("the move is allowed") }
-  later
+  parts.flat_map(part => moves_for(part, loan)).filter(move => @refusal(move) is none)
 }
 
 pub spec fn Workshop.originator(self, part: Part) -> Discovery? {

@@ -2,6 +2,7 @@
 import ../rules/cast { Rival }
 import ../rules/future { is_hopeless }
 import ../rules/gadgets { Gadget, is_used, on_loan }
+import ../rules/game { before_next_visitor }
 import ../rules/inventions { Part }
 import ../rules/workshop { Workshop }
 
@@ -81,8 +82,10 @@ fn assistant_lead(shop: Workshop, part: Part) -> Text? {
 
 fn offshoot(shop: Workshop, part: Part) -> Text? {
   child = try shop.unbuilt().first_where(other => other.parent() == part)
-  is_in_time = shop.allowed_moves_for(part).any(building => {
-    shop.after(building).allowed_moves_for(child).any(move => move.method == :adapt)
+  is_in_time = shop.allowed_moves_for([part]).any(building => {
+    before_next_visitor(shop, building)
+      .allowed_moves_for([child])
+      .any(move => move.method == :adapt)
   })
 
   if is_in_time { "The {child.noun()} can be adapted from it." } else { none }

@@ -2,6 +2,7 @@
 import ../rules/cast { Assistant, Rival }
 import ../rules/future { is_hopeless }
 import ../rules/gadgets { on_loan }
+import ../rules/game { after_step, before_next_visitor }
 import ../rules/inventions { Part }
 import ../rules/moves { Move, moves_for }
 import ../rules/plaque { Credit, credit_for }
@@ -26,8 +27,7 @@ pub fn offers_for(shop: Workshop, part: Part) -> List<Offer> {
 
 // The forecast comes from trying the move on a copy, so it can't disagree with the rules.
 fn offer_of(shop: Workshop, move: Move) -> Offer? {
-  var after = copy shop
-  after.make(move) catch reason {
+  if shop.refusal(move) is some(reason) {
     return Offer {
       label: label_of(move),
       move,
@@ -37,23 +37,25 @@ fn offer_of(shop: Workshop, move: Move) -> Offer? {
     }
   }
 
-  credit = credit_for(after, move.part)
+  later = before_next_visitor(shop, move)
+  credit = credit_for(later, move.part)
   Offer {
     label: label_of(move),
     move,
     weeks: shop.weeks_for(move),
     outlook: if credit == :paradox { :loops } else { :has_origin },
     forecast: forecast(shop, move, credit),
-    dooms_machine: is_hopeless(after) and not is_hopeless(shop),
+    dooms_machine: dooms_machine(shop, later),
   }
 }
 
-// Whether the machine can be finished now, and couldn't be after a wait.
 pub fn wait_dooms_machine(shop: Workshop) -> Bool {
-  if not shop.can_wait() { return false }
-  var after = copy shop
-  after.wait()
-  is_hopeless(after) and not is_hopeless(shop)
+  after_step(shop, :wait) is some(later) and dooms_machine(shop, later)
+}
+
+// Whether the machine could be finished before a step, and can't be after it.
+fn dooms_machine(earlier: Workshop, later: Workshop) -> Bool {
+  is_hopeless(later) and not is_hopeless(earlier)
 }
 
 pub fn label_of(move: Move) -> Text {

@@ -1,4 +1,5 @@
 // What the bench says about a part, above its choices.
+import ../rules/game { before_next_visitor }
 import ../rules/inventions { Part }
 import ../rules/moves { Move }
 import ../rules/plaque { Line, credit_for }
@@ -35,5 +36,5 @@ fn advice_on_loop(shop: Workshop, part: Part) -> Text {
 }
 
 fn mends(shop: Workshop, move: Move, part: Part) -> Bool {
-  credit_for(shop.after(move), part) != :paradox
+  credit_for(before_next_visitor(shop, move), part) != :paradox
 }
