@@ -17,10 +17,12 @@ pub type Refusal =
   | already_built
   | not_built
   | no_hint
+  | hint_already_known  // The biography only tells what no visitor has.
   | nothing_to_adapt
   | nothing_to_repair
+  | not_borrowed  // A credit or a clue changes what a visitor read, and an adapted part had none.
   | already_tried
-  | wrong_gadget
+  | wrong_gadget  // It doesn't fit this kind of move.
   | not_on_loan
 
 // A move that was made, the weeks that had been spent at its start and its end, and whether its
@@ -202,7 +204,11 @@ pub fn Workshop.refusal(self, move: Move) -> Refusal? {
 fn Workshop.refusal_to_build(self, move: Move) -> Refusal? {
   if @is_built(move.part) { return :already_built }
   match move.method {
-    :borrow if move.gadget == :biography => if @hints.has(move.part) { :wrong_gadget } else { none }
+    :borrow if move.gadget == :biography => if @hints.has(move.part) {
+      :hint_already_known
+    } else {
+      none
+    }
     :borrow if not @hints.has(move.part) => :no_hint
     :adapt if not (move.part.parent() is some(parent) and @is_built(parent)) => :nothing_to_adapt
     else => none
@@ -213,9 +219,7 @@ fn Workshop.refusal_to_repair(self, move: Move) -> Refusal? {
   built = @building(move.part) else return :not_built
   if not @lineage.is_paradoxical(held_by(:player, move.part)) { return :nothing_to_repair }
   if move.method == :experiment { return none }
-
-  // A credit or a clue works by changing what the visitor read, so there has to have been one.
-  if built.move.method != :borrow { return :no_hint }
+  if built.move.method != :borrow { return :not_borrowed }
   if @diary.any(entry => is_same_trick(entry.move, move)) { return :already_tried }
   none
 }

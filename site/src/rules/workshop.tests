@@ -63,7 +63,10 @@ test "moves that make no sense are refused" {
   ]) fails Refusal.nothing_to_repair
   expect workshop_after(:breakfast, [
     borrow(:clock), adapt(:crane), credit(:wilf, :crane),
-  ]) fails Refusal.no_hint
+  ]) fails Refusal.not_borrowed
+  expect workshop_after(:breakfast, [
+    borrow(:coil, using: :biography),
+  ]) fails Refusal.hint_already_known
   expect workshop_after(:breakfast, [
     borrow(:coil), mail(:lacroix, :coil), mail(:voss, :coil),
   ]) fails Refusal.already_tried

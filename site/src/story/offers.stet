@@ -28,6 +28,8 @@ pub fn offers_for(shop: Workshop, part: Part) -> List<Offer> {
 // The forecast comes from trying the move on a copy, so it can't disagree with the rules.
 fn offer_of(shop: Workshop, move: Move) -> Offer? {
   if shop.refusal(move) is some(reason) {
+    // Any obstacle but the weeks is already shown on the same move without the gadget.
+    if move.gadget is not none and reason != :too_few_weeks { return none }
     return Offer {
       label: label_of(move),
       move,
@@ -75,13 +77,15 @@ pub fn label_of(move: Move) -> Text {
 fn obstacle(move: Move, reason: Refusal) -> Text? {
   match reason {
     :too_few_weeks => "There aren’t enough weeks left."
-    _ if move.gadget is not none => none  // The same move without the gadget explains it.
-    :no_hint if move.method == :borrow => "No visitor has let this one slip yet."
+    :no_hint => "No visitor has let this one slip yet."
     :nothing_to_adapt => "Build the {(try move.part.parent()).noun()} first."
-    :already_tried if move.method is :credit(_) => "You’ve already credited an assistant with this."
-    :already_tried => "You’ve already mailed this clue."
-    :no_hint | :not_in_machine | :already_built | :not_built | :nothing_to_repair => none
-    :wrong_gadget | :not_on_loan => none
+    :already_tried => if move.method is :credit(_) {
+      "You’ve already credited an assistant with this."
+    } else {
+      "You’ve already mailed this clue."
+    }
+    :not_in_machine | :already_built | :not_built | :nothing_to_repair | :not_borrowed => none
+    :hint_already_known | :wrong_gadget | :not_on_loan => none
   }
 }
 
