@@ -24,9 +24,6 @@ pub fn Workshop.make(edit self, move: Move) {
   // Nothing that has happened is ever erased.
   claim @lineage.includes(old @lineage)
 
-  // Copying is never passed off as discovery.
-  claim if move.method is :borrow | :adapt { @lineage.discoveries == old @lineage.discoveries }
-
   // Doing the work yourself always gives the idea an origin.
   claim if succeeds and move.method is :discover | :experiment {
     not @lineage.is_paradoxical(held_by(:player, move.part))

@@ -24,7 +24,8 @@ pub fn Workshop.weeks_for(self, move: Move) -> Int {
 
 // The honest discovery that a move would make or bring to light.
 pub fn Workshop.discovery_from(self, move: Move) -> Discovery? {
-  // A discovery is of the move's own part, and belongs to whoever did the work.
+  // A discovery is of the move's own part, and belongs to whoever did the work. Copying is never
+  // passed off as discovery.
   claim if result is some(found) {
     found.part == move.part and match move.method {
       :discover | :experiment => found.person == :player and found.week == @week + @weeks_for(move)
