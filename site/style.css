@@ -23,8 +23,7 @@
   --loan-ink: #4d3a9c;
 }
 
-/* A scroll bar that came or went would shift the wait button sideways. */
-html { background: var(--night); scrollbar-gutter: stable }
+html { background: var(--night) }
 
 .page {
   min-height: 100dvh;

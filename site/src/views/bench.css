@@ -33,12 +33,6 @@ h2 { font-size: 1.35rem }
 .offer:enabled:hover { translate: 0 -1px }
 .offer:enabled:hover::after { content: ""; position: absolute; inset: -1px -1px -2px; z-index: -1 }
 
-/* The wait button neither lifts nor shrinks, since its edge would leave the pointer. */
-.wait:active { scale: none }
-
-/* However short the page is, it can be scrolled to this one's top. */
-.scroll-room { position: absolute; width: 1px; height: 100dvh; pointer-events: none }
-
 .method {
   display: grid;
   grid-row: span 2;
