@@ -47,9 +47,6 @@ h1, h2 { letter-spacing: 0 }
   box-shadow: inset 0 0 40px #b98f4a2e, 0 6px 20px #0006;
 }
 
-/* The calendar is already showing that text. */
-.page:has(#bar-tip) .hover-tip { display: none }
-
 dialog { background: var(--paper); color: var(--ink) }
 
 :is(.paper, dialog) button:not(.primary, .plain) { background: #e4d7ba }

@@ -22,9 +22,6 @@ h2 { margin-bottom: 6px; font-size: 1.35rem }
 .looped { background: #ffd0dc; color: var(--loop-ink) }
 .waited { border-color: #666; background: #ccc }
 
-/* A bar's text may cover the next line's bars, which can still be tapped and slid. */
-.calendar :global(.floating-panel) { pointer-events: none }
-
 .flag { padding-inline: 6px 10px; border-left: 3px solid; border-radius: 0 6px 6px 0; background: #fffaf0 }
 .stage-written { background: var(--gold) }
 .stage-spoiled { background: #e4d7ba; color: var(--faded-ink) }

@@ -2,16 +2,13 @@
 import icons { Icon }
 import page
 import viewport
-import widgets/floating
 import ../art/cameo { Cameo }
 import ../art/gizmo { GadgetIcon }
 import ../rules/cast { Assistant, Person, Rival }
 import ../session
 import ../story/schedule { Scribble, Span, scribbles, spans }
+import ./bar_tip { BarTip, TippedBar }
 import ./method_icon { MethodIcon }
-
-// The text of the bar that was tapped, or that the keyboard has reached.
-var reading: Text? = none
 
 pub view Calendar() {
   task follow_present {
@@ -40,7 +37,7 @@ pub view Calendar() {
         <Lane person={:rival(rival)} role="rival in {rival.field.name}"/>
       }
     </div>
-    if @reading is some(text) { <BarTip key={text} text={text}/> }
+    <BarTip/>
     // Those texts that name a gadget can be read here, without a hover or a tap.
     for span in spans(session.shop, :player) {
       :move(move) = span.activity else continue
@@ -90,24 +87,15 @@ view Lane(person: Person, role: Str) {
 }
 
 view Bar(span: Span) {
-  live text = span.description()
   live has_room = span.end - span.start >= 4
 
-  <span
+  <TippedBar
+    text={span.description()}
     class="bar"
-    class.being-read={@reading == @text}
     class.looped={span.left_loop}
     class.waited={span.activity == :wait}
-    role="img"
-    tabindex="0"
-    aria-label={@text}
-    data-tip={@text}
     style.left="{percent(span.start)}%"
     style.width="{percent(span.end - span.start)}%"
-    on.focus={@reading = @text}
-    on.pointerup={@reading = @text}
-    on.blur={@reading = none}
-    on.pointermove={if @reading != @text { @reading = none }}
   >
     match span.activity {
       :move(move) => {
@@ -120,43 +108,7 @@ view Bar(span: Span) {
         if @has_room { {part.title} }
       }
     }
-  </span>
-}
-
-// This takes the place of the bars' hover texts while it's drawn. widgets/tooltips shows nothing
-// for a tap, and hides its text when Tab scrolls.
-view BarTip(text: Str) {
-  var bar: page.Rect? = none
-  live screen = page.Rect {
-    x: 0.0,
-    y: 0.0,
-    width: F64(viewport.width),
-    height: F64(viewport.height),
-  }
-
-  task follow_bar {
-    await page.watch_rect(".being-read", place => { @bar = place })
-  }
-
-  task close_on_press {
-    await Window.wait_for_press_outside(".being-read")
-    @reading = none
-  }
-
-  task close_on_escape {
-    await Window.wait_for_key("Escape")
-    @reading = none
-  }
-
-  if @bar is some(place) and place.overlaps(@screen) {
-    <floating.Panel
-      id="bar-tip"
-      anchor={:element(".being-read")}
-      placement={floating.Placement { align: :center }}
-    >
-      <div role="tooltip">{text}</div>
-    </floating.Panel>
-  }
+  </TippedBar>
 }
 
 view Flag(scribble: Scribble) {
