@@ -7,6 +7,7 @@ import ../story/offers { Offer, offers_for, wait_dooms_machine, wait_label }
 import ../story/secrets { slip }
 import ../story/situation { situation }
 import ./goals { Goals }
+import ./layout { is_single_column }
 import ./method_icon { MethodIcon }
 import ./steady_button { SteadyButton }
 
@@ -85,5 +86,5 @@ fn play(move: Move) {
   session.play(move)
 
   // In a single column, the next visitor would arrive out of sight.
-  if Window.matches_media("(max-width: 900px)") { Window.scroll_to("top") }
+  if is_single_column() { Window.scroll_to("top") }
 }

@@ -8,14 +8,15 @@ import ../rules/cast { Assistant, Person, Rival }
 import ../session
 import ../story/schedule { Scribble, Span, scribbles, spans }
 import ./bar_tip { BarTip, TippedBar }
+import ./layout { is_single_column }
 import ./method_icon { MethodIcon }
 
 pub view Calendar() {
   task follow_present {
-    // In a wider window every week is in sight, so there's nothing to measure.
-    run while viewport.width <= 900
     restart on session.invention, session.shop.week, viewport.width
 
+    // In a wider window every week is in sight, so there's nothing to measure.
+    if not is_single_column() { return }
     await next_draw()
     center_week(max(session.shop.week, 1))
   }
