@@ -13,11 +13,15 @@
   --panel: #182a38;
   --mist: #a5bac8;
   --paper: #f6ecd6;
+  --light-paper: #fffaf0;
+  --dark-paper: #e4d7ba;
+  --paper-line: #cdb98f;
   --ink: #2a211b;
   --faded-ink: #65564a;
   --gold: #f2c45a;
   --loop: #ff7a9c;
   --loop-ink: #a11645;
+  --loop-paper: #ffd0dc;
   --hint: #7fe3dc;
   --loan: #e9e4fb;
   --loan-ink: #4d3a9c;
@@ -49,7 +53,7 @@ h1, h2 { letter-spacing: 0 }
 
 dialog { background: var(--paper); color: var(--ink) }
 
-:is(.paper, dialog) button:not(.primary, .plain) { background: #e4d7ba }
+:is(.paper, dialog) button:not(.primary, .plain) { background: var(--dark-paper) }
 
 .eyebrow {
   font: 600 0.72rem/1.4 var(--font-label);

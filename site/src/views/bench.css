@@ -12,9 +12,9 @@ h2 { font-size: 1.35rem }
   align-items: center;
   gap: 0 10px;
   padding: 7px 10px;
-  border: 1px solid #cdb98f;
+  border: 1px solid var(--paper-line);
   border-radius: 8px;
-  background: #fffaf0;
+  background: var(--light-paper);
   color: var(--ink);
   line-height: 1.25;
   text-align: start;
@@ -40,10 +40,10 @@ h2 { font-size: 1.35rem }
   width: 32px;
   height: 32px;
   border-radius: 50%;
-  background: #e4d7ba;
+  background: var(--dark-paper);
 }
 
 .outlook-has_origin .method { background: var(--gold) }
-.outlook-loops .method { background: #ffd0dc; color: var(--loop-ink) }
+.outlook-loops .method { background: var(--loop-paper); color: var(--loop-ink) }
 
 .last-call { display: grid; justify-items: center; gap: 10px; margin-top: auto; padding-block: 16px }

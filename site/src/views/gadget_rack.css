@@ -12,9 +12,9 @@ li {
   gap: 1px 10px;
   margin: 0;
   padding: 7px 10px;
-  border: 1px solid #cdb98f;
+  border: 1px solid var(--paper-line);
   border-radius: 8px;
-  background: #fffaf0;
+  background: var(--light-paper);
   line-height: 1.25;
 }
 
@@ -23,7 +23,7 @@ li p { grid-column: 2 / -1 }
 .home { color: var(--faded-ink); font: 0.78rem/1.35 var(--font-label) }
 .effect { font-size: 0.92rem }
 
-.mark { align-self: center; padding: 1px 8px; border-radius: 99px; background: #e4d7ba; font: 600 0.74rem/1.4 var(--font-label) }
+.mark { align-self: center; padding: 1px 8px; border-radius: 99px; background: var(--dark-paper); font: 600 0.74rem/1.4 var(--font-label) }
 
 .on-loan { border-color: var(--loan-ink); background: var(--loan) }
 .on-loan .mark { background: var(--loan-ink); color: #fff }

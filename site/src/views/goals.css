@@ -1,4 +1,4 @@
-.goals { display: grid; gap: 3px; margin: auto 0 0; padding: 8px 0 0; border-top: 1px solid #cdb98f }
+.goals { display: grid; gap: 3px; margin: auto 0 0; padding: 8px 0 0; border-top: 1px solid var(--paper-line) }
 
 li { display: flex; align-items: center; gap: 8px; margin: 0 }
 b { margin-left: auto; font: 600 0.8rem var(--font-label) }

@@ -45,7 +45,7 @@ blockquote {
 .slip:hover { border-color: var(--ink) }
 .eyebrow { display: flex; align-items: center; gap: 6px; color: #0b5d5c }
 
-.gossip { border-color: #cdb98f; background: #fffaf0 }
+.gossip { border-color: var(--paper-line); background: var(--light-paper) }
 .gossip .eyebrow { color: var(--faded-ink) }
 
 .loan {
